@@ -1,0 +1,37 @@
+import ./company { Votes }
+import ./fixtures { companies_with, controlled_in_model, tangled_companies }
+
+// The heads of a, b, c and d, one letter each.
+fn heads(rows: [(CompanyId, Votes, CompanyId)]) -> Text {
+  groups = Groups(Ownership(companies_with(rows)))
+  ["a", "b", "c", "d"].map(id => groups.head_of(id)).join("")
+}
+
+test "a group is named after the company at its top" {
+  expect heads([("c", 51, "b"), ("b", 51, "a"), ("c", 49, "d")]) == "cccd"
+}
+
+test "an equal joint venture is a group of its own" {
+  expect heads([("a", 50, "c"), ("b", 50, "c"), ("c", 100, "d")]) == "abcc"
+}
+
+test "a circle of control is one group, named after the first id in the circle" {
+  expect heads([("d", 60, "c"), ("c", 60, "b"), ("b", 60, "d"), ("d", 60, "a")]) == "bbbb"
+}
+
+test "a company's head is the first of its controllers that nobody outranks" {
+  var rng = random.new(2)
+  for _ in 0..1_000 {
+    companies = tangled_companies(edit rng)
+    groups = Groups(Ownership(companies))
+    ids = companies.keys()
+    controls = Map.of(ids, id => (id, controlled_in_model(companies, id)))
+    tops = ids.filter(top => ids.all(it => not controls[it].has(top) or controls[top].has(it)))
+    for id in ids {
+      expect tops.filter(top => top == id or controls[top].has(id)).min() == groups.head_of(id)
+
+      // Nobody is ever counted as a competitor of a company that they control.
+      expect controls[id].all(other => groups.head_of(other) == groups.head_of(id))
+    }
+  }
+}
