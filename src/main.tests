@@ -1,12 +1,50 @@
 // These tests run the real server on a simulated network, disk and clock.
+import json
 import server/scenarios { TestClient, anonymous, as_user }
 
 with scenarios
 
-fn with_server(scene: fn()) { scenarios.run(main, scene) }
+fn with_server(scene: fn()) {
+  scenarios.run(main, settings: ["ADMIN_NAME=root", "ADMIN_PASSWORD=root's password"], scene)
+}
 
-fn sign_up(name: Str) -> TestClient {
-  as_user(name).with_login(anonymous().post("/join", "name={name}&password={name}+password", :form))
+fn log_in(name: Str) -> TestClient {
+  login = json.object().put("name", name).put("password", "{name}'s password").finish()
+  as_user(name).with_login(anonymous().post("/login", login))
+}
+
+fn new_member(name: Str, role: Role) -> Text {
+  json.object().put("name", name).put("password", "{name}'s password").put("role", role).finish()
+}
+
+fn hire(name: Str, role: Role) -> TestClient {
+  expect log_in("root").post("/members", new_member(name, role)).status() == 201
+  log_in(name)
+}
+
+test "only an admin adds members, changes their roles and removes them" {
+  with_server(() => {
+    (root, sue) = (log_in("root"), hire("sue", :senior))
+    id = root.get("/members").text_at("members.1.id")
+    expect anonymous().post("/members", new_member("eve", :analyst)).status() == 401
+    expect sue.post("/members", new_member("eve", :analyst)).status() == 403
+    expect sue.put("/members/{id}/role", `{"role":"admin"}`).status() == 403
+    expect sue.delete("/members/{id}").status() == 403
+
+    expect root.put("/members/{id}/role", `{"role":"analyst"}`).status() == 204
+    expect root.get("/members").text_at("members.1.role") == "analyst"
+    expect root.delete("/members/{id}").status() == 204
+    expect sue.post("/filings", three_companies).status() == 401
+  })
+}
+
+test "a member can replace the password that the admin gave them" {
+  with_server(() => {
+    change = `{"old_password":"ann's password","new_password":"only Ann knows"}`
+    expect hire("ann", :analyst).put("/me/password", change).status() == 200
+    expect anonymous().post("/login", `{"name":"ann","password":"ann's password"}`).status() == 401
+    expect anonymous().post("/login", `{"name":"ann","password":"only Ann knows"}`).status() == 200
+  })
 }
 
 const three_companies = `{"title":"Three companies","companies":[`
@@ -17,7 +55,7 @@ const three_companies = `{"title":"Three companies","companies":[`
 
 test "holdings may reach a company's total votes, but not exceed them" {
   with_server(() => {
-    ann = sign_up("ann")
+    ann = hire("ann", :analyst)
     expect ann.post("/filings", three_companies).status() == 201
 
     refused = ann.post("/filings", three_companies.replace("40", "41"))
@@ -28,7 +66,7 @@ test "holdings may reach a company's total votes, but not exceed them" {
 
 test "votes and ids that are out of range are refused" {
   with_server(() => {
-    ann = sign_up("ann")
+    ann = hire("ann", :analyst)
     for (good, bad) in [
       ("40", "-1"),
       ("40", "0"),
