@@ -2,7 +2,7 @@
 import json { Json }
 import server/http { Created, Reply, Request, Response, SignedIn }
 import server/verbs { Verbs }
-import ./filing { Filing }
+import ./filing { Filing, Problem }
 import ./state { database }
 
 pub fn add_routes(edit router: http.Router<Text>) {
@@ -11,9 +11,16 @@ pub fn add_routes(edit router: http.Router<Text>) {
 }
 
 data Staged is Json { id: Text }
+data Rejection is Json { error: Text, message: Text, problems: List<Problem> }
 
 fn stage(caller: SignedIn<Text>, request: Request, filing: Filing) -> Response {
   database.write(request, caller, (state, tx) => {
+    problems = filing.problems(_ => false)  // There's no register yet.
+    if not problems.is_empty() {
+      message = "The filing has {problems.size.with_noun("problem", "problems")}."
+      return http.json(422, json.encode(Rejection { error: "invalid_filing", message, problems }))
+    }
+
     id = tx.new_id()
     state.filings.insert(id, filing)
     Created(Staged { id }).respond()

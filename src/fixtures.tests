@@ -1,7 +1,9 @@
-// Companies for the tests, and a slow model of control that's written from SPEC.md's words.
+// Companies and sales for the tests, and a slow model of control that's written from SPEC.md's
+// words.
 import random
 import ./company { Company, CompanyId, Holding, Votes }
 import ./control { Companies }
+import ./sales { Amount, Sale, SalesReturn }
 
 // Takes rows of (holder, votes, company held). Every company has 100 votes.
 pub fn companies_with(rows: [(CompanyId, Votes, CompanyId)]) -> Companies {
@@ -15,6 +17,11 @@ pub fn companies_with(rows: [(CompanyId, Votes, CompanyId)]) -> Companies {
   }
 
   companies
+}
+
+// A return with one sale of cement.
+pub fn sold(seller: CompanyId, amount: Amount, buyer: CompanyId? = none) -> SalesReturn {
+  SalesReturn { seller, market: "cement", total: amount, sales: [Sale { buyer, amount }] }
 }
 
 pub fn controlled_in_model(companies: Companies, controller: CompanyId) -> Set<CompanyId> {

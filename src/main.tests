@@ -51,7 +51,11 @@ const three_companies = `{"title":"Three companies","companies":[`
   + `{"id":"alder","name":"Alder","total_votes":100,"holdings":[]},`
   + `{"id":"birch","name":"Birch","total_votes":100,"holdings":[]},`
   + `{"id":"cedar","name":"Cedar","total_votes":100,"holdings":`
-  + `[{"holder":"alder","votes":60},{"holder":"birch","votes":40}]}]}`
+  + `[{"holder":"alder","votes":60},{"holder":"birch","votes":40}]}],"sales_returns":[`
+  + `{"seller":"alder","market":"cement","total":500,"sales":[{"amount":500}]},`
+  + `{"seller":"birch","market":"cement","total":300,"sales":[{"amount":300}]},`
+  + `{"seller":"cedar","market":"cement","total":450,"sales":`
+  + `[{"amount":200},{"buyer":"alder","amount":250}]}]}`
 
 test "holdings may reach a company's total votes, but not exceed them" {
   with_server(() => {
@@ -75,5 +79,19 @@ test "votes and ids that are out of range are refused" {
     ] {
       expect ann.post("/filings", three_companies.replace(good, bad)).status() == 400
     }
+  })
+}
+
+test "sales have to add up to their total, and go to known buyers" {
+  with_server(() => {
+    ann = hire("ann", :analyst)
+    for total in ["449", "451"] {
+      refused = ann.post("/filings", three_companies.replace("450", total))
+      expect refused.status() == 400 and refused.text_at("field") == "sales_returns[2]"
+    }
+
+    misspelled = ann.post("/filings", three_companies.replace(`"buyer":"alder"`, `"buyer":"adler"`))
+    expect misspelled.status() == 422
+    expect misspelled.text_at("problems.0.field") == "sales_returns[2].sales[1].buyer"
   })
 }

@@ -1,14 +1,11 @@
 import ./control { Ownership }
-import ./fixtures { companies_with }
-import ./sales { Amount, Sale }
+import ./fixtures { companies_with, sold }
+import ./sales { Amount }
 
 // Takes rows of (seller, amount, buyer). a controls a1 and a2, and has exactly half of b.
 fn figures(rows: [(CompanyId, Amount, CompanyId?)]) -> Figures {
   companies = companies_with([("a", 60, "a1"), ("a", 60, "a2"), ("a", 50, "b")])
-  returns = rows.map(((seller, amount, buyer)) => {
-    SalesReturn { seller, market: "cement", total: amount, sales: [Sale { buyer, amount }] }
-  })
-
+  returns = rows.map(((seller, amount, buyer)) => sold(seller, amount, buyer))
   measure(returns, Groups(Ownership(companies)))
 }
 
