@@ -1,5 +1,7 @@
 // Who may do what. Every member works for the same regulator, and may read all of its filings.
 import json { Json }
+import server/saved_state { Tx }
+import ./docket { Docket }
 
 // Each role includes those before it. Accounts store the rank.
 pub table Role | rank: Int {
@@ -9,3 +11,7 @@ pub table Role | rank: Int {
 }
 
 pub Role is Json
+
+pub fn may_withdraw(tx: Tx, docket: Docket) -> Bool {
+  tx.role >= Role.senior.rank or docket.staged.member == tx.user_id
+}

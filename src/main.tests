@@ -95,3 +95,34 @@ test "sales have to add up to their total, and go to known buyers" {
     expect misspelled.text_at("problems.0.field") == "sales_returns[2].sales[1].buyer"
   })
 }
+
+// Returns the new filing's path.
+fn stage(client: TestClient, filing: Str) -> Text {
+  "/filings/{client.post("/filings", filing).text_at("id")}"
+}
+
+test "members can read each other's filings, newest first" {
+  with_server(() => {
+    (ann, bo) = (hire("ann", :analyst), hire("bo", :analyst))
+    anns = stage(ann, three_companies)
+    _ = stage(bo, three_companies)
+    expect bo.get(anns).text_at("staged.name") == "ann"
+    expect bo.get("{anns}/contents").body == three_companies
+
+    page = ann.get("/filings?limit=1")
+    expect page.int_at("filings.size") == 1 and page.text_at("filings.0.staged.name") == "bo"
+    expect ann.get("/filings?from={page.text_at("next")}").text_at("filings.0.staged.name") == "ann"
+  })
+}
+
+test "a staged filing is withdrawn by its author or a senior analyst" {
+  with_server(() => {
+    (ann, bo, sue) = (hire("ann", :analyst), hire("bo", :analyst), hire("sue", :senior))
+    for allowed in [ann, sue] {
+      path = stage(ann, three_companies)
+      expect bo.delete(path).status() == 403
+      expect allowed.delete(path).status() == 204
+      expect ann.get(path).status() == 404 and ann.get("{path}/contents").status() == 404
+    }
+  })
+}

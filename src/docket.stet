@@ -1,0 +1,8 @@
+// The record of what has been done with a filing, and by whom.
+import json { Json }
+import ./company { Name }
+
+// The name is kept here, since the member's account may be removed.
+pub data Signature is Json { member: Text, name: Text, at: Moment }
+
+pub data Docket { title: Name, staged: Signature }
