@@ -12,6 +12,8 @@ pub table Role | rank: Int {
 
 pub Role is Json
 
+pub fn may_decide(tx: Tx) -> Bool { tx.role >= Role.senior.rank }
+
 pub fn may_withdraw(tx: Tx, docket: Docket) -> Bool {
-  tx.role >= Role.senior.rank or docket.staged.member == tx.user_id
+  may_decide(tx) or docket.staged.member == tx.user_id
 }

@@ -2,11 +2,12 @@
 import error
 import json { Json }
 import server/http { Created, Reply, Request, Response, SignedIn }
+import server/saved_state { Tx }
 import server/verbs { Verbs }
 import ./access
-import ./docket { Docket, Signature }
+import ./docket { Decision, Docket, Signature, Status }
 import ./filing { Filing, Problem }
-import ./state { database, signature }
+import ./state { State, database, signature }
 
 pub fn add_routes(edit router: http.Router<Text>) {
   // allow(mass-assignment): a Filing is exactly what the analyst sent.
@@ -15,19 +16,27 @@ pub fn add_routes(edit router: http.Router<Text>) {
   router.read("GET /filings/:id", show)
   router.read("GET /filings/:id/contents", show_contents)
   router.write("DELETE /filings/:id", withdraw)
+  router.write("POST /filings/:id/commit", commit)
 }
 
-data DocketView is Json { id: Text, title: Text, staged: Signature }
+data DocketView is Json {
+  id: Text,
+  title: Text,
+  status: Status,
+  staged: Signature,
+  committed: Decision?,
+}
 
 fn view_of(id: Str, docket: Docket) -> DocketView {
-  DocketView { id, title: docket.title, staged: docket.staged }
+  Docket { title, staged, committed } = docket
+  DocketView { id, title, status: docket.status(), staged, committed }
 }
 
 data Rejection is Json { error: Text, message: Text, problems: List<Problem> }
 
 fn stage(caller: SignedIn<Text>, request: Request, filing: Filing) -> Response {
   database.write(request, caller, (state, tx) => {
-    problems = filing.problems(_ => false)  // There's no register yet.
+    problems = filing.problems(company => state.register.has_company(company))
     if not problems.is_empty() {
       message = "The filing has {problems.size.with_noun("problem", "problems")}."
       return http.json(422, json.encode(Rejection { error: "invalid_filing", message, problems }))
@@ -64,9 +73,19 @@ fn show_contents(_: SignedIn<Text>, request: Request, id: Str) -> Response {
   database.read(request, state => http.json_of(200, error.found(state.filings.get(id))))
 }
 
+// The docket of a filing that hasn't been committed.
+fn open_docket(state: State, id: Str) -> Docket {
+  docket = error.found(state.dockets.get(id))
+  if docket.status() is :committed {
+    fail error.conflict("This filing has been committed.", code: "already_committed")
+  }
+
+  docket
+}
+
 fn withdraw(caller: SignedIn<Text>, request: Request, id: Str) -> Response {
   database.write(request, caller, (state, tx) => {
-    docket = error.found(state.dockets.get(id))
+    docket = open_docket(state, id)
     if not access.may_withdraw(tx, docket) {
       fail error.forbidden("Ask a senior analyst to withdraw this filing.")
     }
@@ -74,5 +93,35 @@ fn withdraw(caller: SignedIn<Text>, request: Request, id: Str) -> Response {
     state.dockets.remove(id)
     state.filings.remove(id)
     http.empty(204)
+  })
+}
+
+data Review is Json { reviewed_version: Size }
+
+// Filings never change, so the register's version says exactly what the reviewer saw.
+fn decision_after(review: Review, state: State, tx: Tx) -> Decision {
+  if not access.may_decide(tx) {
+    fail error.forbidden("Only a senior analyst decides on a filing.")
+  }
+
+  version = state.register.version
+  if review.reviewed_version != version {
+    fail error.conflict(
+      "The register is at version {version}. Review the filing again.",
+      code: "stale_review",
+    )
+  }
+
+  Decision { by: signature(tx), reviewed_version: version }
+}
+
+// The filing was checked as it was staged. That still holds, as no company leaves the register.
+fn commit(caller: SignedIn<Text>, request: Request, id: Str, review: Review) -> Response {
+  database.write(request, caller, (state, tx) => {
+    var docket = open_docket(state, id)
+    docket.committed = decision_after(review, state, tx)
+    state.register.commit(state.filings.get(id) else panic("a docket without its filing"))
+    state.dockets.put(id, docket)
+    http.json_of(200, view_of(id, docket))
   })
 }

@@ -12,11 +12,13 @@ import server/saved_state
 import ./access { Role }
 import ./accounts
 import ./filing_routes
+import ./register_routes
 import ./state { database }
 
 fn add_routes(edit router: http.Router<Text>) {
   accounts.add_routes(edit router)
   filing_routes.add_routes(edit router)
+  register_routes.add_routes(edit router)
   router.health("/healthz", () => true)
 }
 

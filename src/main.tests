@@ -126,3 +126,40 @@ test "a staged filing is withdrawn by its author or a senior analyst" {
     }
   })
 }
+
+fn reviewed(version: Int) -> Text { json.object().put("reviewed_version", version).finish() }
+
+// Birch buys enough of Alder's stake to take Cedar over.
+const takeover = `{"title":"Takeover","companies":[{"id":"cedar","name":"Cedar","total_votes":100,`
+  + `"holdings":[{"holder":"alder","votes":49},{"holder":"birch","votes":51}]}]}`
+
+// Returns an analyst and a senior analyst, with `three_companies` committed as version 1.
+fn open_office() -> (TestClient, TestClient) {
+  (ann, sue) = (hire("ann", :analyst), hire("sue", :senior))
+  expect sue.post("{stage(ann, three_companies)}/commit", reviewed(0)).status() == 200
+  (ann, sue)
+}
+
+test "only a senior analyst's commit changes the register, and it's final" {
+  with_server(() => {
+    (ann, sue) = open_office()
+    path = stage(ann, takeover)
+    expect ann.post("{path}/commit", reviewed(1)).status() == 403
+    for wrong in [0, 2] {
+      expect sue.post("{path}/commit", reviewed(wrong)).text_at("error") == "stale_review"
+    }
+
+    expect ann.get("/companies/cedar").text_at("group") == "alder"
+    expect sue.post("{path}/commit", reviewed(1)).text_at("committed.by.name") == "sue"
+    expect ann.get("/companies/cedar").text_at("group") == "birch"
+    expect ann.get("/companies/birch").json_at("controls.0.holdings")
+      == `[{"holder":"birch","votes":51}]`
+    expect ann.get("/companies/cedar?version=1").text_at("group") == "alder"
+    for absent in [0, 3] {
+      expect ann.get("/companies/cedar?version={absent}").status() == 404
+    }
+
+    expect sue.post("{path}/commit", reviewed(2)).text_at("error") == "already_committed"
+    expect sue.delete(path).text_at("error") == "already_committed"
+  })
+}

@@ -1,13 +1,16 @@
 // The stored data, and the rules that every change to it has to pass.
 import server/saved_state { Tx }
 import server/store
+import ./access
 import ./docket { Docket, Signature }
 import ./filing { Filing }
+import ./register { Register }
 
 // A filing and its docket have the same id. They're apart because a filing may be large.
 pub type State {
   pub filings: store.Table<Text, Filing> = store.Table(),
   pub dockets: store.Table<Text, Docket> = store.Table(),
+  pub register: Register = Register(),
 }
 
 pub State is store.Tables
@@ -23,10 +26,31 @@ pub State is saved_state.Stored {
   keeps_members = true
 
   fn rules(before: State, after: State, edit tx: Tx) {
-    State { filings, dockets } = after  // A new table won't compile until it's listed here.
+    // A new table won't compile until it's listed here.
+    State { filings, dockets, register } = after
 
     kept_as_sent =
       filings.all_changes(before.filings, (id, was, _) => was is none or not dockets.has(id))
     tx.guard_rule("a filing stays as it was sent until it's withdrawn", kept_as_sent)
+
+    commits_stand = dockets.all_old_rows(before.dockets, docket => docket.committed is none)
+    tx.guard_rule("a commit is final", commits_stand)
+    tx.guard_rule(
+      "the register's history is never rewritten",
+      register.keeps_history_of(before.register),
+    )
+
+    new_versions = register.version - before.register.version
+    commits =
+      dockets.total_change(before.dockets, docket => if docket.committed is none { 0 } else { 1 })
+    tx.guard_rule("each version of the register comes from one commit", commits == new_versions)
+    tx.guard_rule("only a senior analyst commits", commits == 0 or access.may_decide(tx))
+
+    as_reviewed = dockets.all_new_values(
+      before.dockets,
+      docket => docket.committed?.reviewed_version,
+      version => { version is none or version == before.register.version },
+    )
+    tx.guard_rule("a filing is committed on the version that was reviewed", as_reviewed)
   }
 }

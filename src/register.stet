@@ -1,0 +1,67 @@
+// The register: the companies and sales that have been committed. Each commit makes a new version,
+// and the earlier ones can still be read.
+import server/store
+import ./company { Company, CompanyId }
+import ./control { Companies }
+import ./filing { Filing }
+import ./sales { MarketId, SalesReturn }
+
+// What the register says at one version.
+pub data Snapshot {
+  companies: Companies = Companies(),
+  sales_returns: Map<(MarketId, CompanyId), SalesReturn> = Map(),
+}
+
+// The last part of each key is the version that added the row. Version 0 is the empty register.
+pub type Register {
+  pub readonly version: Int = 0,
+  companies: store.Table<(Text, Int), Company> = store.Table(),
+  sales_returns: store.Table<(Text, Text, Int), SalesReturn> = store.Table(),
+}
+
+pub Register is store.Tables
+
+pub fn Register.new() -> Register { Register {} }
+
+pub fn Register.has_company(self, id: Str) -> Bool { @companies.count_under(id) > 0 }
+
+pub fn Register.commit(edit self, filing: Filing) {
+  @version += 1
+  for company in filing.companies { @companies.insert((company.id, @version), company) }
+  for filed in filing.sales_returns {
+    @sales_returns.insert((filed.market, filed.seller, @version), filed)
+  }
+}
+
+// Rows come in the order of their keys, so a later version of one replaces an earlier.
+pub fn Register.at(self, version: Int) -> Snapshot {
+  var snapshot = Snapshot {}
+  for row in @companies.all() {
+    if row.key().1 <= version { snapshot.put_company(row.value()) }
+  }
+
+  for row in @sales_returns.all() {
+    if row.key().2 <= version { snapshot.put_sales_return(row.value()) }
+  }
+
+  snapshot
+}
+
+fn Snapshot.put_company(edit self, company: Company) { @companies[company.id] = company }
+
+fn Snapshot.put_sales_return(edit self, filed: SalesReturn) {
+  @sales_returns[(filed.market, filed.seller)] = filed
+}
+
+// Whether every version that `earlier` had still reads the same.
+pub fn Register.keeps_history_of(self, earlier: Register) -> Bool {
+  @version >= earlier.version
+    and @companies.all_changes(
+      earlier.companies,
+      (key, _, _) => earlier.version < key.1 <= @version,
+    )
+    and @sales_returns.all_changes(
+      earlier.sales_returns,
+      (key, _, _) => earlier.version < key.2 <= @version,
+    )
+}
