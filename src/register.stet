@@ -4,6 +4,8 @@ import server/store
 import ./company { Company, CompanyId }
 import ./control { Companies }
 import ./filing { Filing }
+import ./groups { Groups }
+import ./market { Figures, measure }
 import ./sales { MarketId, SalesReturn }
 
 // What the register says at one version.
@@ -45,6 +47,11 @@ pub fn Register.at(self, version: Int) -> Snapshot {
   }
 
   snapshot
+}
+
+pub fn Snapshot.markets(self, groups: Groups) -> Map<MarketId, Figures> {
+  by_market = @sales_returns.values().group_by(filed => filed.market)
+  Map.of_pairs(by_market.map((id, sales_returns) => (id, measure(sales_returns, groups))))
 }
 
 fn Snapshot.put_company(edit self, company: Company) { @companies[company.id] = company }

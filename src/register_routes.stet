@@ -6,11 +6,16 @@ import server/verbs { Verbs }
 import ./company { Company, CompanyId }
 import ./control { Finding, Ownership }
 import ./groups { Groups }
+import ./market { Figure, Figures }
 import ./register { Register }
+import ./sales { MarketId }
 import ./state { database }
 
 pub fn add_routes(edit router: http.Router<Text>) {
   router.read("GET /companies/:id", show_company)
+  router.read("GET /groups", list_groups)
+  router.read("GET /markets", list_markets)
+  router.read("GET /markets/:id", show_market)
 }
 
 pub data AsOf { version: Size? = none }
@@ -40,5 +45,51 @@ fn show_company(_: SignedIn<Text>, request: Request, id: CompanyId, as_of: AsOf)
       group: Groups(ownership).head_of(id),
       controls: ownership.controlled_by(id),
     }
+  })
+}
+
+data GroupView is Json { head: CompanyId, members: List<CompanyId> }
+data GroupList is Json { version: Int, groups: List<GroupView> }
+
+fn list_groups(_: SignedIn<Text>, request: Request, as_of: AsOf) -> GroupList {
+  database.read(request, state => {
+    version = as_of.version_in(state.register)
+    ownership = Ownership(state.register.at(version).companies)
+    grouping = Groups(ownership)
+    by_head = ownership.companies.keys().group_by(id => grouping.head_of(id))
+    var groups = by_head.map((head, members) => GroupView { head, members })
+    groups.sort_by(group => group.head[..])
+    GroupList { version, groups }
+  })
+}
+
+fn markets_at(register: Register, version: Int) -> Map<MarketId, Figures> {
+  snapshot = register.at(version)
+  snapshot.markets(Groups(Ownership(snapshot.companies)))
+}
+
+data MarketSummary { market: MarketId, outside_sales: Int, hhi: Figure?, cr4: Figure? }
+MarketSummary is Json { writes_null = true }
+data MarketList is Json { version: Int, markets: List<MarketSummary> }
+
+fn list_markets(_: SignedIn<Text>, request: Request, as_of: AsOf) -> MarketList {
+  database.read(request, state => {
+    version = as_of.version_in(state.register)
+    markets = markets_at(state.register, version).map((market, figures) => {
+      Figures { outside_sales, hhi, cr4, .. } = figures
+      MarketSummary { market, outside_sales, hhi, cr4 }
+    })
+
+    MarketList { version, markets }
+  })
+}
+
+data MarketView is Json { version: Int, market: MarketId, figures: Figures }
+
+fn show_market(_: SignedIn<Text>, request: Request, id: MarketId, as_of: AsOf) -> MarketView {
+  database.read(request, state => {
+    version = as_of.version_in(state.register)
+    figures = error.found(markets_at(state.register, version).get(id))
+    MarketView { version, market: id, figures }
   })
 }
