@@ -7,6 +7,7 @@ import server/verbs { Verbs }
 import ./access
 import ./docket { Decision, Docket, Signature, Status }
 import ./filing { Filing, Problem }
+import ./preview { Preview }
 import ./state { State, database, signature }
 
 pub fn add_routes(edit router: http.Router<Text>) {
@@ -15,6 +16,7 @@ pub fn add_routes(edit router: http.Router<Text>) {
   router.read("GET /filings", list)
   router.read("GET /filings/:id", show)
   router.read("GET /filings/:id/contents", show_contents)
+  router.read("GET /filings/:id/preview", show_preview)
   router.write("DELETE /filings/:id", withdraw)
   router.write("POST /filings/:id/commit", commit)
 }
@@ -70,7 +72,16 @@ fn show(_: SignedIn<Text>, id: Str) -> DocketView {
 }
 
 fn show_contents(_: SignedIn<Text>, request: Request, id: Str) -> Response {
-  database.read(request, state => http.json_of(200, error.found(state.filings.get(id))))
+  database.read(request, state => http.json_of(200, state.filing(id)))
+}
+
+// A committed filing goes on showing the preview that it was committed on.
+fn show_preview(_: SignedIn<Text>, request: Request, id: Str) -> Response {
+  database.read(request, state => {
+    docket = error.found(state.dockets.get(id))
+    version = docket.committed?.reviewed_version else state.register.version
+    http.json_of(200, Preview(state.filing(id), state.register, version))
+  })
 }
 
 // The docket of a filing that hasn't been committed.
@@ -120,7 +131,7 @@ fn commit(caller: SignedIn<Text>, request: Request, id: Str, review: Review) -> 
   database.write(request, caller, (state, tx) => {
     var docket = open_docket(state, id)
     docket.committed = decision_after(review, state, tx)
-    state.register.commit(state.filings.get(id) else panic("a docket without its filing"))
+    state.register.commit(state.filing(id))
     state.dockets.put(id, docket)
     http.json_of(200, view_of(id, docket))
   })

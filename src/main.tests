@@ -181,3 +181,21 @@ test "groups and markets can be read at any version" {
     expect ann.get("/markets/cement?version=0").status() == 404
   })
 }
+
+test "a preview changes nothing, and reads the same after its commit" {
+  with_server(() => {
+    (ann, sue) = open_office()
+    path = stage(ann, takeover)
+    preview = ann.get("{path}/preview")
+    expect preview.json_at("regrouped")
+      == `[{"company":"cedar","name":"Cedar","before":"alder","after":"birch"}]`
+
+    // Cedar's sales to Alder become outside ones, so shares of 70% and 30% become 40% and 60%.
+    expect preview.json_at("markets.0.hhi_change") == "-600.00"
+    expect preview.json_at("markets.0.before") == ann.get("/markets/cement").json_at("figures")
+
+    expect sue.post("{path}/commit", reviewed(preview.int_at("version"))).status() == 200
+    expect preview.json_at("markets.0.after") == ann.get("/markets/cement").json_at("figures")
+    expect ann.get("{path}/preview").body == preview.body
+  })
+}

@@ -54,6 +54,12 @@ pub fn Snapshot.markets(self, groups: Groups) -> Map<MarketId, Figures> {
   Map.of_pairs(by_market.map((id, sales_returns) => (id, measure(sales_returns, groups))))
 }
 
+// Makes the snapshot read as if the filing had been committed.
+pub fn Snapshot.apply(edit self, filing: Filing) {
+  for company in filing.companies { @put_company(company) }
+  for filed in filing.sales_returns { @put_sales_return(filed) }
+}
+
 fn Snapshot.put_company(edit self, company: Company) { @companies[company.id] = company }
 
 fn Snapshot.put_sales_return(edit self, filed: SalesReturn) {

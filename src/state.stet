@@ -1,4 +1,5 @@
 // The stored data, and the rules that every change to it has to pass.
+import error
 import server/saved_state { Tx }
 import server/store
 import ./access
@@ -16,6 +17,8 @@ pub type State {
 pub State is store.Tables
 
 pub const database = saved_state.Database<State>.new()
+
+pub fn State.filing(self, id: Str) -> Filing { error.found(@filings.get(id)) }
 
 pub fn signature(tx: Tx) -> Signature {
   member = tx.members.get(tx.user_id) else panic("only members sign")
