@@ -15,5 +15,5 @@ pub Role is Json
 pub fn may_decide(tx: Tx) -> Bool { tx.role >= Role.senior.rank }
 
 pub fn may_withdraw(tx: Tx, docket: Docket) -> Bool {
-  may_decide(tx) or docket.staged.member == tx.user_id
+  may_decide(tx) or (docket.status() is :staged and docket.staged.member == tx.user_id)
 }

@@ -6,11 +6,17 @@ import ./company { Name }
 pub data Signature is Json { member: Text, name: Text, at: Moment }
 
 pub data Decision is Json { by: Signature, reviewed_version: Int }
-pub data Docket { title: Name, staged: Signature, committed: Decision? = none }
 
-pub type Status = staged | committed
+pub data Docket {
+  title: Name,
+  staged: Signature,
+  kept: Decision? = none,  // Kept as a scenario, which may still be committed later.
+  committed: Decision? = none,
+}
+
+pub type Status = staged | scenario | committed
 pub Status is Json
 
 pub fn Docket.status(self) -> Status {
-  if @committed is none { :staged } else { :committed }
+  if @committed is not none { :committed } else if @kept is not none { :scenario } else { :staged }
 }

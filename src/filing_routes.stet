@@ -19,6 +19,8 @@ pub fn add_routes(edit router: http.Router<Text>) {
   router.read("GET /filings/:id/preview", show_preview)
   router.write("DELETE /filings/:id", withdraw)
   router.write("POST /filings/:id/commit", commit)
+  router.write("POST /filings/:id/scenario", keep_as_scenario)
+  router.read("GET /filings/:id/scenario", show_scenario)
 }
 
 data DocketView is Json {
@@ -26,12 +28,13 @@ data DocketView is Json {
   title: Text,
   status: Status,
   staged: Signature,
+  kept: Decision?,
   committed: Decision?,
 }
 
 fn view_of(id: Str, docket: Docket) -> DocketView {
-  Docket { title, staged, committed } = docket
-  DocketView { id, title, status: docket.status(), staged, committed }
+  Docket { title, staged, kept, committed } = docket
+  DocketView { id, title, status: docket.status(), staged, kept, committed }
 }
 
 data Rejection is Json { error: Text, message: Text, problems: List<Problem> }
@@ -53,15 +56,19 @@ fn stage(caller: SignedIn<Text>, request: Request, filing: Filing) -> Response {
 }
 
 type PageSize = Int where 1 <= it <= 200
-data Wanted is http.Query { from: Text = "", limit: PageSize = 50 }
+data Wanted is http.Query { status: Status? = none, from: Text = "", limit: PageSize = 50 }
 data DocketPage { filings: List<DocketView>, next: Text? }
 DocketPage is Json { writes_null = true }
 
 fn list(_: SignedIn<Text>, request: Request, wanted: Wanted) -> DocketPage {
   database.read(request, state => {
-    page = state.dockets.all()
-      .reversed()
-      .page(wanted.from, wanted.limit, (id, docket) => { view_of(id, docket) })
+    page = state.dockets.all().reversed().page(wanted.from, wanted.limit, (id, docket) => {
+      if wanted.status is none or wanted.status == docket.status() {
+        view_of(id, docket)
+      } else {
+        none
+      }
+    })
 
     DocketPage { filings: page.items, next: page.next }
   })
@@ -134,5 +141,27 @@ fn commit(caller: SignedIn<Text>, request: Request, id: Str, review: Review) -> 
     state.register.commit(state.filing(id))
     state.dockets.put(id, docket)
     http.json_of(200, view_of(id, docket))
+  })
+}
+
+fn keep_as_scenario(caller: SignedIn<Text>, request: Request, id: Str, review: Review) -> Response {
+  database.write(request, caller, (state, tx) => {
+    var docket = open_docket(state, id)
+    decision = decision_after(review, state, tx)
+    if docket.status() is :scenario {
+      fail error.conflict("This filing is already a scenario.", code: "already_kept")
+    }
+
+    docket.kept = decision
+    state.dockets.put(id, docket)
+    http.json_of(200, view_of(id, docket))
+  })
+}
+
+// The preview as it was when the filing was kept, whatever has been committed since.
+fn show_scenario(_: SignedIn<Text>, request: Request, id: Str) -> Response {
+  database.read(request, state => {
+    kept = error.found(state.dockets.get(id)?.kept)
+    http.json_of(200, Preview(state.filing(id), state.register, kept.reviewed_version))
   })
 }

@@ -199,3 +199,38 @@ test "a preview changes nothing, and reads the same after its commit" {
     expect ann.get("{path}/preview").body == preview.body
   })
 }
+
+const more_sales = `{"title":"More sales","sales_returns":`
+  + `[{"seller":"birch","market":"cement","total":700,"sales":[{"amount":700}]}]}`
+
+test "a scenario leaves the register alone, and only a senior analyst keeps or drops one" {
+  with_server(() => {
+    (ann, sue) = open_office()
+    (path, groups) = (stage(ann, takeover), ann.get("/groups"))
+    expect ann.get("{path}/scenario").status() == 404
+    expect ann.post("{path}/scenario", reviewed(1)).status() == 403
+    expect sue.post("{path}/scenario", reviewed(0)).text_at("error") == "stale_review"
+    expect sue.post("{path}/scenario", reviewed(1)).text_at("status") == "scenario"
+    expect sue.post("{path}/scenario", reviewed(1)).text_at("error") == "already_kept"
+    expect ann.get("/groups").body == groups.body
+
+    listed = ann.get("/filings?status=scenario")
+    expect listed.int_at("filings.size") == 1 and listed.text_at("filings.0.title") == "Takeover"
+    expect ann.delete(path).status() == 403 and sue.delete(path).status() == 204
+  })
+}
+
+test "a scenario keeps its figures, and needs a new review once the register has changed" {
+  with_server(() => {
+    (ann, sue) = open_office()
+    path = stage(ann, takeover)
+    preview = ann.get("{path}/preview")
+    expect sue.post("{path}/scenario", reviewed(1)).status() == 200
+    expect sue.post("{stage(ann, more_sales)}/commit", reviewed(1)).status() == 200
+
+    expect ann.get("{path}/preview").json_at("markets.0.before.hhi") == "5000.00"
+    expect sue.post("{path}/commit", reviewed(1)).text_at("error") == "stale_review"
+    expect sue.post("{path}/commit", reviewed(2)).text_at("status") == "committed"
+    expect ann.get("{path}/scenario").body == preview.body
+  })
+}

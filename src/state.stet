@@ -49,6 +49,12 @@ pub State is saved_state.Stored {
     tx.guard_rule("each version of the register comes from one commit", commits == new_versions)
     tx.guard_rule("only a senior analyst commits", commits == 0 or access.may_decide(tx))
 
+    same_scenarios = dockets.all_changes(before.dockets, (_, was, now) => was?.kept == now?.kept)
+    tx.guard_rule(
+      "only a senior analyst keeps or drops a scenario",
+      same_scenarios or access.may_decide(tx),
+    )
+
     as_reviewed = dockets.all_new_values(
       before.dockets,
       docket => docket.committed?.reviewed_version,

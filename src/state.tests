@@ -42,3 +42,12 @@ test "nobody rewrites a filing, a commit or the register" {
   expect not is_allowed(:admin, state => state.dockets.remove("old"))
   expect not is_allowed(:admin, state => commit(edit state, "old", 1))
 }
+
+fn keep(edit state: State) {
+  decision = Decision { by: signed, reviewed_version: 1 }
+  _ = state.dockets.update("new", docket => { docket.kept = decision })
+}
+
+test "only a senior analyst keeps a scenario" {
+  expect is_allowed(:senior, keep) and not is_allowed(:analyst, keep)
+}
