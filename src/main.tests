@@ -1,6 +1,9 @@
 // These tests run the real server on a simulated network, disk and clock.
 import json
-import server/scenarios { TestClient, anonymous, as_user }
+import tasks
+import server/access_test { Customer }
+import server/request_search
+import server/scenarios { TestClient, anonymous, as_user, power_loss, start }
 
 with scenarios
 
@@ -233,4 +236,87 @@ test "a scenario keeps its figures, and needs a new review once the register has
     expect sue.post("{path}/commit", reviewed(2)).text_at("status") == "committed"
     expect ann.get("{path}/scenario").body == preview.body
   })
+}
+
+test "of two commits on the same version, only one gets through" {
+  with_server(() => {
+    (ann, sue) = open_office()
+    seniors = [sue, hire("sam", :senior)]
+    paths = [stage(ann, takeover), stage(ann, more_sales)]
+    statuses = simulate(only: [], () => {
+      tasks.map_index(2, i => seniors[i].post("{paths[i]}/commit", reviewed(1)).status())
+    })
+
+    expect statuses.has(200) and statuses.has(409)
+    expect ann.get("/groups").int_at("version") == 2
+  })
+}
+
+test "a filing is never both withdrawn and committed" {
+  with_server(() => {
+    (ann, sue) = open_office()
+    path = stage(ann, takeover)
+    statuses = simulate(only: [], () => tasks.map_index(2, i => {
+      if i == 0 {
+        sue.post("{path}/commit", reviewed(1)).status()
+      } else {
+        ann.delete(path).status()
+      }
+    }))
+
+    version = ann.get("/groups").int_at("version")
+    expect (statuses[0], statuses[1], version) is (200, 409, 2) | (404, 204, 1)
+  })
+}
+
+test "whatever fails, a commit is saved whole or not at all, and an acknowledged one is kept" {
+  with_server(() => {
+    sue = hire("sue", :senior)
+    path = stage(sue, three_companies)
+    retrying = sue.with_header("idempotency-key", "once")
+    reply = simulate(() => retrying.post("{path}/commit", reviewed(0)))
+
+    is_saved = sue.get(path).text_at("status") == "committed"
+    expect is_saved or reply.end is not :status(200)
+    expect sue.get("/groups").int_at("groups.size") == if is_saved { 2 } else { 0 }
+    expect sue.get("/markets").int_at("markets.size") == if is_saved { 1 } else { 0 }
+
+    expect retrying.post("{path}/commit", reviewed(0)).status() == 200
+    power_loss()
+    start([])
+    cement = sue.get("/markets/cement")
+    expect cement.int_at("version") == 1 and cement.int_at("figures.outside_sales") == 1_000
+  })
+}
+
+// Two members, and a filing of each status.
+fn set_up_office(name: Str) -> Customer {
+  (senior, analyst) = (hire("{name}-senior", :senior), hire(name, :analyst))
+  filing = three_companies.replace("Three", name)
+  for step in ["commit", "scenario"] {
+    version = senior.get("/groups").int_at("version")
+    expect senior.post("{stage(analyst, filing)}/{step}", reviewed(version)).status() == 200
+  }
+
+  _ = stage(analyst, filing)
+  expect analyst.get("/companies/alder").status() == 200
+  expect analyst.get("/markets/cement").status() == 200
+  Customer {
+    people: [log_in("root"), senior, analyst],
+    refused: [
+      (analyst, "POST /filings/:id/commit"),
+      (analyst, "POST /filings/:id/scenario"),
+      (analyst, "/members/*"),
+      (senior, "/members/*"),
+    ],
+  }
+}
+
+test "each route refuses strangers, and roles that may not use it" {
+  set_time_limit(5m)
+  access_test.run(with_server, set_up_office, [:shared("/*")])
+}
+
+test "no sequence of requests breaks a rule" (seed: request_search.Seed) {
+  request_search.run(with_server, seed, set_up_office)
 }
