@@ -8,19 +8,25 @@ import ./access
 import ./docket { Decision, Docket, Signature, Status }
 import ./filing { Filing, Problem }
 import ./preview { Preview }
+import ./register_routes { heavy_work }
 import ./state { State, database, signature }
 
 pub fn add_routes(edit router: http.Router<Text>) {
-  // allow(mass-assignment): a Filing is exactly what the analyst sent.
-  router.write("POST /filings", stage)
+  router.with(http.Options { max_body: 4 << 20, cpu: 2s }, group => {
+    // allow(mass-assignment): a Filing is exactly what the analyst sent.
+    group.write("POST /filings", stage)
+  })
+
   router.read("GET /filings", list)
   router.read("GET /filings/:id", show)
   router.read("GET /filings/:id/contents", show_contents)
-  router.read("GET /filings/:id/preview", show_preview)
   router.write("DELETE /filings/:id", withdraw)
-  router.write("POST /filings/:id/commit", commit)
   router.write("POST /filings/:id/scenario", keep_as_scenario)
-  router.read("GET /filings/:id/scenario", show_scenario)
+  router.with(heavy_work, group => {
+    group.read("GET /filings/:id/preview", show_preview)
+    group.read("GET /filings/:id/scenario", show_scenario)
+    group.write("POST /filings/:id/commit", commit)
+  })
 }
 
 data DocketView is Json {

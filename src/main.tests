@@ -320,3 +320,13 @@ test "each route refuses strangers, and roles that may not use it" {
 test "no sequence of requests breaks a rule" (seed: request_search.Seed) {
   request_search.run(with_server, seed, set_up_office)
 }
+
+test "a member has at most 100 staged filings" {
+  with_server(() => {
+    (ann, sue) = open_office()
+    paths = List.filled_by(100, _ => stage(ann, takeover))
+    expect ann.post("/filings", takeover).status() == 409
+    expect sue.post("{paths[0]}/scenario", reviewed(1)).status() == 200
+    expect ann.post("/filings", takeover).status() == 201
+  })
+}

@@ -17,6 +17,7 @@ pub data Snapshot {
 // The last part of each key is the version that added the row. Version 0 is the empty register.
 pub type Register {
   pub readonly version: Int = 0,
+  pub readonly entries: Int = 0,  // Companies, holdings, returns and sales in the latest version.
   companies: store.Table<(Text, Int), Company> = store.Table(),
   sales_returns: store.Table<(Text, Text, Int), SalesReturn> = store.Table(),
 }
@@ -29,8 +30,15 @@ pub fn Register.has_company(self, id: Str) -> Bool { @companies.count_under(id) 
 
 pub fn Register.commit(edit self, filing: Filing) {
   @version += 1
-  for company in filing.companies { @companies.insert((company.id, @version), company) }
+  for company in filing.companies {
+    replaced = @companies.all().under(company.id).reversed().limit(1).values()
+    @entries += 1 + company.holdings.size - replaced.sum(it => 1 + it.holdings.size)
+    @companies.insert((company.id, @version), company)
+  }
+
   for filed in filing.sales_returns {
+    replaced = @sales_returns.all().under((filed.market, filed.seller)).reversed().limit(1).values()
+    @entries += 1 + filed.sales.size - replaced.sum(it => 1 + it.sales.size)
     @sales_returns.insert((filed.market, filed.seller, @version), filed)
   }
 }

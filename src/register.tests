@@ -31,3 +31,19 @@ test "history is kept by a commit, and by no edit of an earlier version" {
 
   expect not later.keeps_history_of(earlier)
 }
+
+test "entries that have been replaced no longer count" {
+  var register = Register {}
+  for votes in [10, 60] {
+    register.commit(filing_with(votes))
+    expect register.entries == 5
+  }
+
+  register.commit(Filing {
+    title: "Sold out",
+    companies: [Company { id: "b", name: "B", total_votes: 100, holdings: [] }],
+    sales_returns: [SalesReturn { seller: "b", market: "cement", total: 0, sales: [] }],
+  })
+
+  expect register.entries == 3
+}

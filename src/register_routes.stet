@@ -11,18 +11,22 @@ import ./register { Register }
 import ./sales { MarketId }
 import ./state { database }
 
+// Limits for the routes whose work grows with the register. test/largest.py tries them.
+pub const heavy_work = http.Options { cpu: 10s, memory: 1 << 30 }
+
 pub fn add_routes(edit router: http.Router<Text>) {
-  router.read("GET /companies/:id", show_company)
-  router.read("GET /groups", list_groups)
-  router.read("GET /markets", list_markets)
-  router.read("GET /markets/:id", show_market)
+  router.with(heavy_work, group => {
+    group.read("GET /companies/:id", show_company)
+    group.read("GET /groups", list_groups)
+    group.read("GET /markets", list_markets)
+    group.read("GET /markets/:id", show_market)
+  })
 }
 
-pub data AsOf { version: Size? = none }
-pub AsOf is http.Query
+data AsOf is http.Query { version: Size? = none }
 
 // The version that was asked for, or else the latest.
-pub fn AsOf.version_in(self, register: Register) -> Int {
+fn AsOf.version_in(self, register: Register) -> Int {
   version = @version else return register.version
   if version > register.version { fail error.not_found("The register has no such version.") }
   version

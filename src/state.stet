@@ -7,10 +7,23 @@ import ./docket { Docket, Signature }
 import ./filing { Filing }
 import ./register { Register }
 
+// A preview works on the whole register, within one request's time and memory.
+const max_entries = 200_000
+const max_staged_per_member = 100
+
+// Only filings that are still staged are in this index.
+pub data DocketIndexes { staged_by: store.Index<Text> }
+
+pub DocketIndexes is store.Indexes<Text, Docket> {
+  fn add_keys(edit self, _id: Text, docket: Docket) {
+    if docket.status() is :staged { @staged_by.add(docket.staged.member) }
+  }
+}
+
 // A filing and its docket have the same id. They're apart because a filing may be large.
 pub type State {
   pub filings: store.Table<Text, Filing> = store.Table(),
-  pub dockets: store.Table<Text, Docket> = store.Table(),
+  pub dockets: store.Table<Text, Docket, store.InMemory, DocketIndexes> = store.Table(),
   pub register: Register = Register(),
 }
 
@@ -61,5 +74,16 @@ pub State is saved_state.Stored {
       version => { version is none or version == before.register.version },
     )
     tx.guard_rule("a filing is committed on the version that was reviewed", as_reviewed)
+
+    tx.guard_rule(
+      "the register stays within its quota",
+      register.entries <= max_entries,
+      message: "The register would have too many companies, holdings and sales.",
+    )
+    tx.guard_rule(
+      "a member stays within their quota",
+      dockets.count_by(it => it.staged_by, tx.user_id) <= max_staged_per_member,
+      message: "You have too many staged filings. Withdraw some, or have them reviewed.",
+    )
   }
 }

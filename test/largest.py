@@ -1,0 +1,133 @@
+#!/usr/bin/env python3
+"""Fills the built server's register to its quota in the costliest shapes, and reads it back."""
+import json
+import os
+import subprocess
+import time
+import urllib.error
+import urllib.request
+
+MAX_BODY = 4 << 20
+MAX_ROWS = 10_000
+MAX_AMOUNT = 10**13
+MAX_VOTES = 10**15
+LOGIN = {"name": "root", "password": "a long password"}
+
+
+class Server:
+    def __init__(self, folder):
+        self.folder, self.version, self.headers = folder, 0, {"content-type": "application/json"}
+
+    def start(self):
+        settings = {"DATA": self.folder, "ADMIN_NAME": "root", "ADMIN_PASSWORD": LOGIN["password"]}
+        self.process = subprocess.Popen(
+            [os.environ["PROGRAM"]], env=os.environ | settings, stdout=subprocess.PIPE
+        )
+        assert self.process.stdout.readline(), "the server didn't start"
+        self.headers["authorization"] = "Bearer " + self.call("/login", LOGIN)["token"]
+
+    def kill(self):
+        self.process.kill()
+        self.process.wait()
+
+    def call(self, path, body=None, status=200):
+        data = None if body is None else json.dumps(body).encode()
+        started = time.monotonic()
+        try:
+            reply = urllib.request.urlopen(
+                urllib.request.Request(os.environ["URL"] + path, data, self.headers), timeout=60
+            )
+        except urllib.error.HTTPError as refusal:
+            reply = refusal
+        text = reply.read()
+        print(f"{self.folder} {path}: {len(text)} bytes in {time.monotonic() - started:.2f} s")
+        assert reply.status == status, (path, reply.status, text[:300])
+        return json.loads(text)
+
+    def stage(self, **rows):
+        return "/filings/" + self.call("/filings", {"title": "Large", **rows}, 201)["id"]
+
+    def decide(self, path, status=200):
+        self.call(path, {"reviewed_version": self.version}, status)
+
+    def load(self, kind, rows):
+        """Commits the rows in filings that are as large as the limits allow."""
+        longest = max(len(json.dumps(row)) + 2 for row in rows)
+        step = min(MAX_ROWS, (MAX_BODY - 100) // longest)
+        for at in range(0, len(rows), step):
+            self.decide(self.stage(**{kind: rows[at : at + step]}) + "/commit")
+            self.version += 1
+
+
+def long_id(number):
+    return f"{number:064}"
+
+
+def company(number, holders):
+    holdings = [{"holder": long_id(it), "votes": MAX_VOTES // len(holders)} for it in holders]
+    return {"id": long_id(number), "name": "n" * 400, "total_votes": MAX_VOTES, "holdings": holdings}
+
+
+def sales_return(seller, market):
+    sales = [{"amount": MAX_AMOUNT}]
+    return {"seller": long_id(seller), "market": market, "total": MAX_AMOUNT, "sales": sales}
+
+
+def ring(server):
+    """One circle of control, which a filing cuts into a chain with the last id at its top."""
+    count = 100_000
+    top = count - 1
+    server.load("companies", [company(top, [])] + [company(n, [n + 1]) for n in range(top)][::-1])
+    server.load("companies", [company(top, [0])])
+    server.decide(server.stage(companies=[company(count, [])]) + "/commit", status=409)
+
+    path = server.stage(companies=[company(top, [])])
+    preview = server.call(path + "/preview")
+    assert len(preview["regrouped"]) == count
+    assert {(it["before"], it["after"]) for it in preview["regrouped"]} == {(long_id(0), long_id(top))}
+    server.decide(path + "/scenario")
+
+    server.kill()
+    server.start()
+    assert server.call(path + "/scenario") == preview
+    assert len(server.call("/companies/" + long_id(5))["controls"]) == count - 1
+    assert [len(group["members"]) for group in server.call("/groups")["groups"]] == [count]
+
+
+def crowd(server):
+    """One market of equal sellers, a tenth of which are bought by another."""
+    count = 66_660
+    server.load("companies", [company(n, []) for n in range(count)])
+    server.load("sales_returns", [sales_return(n, "cement") for n in range(count)])
+    assert server.call("/markets")["markets"][0]["outside_sales"] == count * MAX_AMOUNT
+    assert len(server.call("/markets/cement")["figures"]["shares"]) == count
+
+    bought = [company(n, [0]) | {"name": "Bought"} for n in range(1, count // 10)]
+    path = server.stage(companies=bought)
+    assert server.call(path + "/contents")["companies"] == bought
+    after = server.call(path + "/preview")["markets"][0]["after"]
+    assert (after["shares"][0]["percent"], after["hhi"]) == (10, 100.14)
+
+
+def fan(server):
+    """Companies that are held in tiny parts by one parent's subsidiaries, each with a market."""
+    subsidiaries = range(1, 33_000)
+    server.load("companies", [company(0, [])] + [company(n, [0]) for n in subsidiaries])
+    server.load("sales_returns", [sales_return(n, long_id(n)) for n in subsidiaries])
+    server.load("companies", [company(n, subsidiaries) for n in (40_000, 40_001)])
+    assert server.call("/companies/" + long_id(40_000))["group"] == long_id(0)
+    assert len(server.call("/markets")["markets"]) == len(subsidiaries)
+
+    strangers = [{"buyer": "x", "amount": 0}] * 140_000
+    filed = sales_return(0, "cement") | {"total": 0, "sales": strangers}
+    refusal = server.call("/filings", {"title": "Strangers", "sales_returns": [filed]}, 422)
+    assert len(refusal["problems"]) == len(strangers)
+
+
+for shape in (ring, crowd, fan):
+    server = Server(shape.__name__)
+    try:
+        server.start()
+        shape(server)
+    finally:
+        server.kill()
