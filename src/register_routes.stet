@@ -12,7 +12,7 @@ import ./sales { MarketId }
 import ./state { database }
 
 // Limits for the routes whose work grows with the register. test/largest.py tries them.
-pub const heavy_work = http.Options { cpu: 10s, memory: 1 << 30 }
+pub const heavy_work = http.Options { cpu: 30s, memory: 1 << 30 }
 
 pub fn add_routes(edit router: http.Router<Text>) {
   router.with(heavy_work, group => {
