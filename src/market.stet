@@ -26,17 +26,18 @@ pub fn measure(sales_returns: [SalesReturn], groups: Groups) -> Figures {
   claim result.shares.sum(share => share.sales) == result.outside_sales
   claim result.outside_sales + result.internal_sales == sales_returns.sum(filed => filed.total)
 
+  // Each group is credited with exactly what it sold outside itself, all in one share.
   claim every share in result.shares {
     share.sales == sold_outside(sales_returns, groups, share.group)
   }
 
+  claim every group: CompanyId {
+    credited(result.shares, group) == sold_outside(sales_returns, groups, group)
+  }
+
   Tally { by_group, internal_sales } = tally(sales_returns, groups)
   outside_sales = by_group.values().sum()
-  var shares = by_group.map((group, sales) => {
-    Share { group, sales, percent: scaled(sales, outside_sales, 100) }
-  })
-
-  shares.sort_by(share => (-share.sales, share.group[..]))
+  shares = ranked_shares(by_group, outside_sales)
   if shares.is_empty() {
     return Figures { outside_sales, internal_sales, hhi: none, cr4: none, shares }
   }
@@ -47,6 +48,28 @@ pub fn measure(sales_returns: [SalesReturn], groups: Groups) -> Figures {
   hhi = scaled(squares, i128(outside_sales) * outside_sales, 10_000)
   cr4 = scaled(shares.first_items(4).sum(share => share.sales), outside_sales, 100)
   Figures { outside_sales, internal_sales, hhi, cr4, shares }
+}
+
+spec fn credited(shares: [Share], group: CompanyId) -> Int {
+  shares.sum(share => if share.group == group { share.sales } else { 0 })
+}
+
+fn ranked_shares(by_group: Map<CompanyId, Int>, whole: Int) -> List<Share> {
+  claim every group: CompanyId { credited(result, group) == (by_group.get(group) else 0) }
+  claim every share in result { by_group.get(share.group) == share.sales }
+  claim result.sum(share => share.sales) == by_group.values().sum()
+
+  var shares = List<Share>()
+  for group, sales in by_group {
+    invariant every other: CompanyId {
+      credited(shares, other) == if _rest.has(other) { 0 } else { by_group.get(other) else 0 }
+    }
+
+    shares.push(Share { group, sales, percent: scaled(sales, whole, 100) })
+  }
+
+  shares.sort_by(share => (-share.sales, share.group[..]))
+  shares
 }
 
 // Returns `part / whole` of `full_scale`, to the nearest hundredth.
