@@ -16,3 +16,17 @@ SPEC.md is silent on these. Each says what the service does for now.
 5. Only a senior analyst's commit changes the register. Staging, previewing and keeping a scenario never do.
 6. What's committed is what was reviewed: the whole filing, once, on the version of the register that the preview used.
 7. What has been committed is never lost or rewritten.
+
+## Other rules
+- A filing replaces companies and returns as they stand when it's committed, even if a later upload has changed them since it was staged.
+- No company or market leaves the register. To clear a company's holders or a seller's sales, file an empty list.
+- Votes that no holding accounts for belong to small shareholders, who control nothing.
+- Nobody is found to control itself, even in a circle, and a company's sales to itself are within its group.
+- A finding lists the holdings of those found so far, so it may leave out a group's holdings that the majority didn't need.
+- A preview calls a company regrouped if it's new or its group's head changes, and not if it moves within its group.
+- Figures are worked out from exact sales and rounded half up to two places, so percentages may not add up to 100. `hhi_change` is the difference of the two rounded figures.
+- A group with no outside sales has no share, and a market with none has a null `hhi` and `cr4`.
+- Every member may read every filing. A removed member's filings stay, with their name. An admin can't demote or remove an admin.
+- Ids have 1 to 64 of a-z, 0-9, - and _. Names and titles have up to 400 bytes, votes go from 1 to 10^15, and amounts and totals from 0 to 10^13.
+- A filing has at most 4 MiB, and 10,000 companies and returns together. A member has at most 100 staged filings.
+- The register's latest version has at most 200,000 companies, holdings, returns and sales together. A commit past that gets 409.

@@ -1,3 +1,79 @@
 # Ownership filings and market shares
 
 An HTTP service that stages company ownership filings, works out who controls whom, and previews how a market's concentration would change.
+
+Analysts upload *filings*. A senior analyst reviews a filing's preview, and then commits it to the *register* or keeps it as a *scenario*. Each commit makes a new version of the register.
+
+## Running it
+
+    stet build
+    ADMIN_NAME=root ADMIN_PASSWORD='a long password' tmp/main
+
+It listens on `HOST` (127.0.0.1) and `PORT` (8080), and keeps its data in the folder `DATA` (data). In another shell, stage a filing, preview it and commit it:
+
+```sh
+field() { python3 -c "import json, sys; print(json.load(sys.stdin)['$1'])"; }
+token=$(curl -s 127.0.0.1:8080/login --json '{"name": "root", "password": "a long password"}' | field token)
+api() { curl -s -H "Authorization: Bearer $token" "127.0.0.1:8080$@"; echo; }
+
+id=$(api /filings --json '{
+  "title": "Cement makers",
+  "companies": [
+    {"id": "alder", "name": "Alder", "total_votes": 100, "holdings": []},
+    {"id": "birch", "name": "Birch", "total_votes": 100, "holdings": [{"holder": "alder", "votes": 51}]},
+    {"id": "cedar", "name": "Cedar", "total_votes": 100, "holdings": [{"holder": "birch", "votes": 50}]}
+  ],
+  "sales_returns": [
+    {"seller": "birch", "market": "cement", "total": 900,
+     "sales": [{"amount": 700}, {"buyer": "alder", "amount": 200}]},
+    {"seller": "cedar", "market": "cement", "total": 300, "sales": [{"amount": 300}]}
+  ]}' | field id)
+
+api /filings/$id/preview
+api /filings/$id/commit --json '{"reviewed_version": 0}'
+api /markets/cement
+```
+
+Alder controls Birch but not Cedar, and Birch's sales to Alder are excluded. So the shares are 70% and 30%, and the HHI is 5,800.
+
+## Routes
+
+| Route | Who | What it does |
+|-|-|-|
+| `POST /filings` | analyst | Checks and stages a filing |
+| `GET /filings` | analyst | Lists filings, newest first. It takes `status` (`staged`, `scenario` or `committed`), `limit`, and `from`, which is the last page's `next` |
+| `GET /filings/:id` | analyst | Its status, and who did what with it |
+| `GET /filings/:id/contents` | analyst | What was uploaded |
+| `GET /filings/:id/preview` | analyst | The regrouped companies, the evidence for their old and new groups, the changed markets, and the `version` that it compares with |
+| `POST /filings/:id/commit` | senior | Commits it. Send the preview's version as `reviewed_version`. If the register has changed since, it's refused with 409 `stale_review` |
+| `POST /filings/:id/scenario` | senior | Keeps it as a scenario, with the same body. It can still be committed later |
+| `GET /filings/:id/scenario` | analyst | The preview as it was when the scenario was kept |
+| `DELETE /filings/:id` | senior, or its author while it's staged | Withdraws a filing that hasn't been committed |
+| `GET /companies/:id` | analyst | Its holders, its group, and each company that it controls, with the holdings that establish that |
+| `GET /groups` | analyst | Every group and its members |
+| `GET /markets`, `GET /markets/:id` | analyst | `hhi` (the sum of the squared percentages), `cr4` (the four largest groups' share), and for one market each group's share |
+| `POST /members` | admin | Adds a member, from a `name`, a `password` and a `role` |
+| `GET /members`, `PUT /members/:id/role`, `DELETE /members/:id` | admin | Lists members, sets a `role`, removes a member |
+| `POST /logout`, `PUT /me/password` | analyst | Ends the session, or takes an `old_password` and a `new_password` |
+| `POST /login`, `GET /healthz` | anyone | Gives a token, or says that the service is up |
+
+The roles are `analyst`, `senior` and `admin`, and each includes those before it. Add `?version=N` to read companies, groups or markets as they were.
+
+A company in a filing replaces that company's whole list of holders, and a sales return replaces the one for its seller and market. A sale with no `buyer` went to customers outside the register. A wrong total or a value out of range gets 400 with its field. Repeats and unknown companies get 422, with a list of them all.
+
+## What's proved, and what's tested
+
+Proved, for every call that returns:
+- Each finding in a trace of control lists real holdings that add up to more than half of the votes. They're held by the controller or by companies earlier in the trace, so neither an exact half nor circular reasoning gives control.
+- A trace misses nothing: the controller and the companies found hold no more than half of any other company.
+- Given the groups and a market's returns, each group is credited with exactly what it sold outside itself. Those sales and the excluded ones add up to the returns' totals.
+
+Checked at run time:
+- On every company and return: holdings don't exceed the total votes, and sales add up to their total.
+- On every change to the data: only a senior analyst commits or keeps a scenario, a commit is made once and on the version that was reviewed, and no filing or earlier version is rewritten.
+
+Only tested:
+- Sorting companies into groups, against a slow model on generated tangles of holdings.
+- Percentages, HHI and CR4, and which returns and companies belong to a version.
+- That a commit makes just the changes that its preview showed.
+- The routes and roles, races between decisions, crashes and disk faults during a commit, and a full register.
