@@ -105,6 +105,12 @@ pub fn Ownership.controlled_by(self, controller: CompanyId) -> List<Finding> {
       or 2 * votes_of_all(bloc(controller, result), company.holdings) <= company.total_votes
   }
 
+  // No company is listed twice, and the controller isn't listed at all.
+  claim every at, finding in result {
+    finding.company != controller
+      and every earlier in result[..at] { earlier.company != finding.company }
+  }
+
   var found = Found { queue: [controller], members: Set.of([controller]) }
   var pooled = Stakes(), next = 0
   while next < found.queue.size {
