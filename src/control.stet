@@ -1,8 +1,38 @@
 // Traces which companies one company controls.
+part proofs/control
+
 import json { Json }
 import ./company { Company, CompanyId, Holding, Votes }
 
 pub type Companies = Map<CompanyId, Company>
+
+// SPEC.md's definition: "A company controls another when it and the companies it already controls
+// hold most of the votes."
+pub spec fn controls(companies: Companies, controller: CompanyId, id: CompanyId) -> Bool {
+  controller != id and is_or_controls(companies, controller, id)
+}
+
+pub spec fn is_or_controls(companies: Companies, top: CompanyId, id: CompanyId) -> Bool {
+  opaque
+
+  any steps: Steps { reaches(companies, top, id, steps.count) }
+}
+
+spec data Steps { count: Int }
+
+// A step only counts the votes of companies that earlier steps reached, which is the "already".
+spec fn reaches(companies: Companies, top: CompanyId, id: CompanyId, steps: Int) -> Bool {
+  decreases steps
+
+  if id == top { return true }
+  if steps <= 0 { return false }
+  company = companies.get(id) else return false
+  held = company.holdings.sum(holding => {
+    if reaches(companies, top, holding.holder, steps - 1) { holding.votes } else { 0 }
+  })
+
+  2 * held > company.total_votes
+}
 
 // One company that's controlled, with the holdings in it that establish that.
 pub data Finding is Json {
@@ -58,6 +88,12 @@ spec fn is_established(companies: Companies, controller: CompanyId, findings: [F
   }
 }
 
+spec fn is_closed(companies: Companies, holders: [CompanyId]) -> Bool {
+  every id, company in companies {
+    holders.has(id) or 2 * votes_of_all(holders, company.holdings) <= company.total_votes
+  }
+}
+
 pub fn Ownership.new(take companies: Companies) -> Ownership {
   claim identical(result.companies, old companies)
 
@@ -96,14 +132,15 @@ fn add_stakes(edit portfolios: Portfolios, id: CompanyId, company: Company) {
 
 // Returns the companies that `controller` controls.
 pub fn Ownership.controlled_by(self, controller: CompanyId) -> List<Finding> {
+  claim every id: CompanyId {
+    result.any(finding => finding.company == id) == controls(@companies, controller, id)
+  }
+
   // Each finding rests only on those before it, so a circle can't be its own evidence.
   claim is_established(@companies, controller, result)
 
   // Nothing is missed: together they hold no more than half of any other company.
-  claim every id, company in @companies {
-    bloc(controller, result).has(id)
-      or 2 * votes_of_all(bloc(controller, result), company.holdings) <= company.total_votes
-  }
+  claim is_closed(@companies, bloc(controller, result))
 
   // No company is listed twice, and the controller isn't listed at all.
   claim every at, finding in result {
@@ -154,6 +191,7 @@ pub fn Ownership.controlled_by(self, controller: CompanyId) -> List<Finding> {
   }
 
   prove found.queue[..next] == found.queue
+  proof trace_is_exact(@companies, controller, found.findings)
   found.findings
 }
 
@@ -191,17 +229,4 @@ fn Found.add(edit self, id: CompanyId, companies: Companies) {
   @findings.push(finding)
   @members.add(id)
   @queue.push(id)
-}
-
-proof fn one_more_holder(holders: [CompanyId], holder: CompanyId, holdings: [Holding]) {
-  require not holders.has(holder)
-
-  claim votes_of_all(holders + [holder], holdings)
-    == votes_of_all(holders, holdings) + votes_of(holder, holdings)
-}
-
-proof fn more_holders(few: [CompanyId], many: [CompanyId], holdings: [Holding]) {
-  require every holder in few { many.has(holder) }
-
-  claim votes_of_all(few, holdings) <= votes_of_all(many, holdings)
 }
