@@ -1,13 +1,37 @@
 // Sorts companies into groups. A group is named after its head, the company that controls all the
 // others. If several do, because they control each other, the head is the one with the first id.
+part proofs/groups
+
 import random
 import ./company { Company, CompanyId }
-import ./control { Ownership }
+import ./control { Companies, Ownership, controls, is_or_controls }
 
 // A company that stands alone has no entry.
 pub type Groups { heads: Map<CompanyId, CompanyId> }
 
+pub spec fn Groups.follow_control(self, companies: Companies) -> Bool {
+  @keep_control_together(companies) and @are_led_by_heads(companies)
+}
+
+// A company is in the same group as each company that it controls.
+pub spec fn Groups.keep_control_together(self, companies: Companies) -> Bool {
+  every controller: CompanyId, id: CompanyId {
+    if companies.has(controller) and controls(companies, controller, id) {
+      @head_of(controller) == @head_of(id)
+    }
+  }
+}
+
+// A group's head is a company, and controls all of its other members.
+pub spec fn Groups.are_led_by_heads(self, companies: Companies) -> Bool {
+  every id: CompanyId {
+    @head_of(id) == id or (companies.has(@head_of(id)) and controls(companies, @head_of(id), id))
+  }
+}
+
 pub fn Groups.new(ownership: Ownership) -> Groups {
+  claim result.follow_control(ownership.companies)
+
   // The order doesn't affect the answer. Going up a long chain from its bottom would trace each
   // company once for every one above it, and a shuffle makes that about log n times.
   var candidates = ownership.companies.keys(), rng = random.new(0)
@@ -21,26 +45,59 @@ pub fn Groups.new(ownership: Ownership) -> Groups {
 // Two majorities of one company's votes have a holder in common. So if two traces reach the same
 // company, one contains the other, and a company's group is the largest trace that reaches it.
 fn under_any_head(ownership: Ownership, candidates: [CompanyId]) -> Groups {
+  proved require every id: CompanyId { candidates.has(id) == ownership.companies.has(id) }
+
+  claim result.follow_control(ownership.companies)
+
   var heads = Map<CompanyId, CompanyId>()
-  for candidate in candidates {
+  for done, candidate in candidates {
+    invariant has_whole_traces(heads, ownership.companies)
+    invariant every tried in candidates[..done] { is_placed(heads, ownership.companies, tried) }
+
     if heads.has(candidate) { continue }
-    findings = ownership.controlled_by(candidate)
-    for finding in findings { heads[finding.company] = candidate }
-    if not findings.is_empty() { heads[candidate] = candidate }
+    spec earlier = heads
+    put_under(edit heads, ownership, candidate)
+    proof larger_trace_takes_over(earlier, heads, ownership.companies, candidate)
   }
 
+  proof whole_traces_follow_control(Groups { heads }, ownership.companies)
   Groups { heads }
+}
+
+fn put_under(edit heads: Map<CompanyId, CompanyId>, ownership: Ownership, head: CompanyId) {
+  claim is_put_under(old heads, heads, ownership.companies, head)
+
+  findings = ownership.controlled_by(head)
+  for at, finding in findings {
+    invariant every id: CompanyId {
+      heads.get(id)
+        == if findings[..at].any(it => it.company == id) { some(head) } else { (old heads).get(id) }
+    }
+
+    heads[finding.company] = head
+  }
+
+  if not findings.is_empty() { heads[head] = head }
 }
 
 // Gives each group the first id among those that control its head.
 fn Groups.rename_circles(edit self, ownership: Ownership, candidates: [CompanyId]) {
+  proved require every id: CompanyId { candidates.has(id) == ownership.companies.has(id) }
+  proved require @follow_control(ownership.companies)
+
+  claim @follow_control(ownership.companies)
+
   var names = Map<CompanyId, CompanyId>()
   for id, head in @heads {
+    invariant every named, name in names { name == named }
+
     if id == head and @is_held_from_within(ownership.companies[head]) { names[head] = head }
   }
 
   var below_circles = Set<CompanyId>()
   for candidate in candidates {
+    invariant are_names(names, ownership.companies)
+
     head = @head_of(candidate)
     edit name = names.get(head) else continue
     if name <= candidate or below_circles.has(candidate) { continue }
@@ -51,6 +108,8 @@ fn Groups.rename_circles(edit self, ownership: Ownership, candidates: [CompanyId
   for _, edit head in @heads {
     if names.get(head) is some(name) { head = name }
   }
+
+  proof renaming_follows_control(old self, self, names, ownership.companies)
 }
 
 // Only such a head can be controlled by another company in its group.
