@@ -29,8 +29,15 @@ pub spec fn Groups.are_led_by_heads(self, companies: Companies) -> Bool {
   }
 }
 
+// Of several companies that control each other, the head has the first id.
+spec fn Groups.have_first_ids(self, companies: Companies) -> Bool {
+  every id, _ in companies {
+    if controls(companies, id, @head_of(id)) { @head_of(id) < id }
+  }
+}
+
 pub fn Groups.new(ownership: Ownership) -> Groups {
-  claim result.follow_control(ownership.companies)
+  claim result.follow_control(ownership.companies) and result.have_first_ids(ownership.companies)
 
   // The order doesn't affect the answer. Going up a long chain from its bottom would trace each
   // company once for every one above it, and a shuffle makes that about log n times.
@@ -47,7 +54,7 @@ pub fn Groups.new(ownership: Ownership) -> Groups {
 fn under_any_head(ownership: Ownership, candidates: [CompanyId]) -> Groups {
   proved require every id: CompanyId { candidates.has(id) == ownership.companies.has(id) }
 
-  claim result.follow_control(ownership.companies)
+  claim result.follow_control(ownership.companies) and result.list_their_heads()
 
   var heads = Map<CompanyId, CompanyId>()
   for done, candidate in candidates {
@@ -83,25 +90,46 @@ fn put_under(edit heads: Map<CompanyId, CompanyId>, ownership: Ownership, head: 
 // Gives each group the first id among those that control its head.
 fn Groups.rename_circles(edit self, ownership: Ownership, candidates: [CompanyId]) {
   proved require every id: CompanyId { candidates.has(id) == ownership.companies.has(id) }
-  proved require @follow_control(ownership.companies)
+  proved require @follow_control(ownership.companies) and @list_their_heads()
 
-  claim @follow_control(ownership.companies)
+  claim @follow_control(ownership.companies) and @have_first_ids(ownership.companies)
 
   var names = Map<CompanyId, CompanyId>()
   for id, head in @heads {
     invariant every named, name in names { name == named }
+    invariant every other, top in @heads {
+      if other == top and not _rest.has(other) and is_in_circle(ownership.companies, other) {
+        names.has(other)
+      }
+    }
 
-    if id == head and @is_held_from_within(ownership.companies[head]) { names[head] = head }
+    if id == head and @is_held_from_within(head, ownership.companies) { names[head] = head }
   }
 
   var below_circles = Set<CompanyId>()
-  for candidate in candidates {
+  for done, candidate in candidates {
     invariant are_names(names, ownership.companies)
+    invariant every other, top in @heads {
+      if other == top and is_in_circle(ownership.companies, other) { names.has(other) }
+    }
+
+    invariant every id in below_circles {
+      not is_or_controls(ownership.companies, id, @head_of(id))
+    }
+
+    invariant every tried in candidates[..done] {
+      is_outranked(self, names, ownership.companies, tried)
+    }
 
     head = @head_of(candidate)
     edit name = names.get(head) else continue
     if name <= candidate or below_circles.has(candidate) { continue }
     controlled = ownership.controlled_by(candidate).map(finding => finding.company)
+    prove every id: CompanyId {
+      controlled.has(id) == controls(ownership.companies, candidate, id)
+    }
+
+    proof below_is_not_in_circle(self, ownership.companies, candidate)
     if controlled.has(head) { name = candidate } else { below_circles.extend(controlled) }
   }
 
@@ -110,12 +138,19 @@ fn Groups.rename_circles(edit self, ownership: Ownership, candidates: [CompanyId
   }
 
   proof renaming_follows_control(old self, self, names, ownership.companies)
+  proof renaming_gives_first_ids(old self, self, names, ownership.companies)
 }
 
 // Only such a head can be controlled by another company in its group.
-fn Groups.is_held_from_within(self, head: Company) -> Bool {
-  within = head.holdings.filter(holding => @head_of(holding.holder) == head.id)
-  2 * within.sum(holding => holding.votes) > head.total_votes
+fn Groups.is_held_from_within(self, head: CompanyId, companies: Companies) -> Bool {
+  proved require @follow_control(companies) and @head_of(head) == head
+
+  claim result or not is_in_circle(companies, head)
+
+  company = companies[head]
+  within = company.holdings.filter(holding => @head_of(holding.holder) == head)
+  proof circle_is_held_from_within(self, companies, head)
+  2 * within.sum(holding => holding.votes) > company.total_votes
 }
 
 pub fn Groups.head_of(self, id: CompanyId) -> CompanyId { @heads.get(id) else id }

@@ -40,7 +40,7 @@ spec fn is_put_under(
 
 spec fn are_names(names: Map<CompanyId, CompanyId>, companies: Companies) -> Bool {
   every head, name in names {
-    name == head or (companies.has(name) and controls(companies, name, head))
+    name == head or (name < head and companies.has(name) and controls(companies, name, head))
   }
 }
 
@@ -110,5 +110,91 @@ proof fn renaming_follows_control(
     control.is_itself(companies, id)
     control.is_itself(companies, before.head_of(id))
     control.control_passes_down(companies, after.head_of(id), before.head_of(id), id)
+  }
+}
+
+spec fn is_in_circle(companies: Companies, head: CompanyId) -> Bool {
+  any id, _ in companies { controls(companies, id, head) }
+}
+
+spec fn Groups.list_their_heads(self) -> Bool {
+  every _, head in @heads { @heads.get(head) == head }
+}
+
+spec fn Groups.hold_most_of(self, companies: Companies, head: CompanyId) -> Bool {
+  companies.get(head) is some(company)
+    and 2 * company.holdings.sum(holding => if @head_of(holding.holder) == head {
+      holding.votes
+    } else {
+      0
+    }) > company.total_votes
+}
+
+spec fn is_outranked(
+  groups: Groups,
+  names: Map<CompanyId, CompanyId>,
+  companies: Companies,
+  id: CompanyId,
+) -> Bool {
+  if is_or_controls(companies, id, groups.head_of(id))
+      and names.get(groups.head_of(id)) is some(name) {
+    name <= id
+  } else {
+    true
+  }
+}
+
+proof fn circle_is_held_from_within(groups: Groups, companies: Companies, head: CompanyId) {
+  require groups.follow_control(companies), groups.head_of(head) == head
+
+  claim if is_in_circle(companies, head) { groups.hold_most_of(companies, head) }
+
+  prove every id, _ in companies {
+    if controls(companies, id, head) { groups.hold_most_of(companies, head) }
+  } by {
+    control.control_takes_a_majority(companies, id, head)
+    prove every holding in companies[head].holdings {
+      if is_or_controls(companies, id, holding.holder) { groups.head_of(holding.holder) == head }
+    }
+  }
+}
+
+proof fn below_is_not_in_circle(groups: Groups, companies: Companies, top: CompanyId) {
+  require groups.follow_control(companies), companies.has(top)
+
+  claim every id: CompanyId {
+    if controls(companies, top, id) and is_or_controls(companies, id, groups.head_of(id)) {
+      is_or_controls(companies, top, groups.head_of(top))
+    }
+  } by {
+    control.control_passes_down(companies, top, id, groups.head_of(id))
+  }
+}
+
+proof fn renaming_gives_first_ids(
+  before: Groups,
+  after: Groups,
+  names: Map<CompanyId, CompanyId>,
+  companies: Companies,
+) {
+  require before.follow_control(companies), before.list_their_heads()
+  require are_names(names, companies), is_renamed(before, after, names)
+  require every id, head in before.heads {
+    if id == head and is_in_circle(companies, id) { names.has(id) }
+  }
+
+  require every id, _ in companies { is_outranked(before, names, companies, id) }
+
+  claim after.have_first_ids(companies)
+
+  prove every id, _ in companies {
+    if controls(companies, id, after.head_of(id)) { after.head_of(id) < id }
+  } by {
+    head = before.head_of(id)
+    control.is_itself(companies, head)
+    control.control_passes_down(companies, id, after.head_of(id), head)
+    prove before.heads.get(id) == head and before.heads.get(head) == head
+    prove id == head or is_in_circle(companies, head)
+    prove names.has(head)
   }
 }
