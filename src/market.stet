@@ -35,6 +35,36 @@ pub fn measure(sales_returns: [SalesReturn], groups: Groups) -> Figures {
     credited(result.shares, group) == sold_outside(sales_returns, groups, group)
   }
 
+  // A group has one share if it has outside sales, and the largest comes first.
+  claim every share in result.shares { share.sales > 0 }
+  claim is_ranked(result.shares)
+
+  claim every share in result.shares {
+    is_rounded(share.percent, 100 * share.sales, result.outside_sales)
+  }
+
+  claim (result.hhi is none) == (result.outside_sales == 0)
+    and (result.cr4 is none) == (result.outside_sales == 0)
+  claim if result.hhi is some(hhi) {
+    is_rounded(
+      hhi,
+      10_000 * result.shares.sum(share => share.sales * share.sales),
+      result.outside_sales * result.outside_sales,
+    )
+  }
+
+  claim if result.cr4 is some(cr4) {
+    is_rounded(
+      cr4,
+      100 * result.shares[..min(4, result.shares.size)].sum(share => share.sales),
+      result.outside_sales,
+    )
+  }
+
+  // No figure is more than a monopoly's.
+  claim every share in result.shares { 0 <= share.percent <= 100 }
+  claim 0 <= (result.cr4 else 0) <= 100 and 0 <= (result.hhi else 0) <= 10_000
+
   Tally { by_group, internal_sales } = tally(sales_returns, groups)
   outside_sales = by_group.values().sum()
   shares = ranked_shares(by_group, outside_sales)
@@ -45,9 +75,23 @@ pub fn measure(sales_returns: [SalesReturn], groups: Groups) -> Figures {
   var squares: i128 = 0
   for share in shares { squares += i128(share.sales) * share.sales }
 
+  proof squares_are_bounded(shares)
   hhi = scaled(squares, i128(outside_sales) * outside_sales, 10_000)
   cr4 = scaled(shares.first_items(4).sum(share => share.sales), outside_sales, 100)
   Figures { outside_sales, internal_sales, hhi, cr4, shares }
+}
+
+// `figure` is `numerator / denominator` to the nearest hundredth, with a half rounded up.
+spec fn is_rounded(figure: Figure, numerator: Int, denominator: Int) -> Bool {
+  (2 * figure.units - 1) * denominator <= 200 * numerator < (2 * figure.units + 1) * denominator
+}
+
+spec fn is_ranked(shares: [Share]) -> Bool {
+  every at, later in shares {
+    every earlier in shares[..at] {
+      earlier.sales > later.sales or (earlier.sales == later.sales and earlier.group < later.group)
+    }
+  }
 }
 
 spec fn credited(shares: [Share], group: CompanyId) -> Int {
@@ -55,12 +99,22 @@ spec fn credited(shares: [Share], group: CompanyId) -> Int {
 }
 
 fn ranked_shares(by_group: Map<CompanyId, Int>, whole: Int) -> List<Share> {
+  proved require whole == by_group.values().sum() and every _, sales in by_group { sales > 0 }
+
+  claim is_ranked(result)
+  claim every share in result { 0 <= share.percent <= 100 }
+  claim every share in result { is_rounded(share.percent, 100 * share.sales, whole) }
   claim every group: CompanyId { credited(result, group) == (by_group.get(group) else 0) }
   claim every share in result { by_group.get(share.group) == share.sales }
   claim result.sum(share => share.sales) == by_group.values().sum()
 
   var shares = List<Share>()
   for group, sales in by_group {
+    invariant every share in shares {
+      not _rest.has(share.group) and is_rounded(share.percent, 100 * share.sales, whole)
+    }
+
+    invariant shares.all_distinct(share => share.group)
     invariant every other: CompanyId {
       credited(shares, other) == if _rest.has(other) { 0 } else { by_group.get(other) else 0 }
     }
@@ -69,11 +123,27 @@ fn ranked_shares(by_group: Map<CompanyId, Int>, whole: Int) -> List<Share> {
   }
 
   shares.sort_by(share => (-share.sales, share.group[..]))
+  prove shares.all_distinct(share => share.group)
+  prove every i in 0..shares.size {
+    every j in 0..i { shares[j].sales >= shares[i].sales }
+  }
+
+  prove every i in 0..shares.size {
+    every j in 0..i {
+      shares[j].sales > shares[i].sales or shares[j].group <= shares[i].group
+    }
+  }
+
   shares
 }
 
 // Returns `part / whole` of `full_scale`, to the nearest hundredth.
 fn scaled(part: i128, whole: i128, full_scale: Figure) -> Figure {
+  claim if 0 <= part <= whole and full_scale >= 0 { 0 <= result <= full_scale }
+  claim if whole > 0 and part >= 0 and full_scale >= 0 {
+    (2 * result.units - 1) * whole <= 2 * part * full_scale.units < (2 * result.units + 1) * whole
+  }
+
   hundredths = part.mul_div(full_scale.units, whole, :half_up) else panic("a share of no sales")
   Figure.units(Int(hundredths))
 }
@@ -94,6 +164,7 @@ spec fn sold_outside(sales_returns: [SalesReturn], groups: Groups, group: Compan
 data Tally { by_group: Map<CompanyId, Int>, internal_sales: Int }
 
 fn tally(sales_returns: [SalesReturn], groups: Groups) -> Tally {
+  claim every _, sales in result.by_group { sales > 0 }
   claim result.by_group.values().sum() + result.internal_sales
     == sales_returns.sum(filed => filed.total)
   claim every group: CompanyId {
@@ -118,4 +189,12 @@ fn tally(sales_returns: [SalesReturn], groups: Groups) -> Tally {
   }
 
   Tally { by_group, internal_sales }
+}
+
+proof fn squares_are_bounded(shares: [Share]) {
+  require every share in shares { share.sales > 0 }
+
+  claim 0
+    <= shares.sum(share => share.sales * share.sales)
+    <= shares.sum(share => share.sales) * shares.sum(share => share.sales)
 }
