@@ -1,5 +1,6 @@
 import random
-import ./fixtures { companies_with, controlled_in_model, tangled_companies }
+import ./fixtures { companies_with, tangled_companies }
+import ./model { controlled_in_model }
 
 fn controlled(controller: CompanyId, rows: [(CompanyId, Votes, CompanyId)]) -> List<CompanyId> {
   Ownership(companies_with(rows)).controlled_by(controller).map(finding => finding.company)

@@ -1,9 +1,8 @@
-// Companies and sales for the tests, and a slow model of control that's written from SPEC.md's
-// words.
+// Companies and sales for the tests.
 import random
 import ./company { Company, CompanyId, Holding, Votes }
 import ./control { Companies }
-import ./sales { Amount, Sale, SalesReturn }
+import ./sales { Amount, MarketId, Sale, SalesReturn }
 
 // Takes rows of (holder, votes, company held). Every company has 100 votes.
 pub fn companies_with(rows: [(CompanyId, Votes, CompanyId)]) -> Companies {
@@ -24,19 +23,6 @@ pub fn sold(seller: CompanyId, amount: Amount, buyer: CompanyId? = none) -> Sale
   SalesReturn { seller, market: "cement", total: amount, sales: [Sale { buyer, amount }] }
 }
 
-pub fn controlled_in_model(companies: Companies, controller: CompanyId) -> Set<CompanyId> {
-  var controlled = Set<CompanyId>()
-  for _ in 0..companies.size {
-    for id, company in companies {
-      ours = company.holdings.filter(it => it.holder == controller or controlled.has(it.holder))
-      held = ours.sum(holding => holding.votes)
-      if id != controller and held > company.total_votes - held { controlled.add(id) }
-    }
-  }
-
-  controlled
-}
-
 // Up to nine companies with few votes each, so that exact halves and circles are common.
 pub fn tangled_companies(edit rng: random.Rng) -> Companies {
   count = 1 + rng.below(9)
@@ -55,4 +41,26 @@ pub fn tangled_companies(edit rng: random.Rng) -> Companies {
   }
 
   companies
+}
+
+// Returns from some of the companies. Most amounts are small, so that ties, zeros and figures that
+// end in a half are common, and in some markets they're as large as a return allows.
+pub fn tangled_returns(
+  edit rng: random.Rng,
+  market: MarketId,
+  ids: [CompanyId],
+) -> List<SalesReturn> {
+  largest = [1, 8, 1_000, 3_333_333_333_333][rng.below(4)]
+  var sales_returns = List<SalesReturn>()
+  for seller in ids {
+    if rng.below(4) == 0 { continue }
+    sales = List.filled_by(rng.below(4), _ => {
+      Sale { buyer: ids.get(rng.below(2 * ids.size)), amount: rng.below(largest + 1) }
+    })
+
+    sales_returns.push(SalesReturn { seller, market, total: sales.sum(sale => sale.amount), sales })
+  }
+
+  rng.shuffle(edit sales_returns)
+  sales_returns
 }

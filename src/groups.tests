@@ -1,5 +1,6 @@
 import ./company { Votes }
-import ./fixtures { companies_with, controlled_in_model, tangled_companies }
+import ./fixtures { companies_with, tangled_companies }
+import ./model { controlled_in_model, heads_in_model }
 
 // The heads of a, b, c and d, one letter each.
 fn heads(rows: [(CompanyId, Votes, CompanyId)]) -> Text {
@@ -24,14 +25,12 @@ test "a company's head is the first of its controllers that nobody outranks" {
   for _ in 0..1_000 {
     companies = tangled_companies(edit rng)
     groups = Groups(Ownership(companies))
-    ids = companies.keys()
-    controls = Map.of(ids, id => (id, controlled_in_model(companies, id)))
-    tops = ids.filter(top => ids.all(it => not controls[it].has(top) or controls[top].has(it)))
-    for id in ids {
-      expect tops.filter(top => top == id or controls[top].has(id)).min() == groups.head_of(id)
+    for id, head in heads_in_model(companies) {
+      expect groups.head_of(id) == head
 
       // Nobody is ever counted as a competitor of a company that they control.
-      expect controls[id].all(other => groups.head_of(other) == groups.head_of(id))
+      expect controlled_in_model(companies, id)
+        .all(other => groups.head_of(other) == groups.head_of(id))
     }
   }
 }

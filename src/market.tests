@@ -1,5 +1,7 @@
+import random
 import ./control { Ownership }
-import ./fixtures { companies_with, sold }
+import ./fixtures { companies_with, sold, tangled_companies, tangled_returns }
+import ./model { figures_in_model }
 import ./sales { Amount }
 
 // Takes rows of (seller, amount, buyer). a controls a1 and a2, and has exactly half of b.
@@ -55,4 +57,20 @@ test "the largest amounts don't overflow" {
   most = 10_000_000_000_000
   expect figures([("a", most, none), ("a1", most, none), ("a2", most, none), ("b", most, none)]).hhi
     == 6_250
+}
+
+test "a market's figures are the model's" {
+  var rng = random.new(4), crowded = 0, tied = 0
+  for _ in 0..1_000 {
+    companies = tangled_companies(edit rng)
+    sales_returns = tangled_returns(edit rng, "cement", companies.keys())
+    measured = measure(sales_returns, Groups(Ownership(companies)))
+    expect measured == figures_in_model(companies, sales_returns)
+
+    if measured.shares.size > 4 { crowded += 1 }
+    if Set.of(measured.shares.map(share => share.sales)).size < measured.shares.size { tied += 1 }
+  }
+
+  // Without such markets, this would say nothing about CR4 or the order of ties.
+  expect crowded >= 10 and tied >= 10
 }
