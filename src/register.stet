@@ -58,6 +58,15 @@ pub fn Register.at(self, version: Int) -> Snapshot {
 }
 
 pub fn Snapshot.markets(self, groups: Groups) -> Map<MarketId, Figures> {
+  // No caller can measure these sales with another version's groups.
+  proved require groups.follow_control(@companies)
+
+  // Each market that has a return is measured from all of its returns, and no others.
+  claim every filed in @sales_returns.values() { result.has(filed.market) }
+  claim every market, figures in result {
+    figures == measure(@sales_returns.values().filter(filed => filed.market == market), groups)
+  }
+
   by_market = @sales_returns.values().group_by(filed => filed.market)
   Map.of_pairs(by_market.map((id, sales_returns) => (id, measure(sales_returns, groups))))
 }
