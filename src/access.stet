@@ -12,7 +12,14 @@ pub table Role | rank: Int {
 
 pub Role is Json
 
-pub fn may_decide(tx: Tx) -> Bool { tx.role >= Role.senior.rank }
+pub fn may_decide(tx: Tx) -> Bool {
+  // The routes and the rules both call this, so the rules' proofs wouldn't notice a slip in it.
+  claim every role: Role {
+    if tx.role == role.rank { result == (role is :senior | :admin) }
+  }
+
+  tx.role >= Role.senior.rank
+}
 
 pub fn may_withdraw(tx: Tx, docket: Docket) -> Bool {
   may_decide(tx) or (docket.status() is :staged and docket.staged.member == tx.user_id)

@@ -45,36 +45,47 @@ pub State is saved_state.Stored {
     // A new table won't compile until it's listed here.
     State { filings, dockets, register } = after
 
-    kept_as_sent =
+    as_sent =
       filings.all_changes(before.filings, (id, was, _) => was is none or not dockets.has(id))
-    tx.guard_rule("a filing stays as it was sent until it's withdrawn", kept_as_sent)
+    kept_as_sent = tx.keeps_rule("a filing stays as it was sent until it's withdrawn", as_sent)
+    proved require kept_as_sent
 
     commits_stand = dockets.all_old_rows(before.dockets, docket => docket.committed is none)
-    tx.guard_rule("a commit is final", commits_stand)
-    tx.guard_rule(
-      "the register's history is never rewritten",
-      register.keeps_history_of(before.register),
-    )
+    kept_commits_stand = tx.keeps_rule("a commit is final", commits_stand)
+    proved require kept_commits_stand
+
+    same_history = register.keeps_history_of(before.register)
+    kept_history = tx.keeps_rule("the register's history is never rewritten", same_history)
+    proved require kept_history
 
     new_versions = register.version - before.register.version
     commits =
       dockets.total_change(before.dockets, docket => if docket.committed is none { 0 } else { 1 })
-    tx.guard_rule("each version of the register comes from one commit", commits == new_versions)
-    tx.guard_rule("only a senior analyst commits", commits == 0 or access.may_decide(tx))
+    kept_versions =
+      tx.keeps_rule("each version of the register comes from one commit", commits == new_versions)
+    proved require kept_versions
+
+    kept_senior_commits =
+      tx.keeps_rule("only a senior analyst commits", commits == 0 or access.may_decide(tx))
+    proved require kept_senior_commits
 
     same_scenarios = dockets.all_changes(before.dockets, (_, was, now) => was?.kept == now?.kept)
-    tx.guard_rule(
+    kept_senior_scenarios = tx.keeps_rule(
       "only a senior analyst keeps or drops a scenario",
       same_scenarios or access.may_decide(tx),
     )
+    proved require kept_senior_scenarios
 
     as_reviewed = dockets.all_new_values(
       before.dockets,
       docket => docket.committed?.reviewed_version,
       version => { version is none or version == before.register.version },
     )
-    tx.guard_rule("a filing is committed on the version that was reviewed", as_reviewed)
+    kept_as_reviewed =
+      tx.keeps_rule("a filing is committed on the version that was reviewed", as_reviewed)
+    proved require kept_as_reviewed
 
+    // The routes leave the quotas to these rules, so they can only be checked at run time.
     tx.guard_rule(
       "the register stays within its quota",
       register.entries <= max_entries,
