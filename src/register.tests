@@ -1,6 +1,6 @@
 import ./fixtures { companies_with, sold }
 
-fn filing_with(votes: Int) -> Filing {
+pub fn filing_with(votes: Int) -> Filing {
   companies = companies_with([("a", votes, "b")]).values()
   Filing { title: "A stake", companies, sales_returns: [sold("b", votes)] }
 }
@@ -16,6 +16,28 @@ test "a commit replaces what it names, and leaves earlier versions as they were"
   }
 }
 
+// Ways to edit one version's rows without a commit, which no other module could do.
+pub type Tampering =
+  | add_company
+  | edit_company
+  | remove_company
+  | add_return
+  | edit_return
+  | remove_return
+
+// The version has to have come from `filing_with`.
+pub fn tamper(edit register: Register, tampering: Tampering, version: Int) {
+  unheld = Company { id: "b", name: "A company", total_votes: 100, holdings: [] }
+  match tampering {
+    :add_company => register.companies.insert(("c", version), Company { ..unheld, id: "c" })
+    :edit_company => register.companies.put(("b", version), unheld)
+    :remove_company => register.companies.remove(("b", version))
+    :add_return => register.sales_returns.insert(("cement", "a", version), sold("a", 5))
+    :edit_return => register.sales_returns.put(("cement", "b", version), sold("b", 5))
+    :remove_return => register.sales_returns.remove(("cement", "b", version))
+  }
+}
+
 test "history is kept by a commit, and by no edit of an earlier version" {
   var earlier = Register {}
   earlier.commit(filing_with(10))
@@ -23,12 +45,11 @@ test "history is kept by a commit, and by no edit of an earlier version" {
   later.commit(filing_with(60))
   expect later.keeps_history_of(earlier)
 
-  match each(0..3) {
-    0 => later.companies.remove(("b", 1))
-    1 => later.sales_returns.insert(("cement", "a", 1), sold("a", 5))
-    else => later.version = 0
-  }
+  var rewound = copy later
+  rewound.version = 0
+  expect not rewound.keeps_history_of(earlier)
 
+  tamper(edit later, each(Tampering.all), 1)
   expect not later.keeps_history_of(earlier)
 }
 

@@ -2,49 +2,80 @@
 // notice if one were weakened.
 import ./access { Role }
 import ./docket { Decision }
+import ./register { Tampering, filing_with, tamper }
 
-const empty_filing = Filing { title: "Nothing" }
 const signed = Signature { member: "ann", name: "Ann", at: Moment.epoch() }
 
-fn commit(edit state: State, id: Str, reviewed_version: Int) {
+fn stage(edit state: State, id: Str, filing: Filing) {
+  state.filings.insert(id, filing)
+  state.dockets.insert(id, Docket { title: filing.title, staged: signed })
+}
+
+fn sign_off(edit state: State, id: Str, reviewed_version: Int) {
   _ = state.dockets.update(id, docket => {
     docket.committed = Decision { by: signed, reviewed_version }
   })
-
-  state.register.commit(empty_filing)
 }
 
-// Starts from version 1, with the filing "old" committed and "new" staged.
-fn is_allowed(role: Role, make_edit: fn(edit State)) -> Bool {
+fn commit(edit state: State, id: Str, reviewed_version: Int) {
+  sign_off(edit state, id, reviewed_version)
+  state.register.commit(state.filing(id) catch _ { panic("no such filing") })
+}
+
+// Starts from version 2, with the filings "first" and "old" committed, and "new" staged.
+fn broken_rule(role: Role, make_edit: fn(edit State)) -> Text? {
   var before = State {}
-  for id in ["old", "new"] {
-    before.filings.insert(id, empty_filing)
-    before.dockets.insert(id, Docket { title: empty_filing.title, staged: signed })
+  for (id, votes) in [("first", 10), ("old", 20), ("new", 60)] {
+    stage(edit before, id, filing_with(votes))
   }
 
-  commit(edit before, "old", 0)
+  commit(edit before, "first", 0)
+  commit(edit before, "old", 1)
   var after = copy before, tx = saved_state.fake_tx("ann", Moment.epoch(), role.rank)
   make_edit(edit after)
   saved_state.run_rules(before, after, edit tx)
-  tx.broken_rule is none
+  tx.broken_rule.map(rule => "{rule}")
+}
+
+fn is_allowed(role: Role, make_edit: fn(edit State)) -> Bool {
+  broken_rule(role, make_edit) is none
 }
 
 test "only a senior analyst's commit changes the register, at the version that was reviewed" {
-  expect is_allowed(:senior, state => commit(edit state, "new", 1))
-  expect not is_allowed(:analyst, state => commit(edit state, "new", 1))
-  expect not is_allowed(:senior, state => commit(edit state, "new", 0))
-  expect not is_allowed(:senior, state => state.register.commit(empty_filing))
+  expect is_allowed(:senior, state => commit(edit state, "new", 2))
+  expect not is_allowed(:analyst, state => commit(edit state, "new", 2))
+  for wrong in [1, 3] {
+    expect not is_allowed(:senior, state => commit(edit state, "new", wrong))
+  }
+
+  expect not is_allowed(:senior, state => state.register.commit(filing_with(60)))
 }
 
 test "nobody rewrites a filing, a commit or the register" {
   expect not is_allowed(:admin, state => state.filings.put("new", Filing { title: "Other" }))
   expect not is_allowed(:admin, state => state.filings.remove("old"))
   expect not is_allowed(:admin, state => state.dockets.remove("old"))
-  expect not is_allowed(:admin, state => commit(edit state, "old", 1))
+  expect not is_allowed(:admin, state => commit(edit state, "old", 2))
+
+  // A version that has been made can't be edited, by itself or under cover of a fair commit.
+  (tampering, version, also_commits) = (each(Tampering.all), each(1, 2), each(false, true))
+  broken = broken_rule(:admin, state => {
+    if also_commits { commit(edit state, "new", 2) }
+    tamper(edit state.register, tampering, version)
+  })
+
+  expect broken == "the register's history is never rewritten"
+}
+
+test "nobody swaps the register for another of the same version" {
+  expect not is_allowed(:admin, state => {
+    state.register = Register()
+    for votes in [10, 99] { state.register.commit(filing_with(votes)) }
+  })
 }
 
 fn keep(edit state: State) {
-  decision = Decision { by: signed, reviewed_version: 1 }
+  decision = Decision { by: signed, reviewed_version: 2 }
   _ = state.dockets.update("new", docket => { docket.kept = decision })
 }
 
