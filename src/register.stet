@@ -29,18 +29,56 @@ pub fn Register.new() -> Register { Register {} }
 pub fn Register.has_company(self, id: Str) -> Bool { @companies.count_under(id) > 0 }
 
 pub fn Register.commit(edit self, filing: Filing) {
+  claim @follows(old self, filing) and @is_edit_of(old self)
+
   @version += 1
-  for company in filing.companies {
+  for at, company in filing.companies {
+    invariant @adds_companies(old self, filing.companies[..at]) and @is_edit_of(old self)
+
     replaced = @companies.all().under(company.id).reversed().limit(1).values()
     @entries += 1 + company.holdings.size - replaced.sum(it => 1 + it.holdings.size)
     @companies.insert((company.id, @version), company)
   }
 
-  for filed in filing.sales_returns {
+  for at, filed in filing.sales_returns {
+    invariant @adds_returns(old self, filing.sales_returns[..at]) and @is_edit_of(old self)
+
     replaced = @sales_returns.all().under((filed.market, filed.seller)).reversed().limit(1).values()
     @entries += 1 + filed.sales.size - replaced.sum(it => 1 + it.sales.size)
     @sales_returns.insert((filed.market, filed.seller, @version), filed)
   }
+}
+
+// This is `earlier` with one more version, which has exactly the filing's rows.
+spec fn Register.follows(self, earlier: Register, filing: Filing) -> Bool {
+  @version == earlier.version + 1
+    and @adds_companies(earlier, filing.companies)
+    and @adds_returns(earlier, filing.sales_returns)
+}
+
+spec fn Register.adds_companies(self, earlier: Register, added: [Company]) -> Bool {
+  (every company in added { @companies.row((company.id, @version)) == company })
+    and every key: (Text, Int) {
+      @companies.row(key) == earlier.companies.row(key)
+        or (key.1 == @version and added.any(company => company.id == key.0))
+    }
+}
+
+spec fn Register.adds_returns(self, earlier: Register, added: [SalesReturn]) -> Bool {
+  (every filed in added {
+    @sales_returns.row((filed.market, filed.seller, @version)) == filed
+  })
+    and every key: (Text, Text, Int) {
+      @sales_returns.row(key) == earlier.sales_returns.row(key)
+        or (key.2 == @version
+          and added.any(filed => filed.market == key.0 and filed.seller == key.1))
+    }
+}
+
+// The store can only compare a table with a copy from earlier in the same change.
+spec fn Register.is_edit_of(self, earlier: Register) -> Bool {
+  @companies.has_same_origin(earlier.companies)
+    and @sales_returns.has_same_origin(earlier.sales_returns)
 }
 
 // Rows come in the order of their keys, so a later version of one replaces an earlier.
@@ -93,5 +131,26 @@ pub fn Register.keeps_history_of(self, earlier: Register) -> Bool {
     and @sales_returns.all_changes(
       earlier.sales_returns,
       (key, _, _) => earlier.version < key.2 <= @version,
+    )
+}
+
+// Whether this is `earlier` with one more version, which has exactly the filing's rows.
+pub fn Register.adds_just(self, earlier: Register, filing: Filing) -> Bool {
+  claim if @is_edit_of(earlier) { result == @follows(earlier, filing) }
+
+  ids = Set.of(filing.companies.map(company => Text(company.id)))
+  reported = Set.of(filing.sales_returns.map(filed => (Text(filed.market), Text(filed.seller))))
+  @version == earlier.version + 1
+    and filing.companies.all(company => @companies.get((company.id, @version)) == company)
+    and filing.sales_returns.all(
+      filed => @sales_returns.get((filed.market, filed.seller, @version)) == filed
+    )
+    and @companies.all_changes(
+      earlier.companies,
+      (key, _, _) => key.1 == @version and ids.has(key.0),
+    )
+    and @sales_returns.all_changes(
+      earlier.sales_returns,
+      (key, _, _) => key.2 == @version and reported.has((key.0, key.1)),
     )
 }

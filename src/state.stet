@@ -85,6 +85,16 @@ pub State is saved_state.Stored {
       tx.keeps_rule("a filing is committed on the version that was reviewed", as_reviewed)
     proved require kept_as_reviewed
 
+    // The filing is read from `before`, since one that arrives with its commit wasn't reviewed.
+    as_filed = dockets.all_changes(before.dockets, (id, _, now) => {
+      now?.committed is none
+        or (before.filings.get(id) is some(filing) and register.adds_just(before.register, filing))
+    })
+
+    kept_as_filed =
+      tx.keeps_rule("a new version holds just the filing that was committed", as_filed)
+    proved require kept_as_filed
+
     // The routes leave the quotas to these rules, so they can only be checked at run time.
     tx.guard_rule(
       "the register stays within its quota",

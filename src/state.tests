@@ -22,10 +22,10 @@ fn commit(edit state: State, id: Str, reviewed_version: Int) {
   state.register.commit(state.filing(id) catch _ { panic("no such filing") })
 }
 
-// Starts from version 2, with the filings "first" and "old" committed, and "new" staged.
+// Starts from version 2, with "first" and "old" committed, and "new" and "rival" staged.
 fn broken_rule(role: Role, make_edit: fn(edit State)) -> Text? {
   var before = State {}
-  for (id, votes) in [("first", 10), ("old", 20), ("new", 60)] {
+  for (id, votes) in [("first", 10), ("old", 20), ("new", 60), ("rival", 30)] {
     stage(edit before, id, filing_with(votes))
   }
 
@@ -72,6 +72,42 @@ test "nobody swaps the register for another of the same version" {
     state.register = Register()
     for votes in [10, 99] { state.register.commit(filing_with(votes)) }
   })
+}
+
+const not_as_filed = "a new version holds just the filing that was committed"
+
+test "a commit adds no row to its filing, and changes or leaves out none" {
+  tampering = each(Tampering.all)
+  broken = broken_rule(:senior, state => {
+    commit(edit state, "new", 2)
+    tamper(edit state.register, tampering, 3)
+  })
+
+  expect broken == not_as_filed
+}
+
+test "a commit can't stand for another filing" {
+  other = each(filing_with(61), Filing { title: "Nothing" })
+  broken = broken_rule(:senior, state => {
+    sign_off(edit state, "new", 2)
+    state.register.commit(other)
+  })
+
+  expect broken == not_as_filed
+}
+
+test "nothing is committed that couldn't have been previewed" {
+  unseen = broken_rule(:senior, state => {
+    stage(edit state, "unseen", filing_with(70))
+    commit(edit state, "unseen", 2)
+  })
+
+  // The second of these would land on a version that its reviewer never saw.
+  two_at_once = broken_rule(:senior, state => {
+    for id in ["new", "rival"] { commit(edit state, id, 2) }
+  })
+
+  expect unseen == not_as_filed and two_at_once == not_as_filed
 }
 
 fn keep(edit state: State) {
