@@ -1,5 +1,7 @@
 // The register: the companies and sales that have been committed. Each commit makes a new version,
 // and the earlier ones can still be read.
+part proofs/register
+
 import server/store
 import ./company { Company, CompanyId }
 import ./control { Companies }
@@ -81,18 +83,140 @@ spec fn Register.is_edit_of(self, earlier: Register) -> Bool {
     and @sales_returns.has_same_origin(earlier.sales_returns)
 }
 
-// Rows come in the order of their keys, so a later version of one replaces an earlier.
+// Each row is under its own ids, and in a version that has been made.
+pub spec fn Register.is_valid(self) -> Bool {
+  @version >= 0
+    and (every key: (Text, Int) {
+      if @companies.row(key) is some(company) { company.id == key.0 and 1 <= key.1 <= @version }
+    })
+    and every key: (Text, Text, Int) {
+      if @sales_returns.row(key) is some(filed) {
+        filed.market == key.0 and filed.seller == key.1 and 1 <= key.2 <= @version
+      }
+    }
+}
+
+// A company reads as it was last filed, in that version or before it.
+spec fn Register.company_at(self, id: CompanyId, version: Int) -> Company? {
+  decreases version
+
+  if version <= 0 { return none }
+  @companies.row((id, version)) else @company_at(id, version - 1)
+}
+
+spec fn Register.return_at(
+  self,
+  market: MarketId,
+  seller: CompanyId,
+  version: Int,
+) -> SalesReturn? {
+  decreases version
+
+  if version <= 0 { return none }
+  @sales_returns.row((market, seller, version)) else @return_at(market, seller, version - 1)
+}
+
 pub fn Register.at(self, version: Int) -> Snapshot {
-  var snapshot = Snapshot {}
+  claim if @is_valid() {
+    every id: CompanyId { result.companies.get(id) == @company_at(id, version) }
+  }
+
+  claim if @is_valid() {
+    every market: MarketId, seller: CompanyId {
+      result.sales_returns.get((market, seller)) == @return_at(market, seller, version)
+    }
+  }
+
+  Snapshot { companies: @companies_at(version), sales_returns: @returns_at(version) }
+}
+
+// Rows come in the order of their keys, so a later version of one replaces an earlier.
+fn Register.companies_at(self, version: Int) -> Companies {
+  claim if @is_valid() {
+    every id: CompanyId { result.get(id) == @company_at(id, version) }
+  }
+
+  var companies = Companies()
+  prove every id: CompanyId {
+    if (every v: Int { v > version or @companies.row((id, v)) is none }) {
+      @company_at(id, version) is none
+    }
+  } by {
+    company_stays(self, id, 0, version)
+  }
+
   for row in @companies.all() {
-    if row.key().1 <= version { snapshot.put_company(row.value()) }
+    invariant every key: (Text, Int) {
+      if _rest.rows_left().get(key) is some(v) { @companies.row(key) == v }
+    }
+
+    invariant every id: Text, a: Int, b: Int {
+      if a < b and _rest.rows_left().has((id, a)) and @companies.row((id, b)) is not none {
+        _rest.rows_left().has((id, b))
+      }
+    }
+
+    invariant if @is_valid() {
+      every id: CompanyId {
+        companies.get(id) == @company_at(id, version)
+          or any v: Int { v <= version and _rest.rows_left().has((id, v)) }
+      }
+    }
+
+    if row.key().1 > version { continue }
+    company = row.value()
+    proof company_stays(self, company.id, row.key().1, version)
+    companies[company.id] = company
+  }
+
+  companies
+}
+
+fn Register.returns_at(self, version: Int) -> Map<(MarketId, CompanyId), SalesReturn> {
+  claim if @is_valid() {
+    every market: MarketId, seller: CompanyId {
+      result.get((market, seller)) == @return_at(market, seller, version)
+    }
+  }
+
+  var sales_returns = Map<(MarketId, CompanyId), SalesReturn>()
+  prove every market: MarketId, seller: CompanyId {
+    if (every v: Int {
+      v > version or @sales_returns.row((market, seller, v)) is none
+    }) {
+      @return_at(market, seller, version) is none
+    }
+  } by {
+    return_stays(self, market, seller, 0, version)
   }
 
   for row in @sales_returns.all() {
-    if row.key().2 <= version { snapshot.put_sales_return(row.value()) }
+    invariant every key: (Text, Text, Int) {
+      if _rest.rows_left().get(key) is some(v) { @sales_returns.row(key) == v }
+    }
+
+    invariant every market: Text, seller: Text, a: Int, b: Int {
+      if a < b
+          and _rest.rows_left().has((market, seller, a))
+          and @sales_returns.row((market, seller, b)) is not none {
+        _rest.rows_left().has((market, seller, b))
+      }
+    }
+
+    invariant if @is_valid() {
+      every market: MarketId, seller: CompanyId {
+        sales_returns.get((market, seller)) == @return_at(market, seller, version)
+          or any v: Int { v <= version and _rest.rows_left().has((market, seller, v)) }
+      }
+    }
+
+    if row.key().2 > version { continue }
+    filed = row.value()
+    proof return_stays(self, filed.market, filed.seller, row.key().2, version)
+    sales_returns[(filed.market, filed.seller)] = filed
   }
 
-  snapshot
+  sales_returns
 }
 
 pub fn Snapshot.markets(self, groups: Groups) -> Map<MarketId, Figures> {

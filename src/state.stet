@@ -31,6 +31,8 @@ pub State is store.Tables
 
 pub const database = saved_state.Database<State>.new()
 
+pub proof fn new_register_is_valid() { claim State {}.register.is_valid() }
+
 pub fn State.filing(self, id: Str) -> Filing { error.found(@filings.get(id)) }
 
 pub fn signature(tx: Tx) -> Signature {
@@ -94,6 +96,10 @@ pub State is saved_state.Stored {
     kept_as_filed =
       tx.keeps_rule("a new version holds just the filing that was committed", as_filed)
     proved require kept_as_filed
+
+    if not tx.skips_proof {
+      proved require if before.register.is_valid() { register.is_valid() }
+    }
 
     // The routes leave the quotas to these rules, so they can only be checked at run time.
     tx.guard_rule(

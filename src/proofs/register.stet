@@ -1,0 +1,28 @@
+// Lemmas about the register.
+part of register
+
+proof fn company_stays(register: Register, id: CompanyId, from: Int, to: Int) {
+  decreases to - from
+
+  claim if from <= to
+      and (every v: Int {
+        if from < v <= to { register.companies.row((id, v)) is none }
+      }) {
+    register.company_at(id, to) == register.company_at(id, from)
+  }
+
+  if from < to { company_stays(register, id, from, to - 1) }
+}
+
+proof fn return_stays(register: Register, market: MarketId, seller: CompanyId, from: Int, to: Int) {
+  decreases to - from
+
+  claim if from <= to
+      and (every v: Int {
+        if from < v <= to { register.sales_returns.row((market, seller, v)) is none }
+      }) {
+    register.return_at(market, seller, to) == register.return_at(market, seller, from)
+  }
+
+  if from < to { return_stays(register, market, seller, from, to - 1) }
+}
