@@ -219,6 +219,50 @@ fn Register.returns_at(self, version: Int) -> Map<(MarketId, CompanyId), SalesRe
   sales_returns
 }
 
+// A commit leaves each earlier version as it was, and the new one differs from the last in the
+// same way as `Snapshot.apply` does for a preview.
+pub proof fn commit_reads_as_filed(before: Register, after: Register, filing: Filing) {
+  require before.is_valid(), after.follows(before, filing)
+
+  claim every id: CompanyId {
+    after.company_at(id, after.version)
+      == (filed_company(filing.companies, id) else before.company_at(id, before.version))
+  }
+
+  claim every market: MarketId, seller: CompanyId {
+    after.return_at(market, seller, after.version)
+      == (filed_return(filing.sales_returns, market, seller)
+        else before.return_at(market, seller, before.version))
+  }
+
+  claim every version in 0..=before.version { after.reads_like(before, version) }
+
+  prove every version in 0..=before.version { after.reads_like(before, version) } by {
+    history_stays(before, after, filing, version)
+  }
+
+  history_stays(before, after, filing, before.version)
+}
+
+spec fn Register.reads_like(self, other: Register, version: Int) -> Bool {
+  (every id: CompanyId { @company_at(id, version) == other.company_at(id, version) })
+    and every market: MarketId, seller: CompanyId {
+      @return_at(market, seller, version) == other.return_at(market, seller, version)
+    }
+}
+
+spec fn filed_company(companies: [Company], id: CompanyId) -> Company? {
+  companies.last_where(company => company.id == id)
+}
+
+spec fn filed_return(
+  sales_returns: [SalesReturn],
+  market: MarketId,
+  seller: CompanyId,
+) -> SalesReturn? {
+  sales_returns.last_where(filed => filed.market == market and filed.seller == seller)
+}
+
 pub fn Snapshot.markets(self, groups: Groups) -> Map<MarketId, Figures> {
   // No caller can measure these sales with another version's groups.
   proved require groups.follow_control(@companies)
@@ -235,14 +279,18 @@ pub fn Snapshot.markets(self, groups: Groups) -> Map<MarketId, Figures> {
 
 // Makes the snapshot read as if the filing had been committed.
 pub fn Snapshot.apply(edit self, filing: Filing) {
-  for company in filing.companies { @put_company(company) }
-  for filed in filing.sales_returns { @put_sales_return(filed) }
-}
+  claim every id: CompanyId {
+    @companies.get(id) == (filed_company(filing.companies, id) else (old @companies).get(id))
+  }
 
-fn Snapshot.put_company(edit self, company: Company) { @companies[company.id] = company }
+  claim every market: MarketId, seller: CompanyId {
+    @sales_returns.get((market, seller))
+      == (filed_return(filing.sales_returns, market, seller)
+        else (old @sales_returns).get((market, seller)))
+  }
 
-fn Snapshot.put_sales_return(edit self, filed: SalesReturn) {
-  @sales_returns[(filed.market, filed.seller)] = filed
+  for company in filing.companies { @companies[company.id] = company }
+  for filed in filing.sales_returns { @sales_returns[(filed.market, filed.seller)] = filed }
 }
 
 // Whether every version that `earlier` had still reads the same.
