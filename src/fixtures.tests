@@ -2,6 +2,7 @@
 import random
 import ./company { Company, CompanyId, Holding, Votes }
 import ./control { Companies }
+import ./filing { Filing }
 import ./sales { Amount, MarketId, Sale, SalesReturn }
 
 // Takes rows of (holder, votes, company held). Every company has 100 votes.
@@ -63,4 +64,24 @@ pub fn tangled_returns(
 
   rng.shuffle(edit sales_returns)
   sales_returns
+}
+
+pub const markets: List<MarketId> = ["timber", "cement", "slate"]
+
+// A filing that could be staged once the `registered` companies are in the register. It leaves
+// some of them as they are, and some markets too.
+pub fn tangled_filing(edit rng: random.Rng, registered: [CompanyId]) -> Filing {
+  var companies = tangled_companies(edit rng).values()
+  companies.retain(company => not registered.has(company.id) or rng.below(2) == 0)
+  for edit company in companies { company.name = "Name {rng.below(100)}" }
+  rng.shuffle(edit companies)
+
+  ids = Set.of(registered).union(Set.of(companies.map(company => company.id))).keys()
+  var sales_returns = List<SalesReturn>()
+  for market in markets {
+    if rng.below(2) == 0 { sales_returns.append(tangled_returns(edit rng, market, ids)) }
+  }
+
+  rng.shuffle(edit sales_returns)
+  Filing { title: "A tangle", companies, sales_returns }
 }

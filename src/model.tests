@@ -1,9 +1,11 @@
 // A slow model, written from the words of SPEC.md and NOTES.md. It uses the service's types, and
 // has to call none of its functions, or one slip would change both.
 import ./company { CompanyId }
-import ./control { Companies }
+import ./control { Companies, Finding }
+import ./filing { Filing }
 import ./market { Figure, Figures, Share }
-import ./sales { SalesReturn }
+import ./preview { Control, MarketChange, Preview, Regrouping }
+import ./sales { MarketId, SalesReturn }
 
 pub fn controlled_in_model(companies: Companies, controller: CompanyId) -> Set<CompanyId> {
   var controlled = Set<CompanyId>()
@@ -65,4 +67,86 @@ pub fn figures_in_model(companies: Companies, sales_returns: [SalesReturn]) -> F
 fn rounded(numerator: i128, denominator: i128) -> Figure {
   thousandths = Int(1_000 * numerator / denominator)
   Figure.units(thousandths / 10 + if thousandths % 10 >= 5 { 1 } else { 0 })
+}
+
+// The register at one version.
+pub data ModelRegister {
+  version: Int = 0,
+  companies: Companies = Companies(),
+  sales_returns: List<SalesReturn> = [],
+}
+
+pub fn ModelRegister.after(self, filing: Filing) -> ModelRegister {
+  var companies = copy @companies
+  for company in filing.companies { companies[company.id] = company }
+
+  standing = @sales_returns.filter(earlier => {
+    not filing.sales_returns.any(it => it.market == earlier.market and it.seller == earlier.seller)
+  })
+
+  ModelRegister { version: @version + 1, companies, sales_returns: standing + filing.sales_returns }
+}
+
+pub fn ModelRegister.markets(self) -> List<MarketId> {
+  Set.of(@sales_returns.map(filed => filed.market)).keys().sorted()
+}
+
+pub fn ModelRegister.figures(self, market: MarketId) -> Figures? {
+  sales_returns = @sales_returns.filter(filed => filed.market == market)
+  if sales_returns.is_empty() { none } else { figures_in_model(@companies, sales_returns) }
+}
+
+// Findings may come in any order in which each rests on those before it.
+pub fn expect_evidence(companies: Companies, controller: CompanyId, findings: [Finding]) {
+  expect findings.map(finding => finding.company).sorted()
+    == controlled_in_model(companies, controller).keys().sorted()
+
+  var holders = Set.of([controller])
+  for finding in findings {
+    company = companies[finding.company]
+    holdings = company.holdings.filter(holding => holders.has(holding.holder))
+    votes_held = holdings.sum(holding => holding.votes)
+    expect finding
+      == Finding { company: company.id, total_votes: company.total_votes, votes_held, holdings }
+    expect votes_held > company.total_votes - votes_held
+    holders.add(company.id)
+  }
+}
+
+fn expect_controls(companies: Companies, heads: [CompanyId], shown: [Control]) {
+  with_members = companies.keys()
+    .sorted()
+    .filter(id => heads.has(id) and not controlled_in_model(companies, id).is_empty())
+  expect shown.map(group => group.head) == with_members
+  for group in shown { expect_evidence(companies, group.head, group.controls) }
+}
+
+pub fn expect_preview(preview: Preview, before: ModelRegister, after: ModelRegister) {
+  expect preview.version == before.version
+
+  (old_heads, new_heads) = (heads_in_model(before.companies), heads_in_model(after.companies))
+  moved = new_heads.keys().sorted().filter(id => old_heads.get(id) != new_heads[id])
+  expect preview.regrouped == moved.map(id => {
+    Regrouping {
+      company: id,
+      name: after.companies[id].name,
+      before: old_heads.get(id),
+      after: new_heads[id],
+    }
+  })
+
+  left = moved.filter(id => old_heads.has(id)).map(id => old_heads[id])
+  expect_controls(before.companies, left, preview.control_before)
+  expect_controls(after.companies, moved.map(id => new_heads[id]), preview.control_after)
+
+  var changes = List<MarketChange>()
+  for market in after.markets() {
+    (was, now) = (before.figures(market), after.figures(market) else panic("it has a return"))
+    hhi_change = if (was?.hhi, now.hhi) is (some(from), some(to)) { some(to - from) } else { none }
+    if was != now {
+      changes.push(MarketChange { market, hhi_change, before: was, after: now })
+    }
+  }
+
+  expect preview.markets == changes
 }

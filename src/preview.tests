@@ -1,6 +1,7 @@
 import random
 import ./company { Votes }
-import ./fixtures { companies_with, sold, tangled_companies }
+import ./fixtures { companies_with, sold, tangled_filing }
+import ./model { ModelRegister, expect_preview, heads_in_model }
 import ./sales { SalesReturn }
 
 fn holding(rows: [(CompanyId, Votes, CompanyId)]) -> Filing {
@@ -53,33 +54,33 @@ test "a new company and a new market have nothing before" {
   expect preview.markets is [MarketChange { market: "slate", before: none, hhi_change: none, .. }]
 }
 
-fn tangled_filing(edit rng: random.Rng) -> Filing {
-  var filing = Filing { title: "A tangle", companies: tangled_companies(edit rng).values() }
-  rng.shuffle(edit filing.companies)
-  ids = filing.companies.map(company => company.id)
-  for seller in ids {
-    filing.sales_returns.push(sold(seller, rng.below(9), ids.get(rng.below(2 * ids.size))))
-  }
-
-  filing
-}
-
-test "a commit makes just the changes that its preview showed" {
-  var rng = random.new(3)
+test "a preview is the model's, and a commit makes just the changes that it showed" {
+  var rng = random.new(3), previews = List<Preview>()
   for _ in 0..300 {
-    var register = Register()
-    register.commit(tangled_filing(edit rng))
-    filing = tangled_filing(edit rng)
-    preview = Preview(filing, register, 1)
-    register.commit(filing)
+    var register = Register(), before = ModelRegister {}
+    for version in 0..3 {
+      filing = tangled_filing(edit rng, before.companies.keys())
+      after = before.after(filing)
+      preview = Preview(filing, register, version)
+      expect_preview(preview, before, after)
 
-    (before, after) = (Analysis(register.at(1)), Analysis(register.at(2)))
-    for id, _ in after.ownership.companies {
-      moved = preview.regrouped.first_where(it => it.company == id)
-      expect after.groups.head_of(id) == (moved?.after else before.groups.head_of(id))
+      register.commit(filing)
+      committed = Analysis(register.at(register.version))
+      expect committed.ownership.companies == after.companies
+      for id, head in heads_in_model(after.companies) {
+        expect committed.groups.head_of(id) == head
+      }
+
+      expect committed.markets.keys().sorted() == after.markets()
+      for market, figures in committed.markets { expect after.figures(market) == figures }
+      expect Preview(filing, register, version) == preview
+
+      previews.push(preview)
+      before = after
     }
-
-    expect after.markets["cement"] == (preview.markets.first()?.after else before.markets["cement"])
-    expect Preview(filing, register, 1) == preview
   }
+
+  // The filings have to be varied enough to fill each part of a preview.
+  expect previews.count(it => it.control_before.size > 1 and it.control_after.size > 1) >= 10
+  expect previews.count(it => it.markets.count(change => change.hhi_change is not none) > 1) >= 10
 }
