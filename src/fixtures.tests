@@ -66,7 +66,7 @@ pub fn tangled_returns(
   sales_returns
 }
 
-pub const markets: List<MarketId> = ["timber", "cement", "slate"]
+const markets: List<MarketId> = ["timber", "cement", "slate"]
 
 // A filing that could be staged once the `registered` companies are in the register. It leaves
 // some of them as they are, and some markets too.

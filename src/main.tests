@@ -1,9 +1,16 @@
 // These tests run the real server on a simulated network, disk and clock.
 import json
+import random
 import tasks
 import server/access_test { Customer }
 import server/request_search
 import server/scenarios { TestClient, anonymous, as_user, power_loss, start }
+import ./company { Company }
+import ./control { Finding }
+import ./fixtures { tangled_filing }
+import ./model { ModelRegister, expect_evidence, expect_preview, heads_in_model }
+import ./filing { Filing }
+import ./preview { Preview }
 
 with scenarios
 
@@ -328,5 +335,94 @@ test "a member has at most 100 staged filings" {
     expect ann.post("/filings", takeover).status() == 409
     expect sue.post("{paths[0]}/scenario", reviewed(1)).status() == 200
     expect ann.post("/filings", takeover).status() == 201
+  })
+}
+
+fn expect_groups(client: TestClient, register: ModelRegister) {
+  heads = heads_in_model(register.companies)
+  ids = heads.keys().sorted()
+  groups = ids.filter(id => heads[id] == id).map(head => {
+    json.object().put("head", head).put("members", ids.filter(id => heads[id] == head)).finish()
+  })
+
+  expect client.get("/groups?version={register.version}").json_at("groups")
+    == "[{groups.join(",")}]"
+  for id in ids {
+    shown = client.get("/companies/{id}?version={register.version}")
+    expect json.decode<Company>(shown.json_at("company")) == register.companies[id]
+    expect shown.text_at("group") == heads[id]
+    expect_evidence(register.companies, id, json.decode<List<Finding>>(shown.json_at("controls")))
+  }
+}
+
+fn expect_markets(client: TestClient, register: ModelRegister) {
+  listed = client.get("/markets?version={register.version}")
+  expect listed.int_at("markets.size") == register.markets().size
+  for at, market in register.markets() {
+    shown = client.get("/markets/{market}?version={register.version}")
+    expect shown.json_at("figures") == json.encode(register.figures(market))
+    expect listed.text_at("markets.{at}.market") == market
+    for field in ["outside_sales", "hhi", "cr4"] {
+      expect listed.json_at("markets.{at}.{field}") == shown.json_at("figures.{field}")
+    }
+  }
+}
+
+// `kept` and `committed` are the versions that it was decided on.
+data ModelFiling { path: Text, filing: Filing, kept: Int? = none, committed: Int? = none }
+
+fn expect_previews(client: TestClient, sent: ModelFiling, versions: [ModelRegister]) {
+  for (route, version) in [
+    ("preview", some(sent.committed else versions.size - 1)),
+    ("scenario", sent.kept),
+  ] {
+    reply = client.get("{sent.path}/{route}")
+    if version is some(number) {
+      expect_preview(
+        json.decode<Preview>(reply.body),
+        versions[number],
+        versions[number].after(sent.filing),
+      )
+    } else {
+      expect reply.status() == 404
+    }
+  }
+}
+
+// Filings are decided out of order, so some land on versions that came after they were staged.
+test "every version, preview and scenario that the server shows is the model's" (seed: u32) {
+  with_server(() => {
+    sue = hire("sue", :senior)
+    var rng = random.new(seed), filings = List<ModelFiling>()
+    var versions: List<ModelRegister> = [ModelRegister {}]
+    for _ in 0..8 {
+      latest = copy versions[versions.size - 1]
+      filing = tangled_filing(edit rng, latest.companies.keys())
+      filings.push(ModelFiling { path: stage(sue, json.encode(filing)), filing })
+
+      edit chosen = filings[rng.below(filings.size)]
+      keeps = rng.below(3) == 0
+      is_open = chosen.committed is none and not (keeps and chosen.kept is not none)
+      reply = sue.post(
+        "{chosen.path}/{if keeps { "scenario" } else { "commit" }}",
+        reviewed(latest.version),
+      )
+      expect reply.status() == if is_open { 200 } else { 409 }
+      if is_open and keeps {
+        chosen.kept = latest.version
+      } else if is_open {
+        chosen.committed = latest.version
+        versions.push(latest.after(chosen.filing))
+      }
+    }
+
+    power_loss()
+    start([])
+    for register in versions {
+      expect_groups(sue, register)
+      expect_markets(sue, register)
+    }
+
+    for sent in filings { expect_previews(sue, sent, versions) }
   })
 }
