@@ -21,18 +21,54 @@ pub Filing is Json
 pub type Fault = listed_twice | unknown_company
 pub data Problem is Json { field: Text, fault: Fault }
 
+spec fn Filing.knows(self, id: CompanyId, is_registered: fn(CompanyId) -> Bool) -> Bool {
+  is_registered(id) or @companies.any(company => company.id == id)
+}
+
+spec fn Filing.knows_parties(
+  self,
+  sent: SalesReturn,
+  is_registered: fn(CompanyId) -> Bool,
+) -> Bool {
+  @knows(sent.seller, is_registered) and every sale in sent.sales {
+    if sale.buyer is some(buyer) { @knows(buyer, is_registered) }
+  }
+}
+
 // Returns every reason why the filing can't be staged.
 pub fn Filing.problems(self, is_registered: fn(CompanyId) -> Bool) -> List<Problem> {
+  // An unknown holder or buyer would be in no group, so its control or its purchases would go
+  // unseen.
+  claim if result.is_empty() {
+    (every company in @companies {
+      every holding in company.holdings { @knows(holding.holder, is_registered) }
+    }) and every sent in @sales_returns { @knows_parties(sent, is_registered) }
+  }
+
   var problems = List<Problem>(), filed = Set<CompanyId>()
   for at, company in @companies {
+    invariant every id in filed { @companies.any(it => it.id == id) }
+
     if not filed.add(company.id) {
       problems.push(Problem { field: "companies[{at}]", fault: :listed_twice })
     }
   }
 
   for at, company in @companies {
+    invariant if problems.is_empty() {
+      every done in @companies[..at] {
+        every holding in done.holdings { @knows(holding.holder, is_registered) }
+      }
+    }
+
+    spec so_far = problems.size
     var holders = Set<CompanyId>()
     for line, Holding { holder, .. } in company.holdings {
+      invariant problems.size >= so_far
+      invariant if problems.is_empty() {
+        every holding in company.holdings[..line] { @knows(holding.holder, is_registered) }
+      }
+
       field = "companies[{at}].holdings[{line}].holder"
       if not holders.add(holder) {
         problems.push(Problem { field, fault: :listed_twice })
@@ -42,16 +78,31 @@ pub fn Filing.problems(self, is_registered: fn(CompanyId) -> Bool) -> List<Probl
     }
   }
 
+  spec in_companies = problems.size
   var reported = Set<(MarketId, CompanyId)>()
   for at, SalesReturn { seller, market, sales, .. } in @sales_returns {
+    invariant problems.size >= in_companies
+    invariant if problems.is_empty() {
+      every done in @sales_returns[..at] { @knows_parties(done, is_registered) }
+    }
+
     if not reported.add((market, seller)) {
       problems.push(Problem { field: "sales_returns[{at}]", fault: :listed_twice })
     } else if not filed.has(seller) and not is_registered(seller) {
       problems.push(Problem { field: "sales_returns[{at}].seller", fault: :unknown_company })
     }
 
+    spec so_far = problems.size
+
     // A misspelled buyer would turn a sale within a group into an outside one.
     for line, sale in sales {
+      invariant problems.size >= so_far
+      invariant if problems.is_empty() {
+        every done in sales[..line] {
+          if done.buyer is some(buyer) { @knows(buyer, is_registered) }
+        }
+      }
+
       if sale.buyer is some(buyer) and not filed.has(buyer) and not is_registered(buyer) {
         field = "sales_returns[{at}].sales[{line}].buyer"
         problems.push(Problem { field, fault: :unknown_company })
