@@ -1,4 +1,6 @@
-import ./fixtures { companies_with, sold }
+import random
+import ./fixtures { companies_with, sold, tangled_filing }
+import ./model { ModelRegister }
 
 pub fn filing_with(votes: Int) -> Filing {
   companies = companies_with([("a", votes, "b")]).values()
@@ -67,4 +69,25 @@ test "entries that have been replaced no longer count" {
   })
 
   expect register.entries == 3
+}
+
+test "the quota counts the latest version's entries, and the register knows just its companies" {
+  var rng = random.new(5)
+  for _ in 0..100 {
+    var register = Register {}, expected = ModelRegister {}
+    for _ in 0..5 {
+      filing = tangled_filing(edit rng, expected.companies.keys())
+      register.commit(filing)
+      expected = expected.after(filing)
+
+      (companies, sales_returns) = (expected.companies.values(), expected.sales_returns)
+      lines = companies.sum(it => it.holdings.size) + sales_returns.sum(it => it.sales.size)
+      expect register.entries == companies.size + sales_returns.size + lines
+
+      // "c" is the start of every id here, and "c1" is the start of "c10".
+      for id in ["c", "c1", "c10", "c8"] {
+        expect register.has_company(id) == expected.companies.keys().any(it => it == id)
+      }
+    }
+  }
 }
