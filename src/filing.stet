@@ -61,10 +61,8 @@ pub fn Filing.problems(self, is_registered: fn(CompanyId) -> Bool) -> List<Probl
       }
     }
 
-    spec so_far = problems.size
     var holders = Set<CompanyId>()
     for line, Holding { holder, .. } in company.holdings {
-      invariant problems.size >= so_far
       invariant if problems.is_empty() {
         every holding in company.holdings[..line] { @knows(holding.holder, is_registered) }
       }
@@ -78,10 +76,8 @@ pub fn Filing.problems(self, is_registered: fn(CompanyId) -> Bool) -> List<Probl
     }
   }
 
-  spec in_companies = problems.size
   var reported = Set<(MarketId, CompanyId)>()
   for at, SalesReturn { seller, market, sales, .. } in @sales_returns {
-    invariant problems.size >= in_companies
     invariant if problems.is_empty() {
       every done in @sales_returns[..at] { @knows_parties(done, is_registered) }
     }
@@ -92,11 +88,8 @@ pub fn Filing.problems(self, is_registered: fn(CompanyId) -> Bool) -> List<Probl
       problems.push(Problem { field: "sales_returns[{at}].seller", fault: :unknown_company })
     }
 
-    spec so_far = problems.size
-
     // A misspelled buyer would turn a sale within a group into an outside one.
     for line, sale in sales {
-      invariant problems.size >= so_far
       invariant if problems.is_empty() {
         every done in sales[..line] {
           if done.buyer is some(buyer) { @knows(buyer, is_registered) }

@@ -58,6 +58,7 @@ fn under_any_head(ownership: Ownership, candidates: [CompanyId]) -> Groups {
 
   var heads = Map<CompanyId, CompanyId>()
   for done, candidate in candidates {
+    // A trace either takes over the whole of an earlier one, or doesn't touch it.
     invariant has_whole_traces(heads, ownership.companies)
     invariant every tried in candidates[..done] { is_placed(heads, ownership.companies, tried) }
 

@@ -236,12 +236,6 @@ pub proof fn commit_reads_as_filed(before: Register, after: Register, filing: Fi
   }
 
   claim every version in 0..=before.version { after.reads_like(before, version) }
-
-  prove every version in 0..=before.version { after.reads_like(before, version) } by {
-    history_stays(before, after, filing, version)
-  }
-
-  history_stays(before, after, filing, before.version)
 }
 
 spec fn Register.reads_like(self, other: Register, version: Int) -> Bool {

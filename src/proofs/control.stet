@@ -23,10 +23,6 @@ proof fn trace_is_exact(companies: Companies, controller: CompanyId, findings: [
   }
 
   findings_are_reached(companies, controller, findings, findings.size)
-  prove findings[..findings.size] == findings
-  prove every id in bloc(controller, findings) { is_or_controls(companies, controller, id) } by {
-    reached(companies, controller, id, findings.size)
-  }
 
   prove every id: CompanyId, steps: Steps {
     if reaches(companies, controller, id, steps.count) { bloc(controller, findings).has(id) }
@@ -55,9 +51,6 @@ proof fn findings_are_reached(
 
     last = findings[count - 1]
     prove establishes(companies, earlier, last)
-    prove last.votes_held == votes_of_all(earlier, companies[last.company].holdings)
-    prove reaches(companies, top, last.company, count)
-    prove bloc(top, findings[..count]) == earlier + [last.company]
   }
 }
 
@@ -103,8 +96,6 @@ proof fn reached(companies: Companies, top: CompanyId, id: CompanyId, count: Int
   require reaches(companies, top, id, count)
 
   claim is_or_controls(companies, top, id)
-
-  prove reaches(companies, top, id, Steps { count }.count)
 }
 
 proof fn steps_add_up(
@@ -152,7 +143,6 @@ pub proof fn control_passes_down(
     }
   } by {
     steps_add_up(companies, top, middle, id, max(upper.count, 0), max(lower.count, 0))
-    reached(companies, top, id, max(upper.count, 0) + max(lower.count, 0))
   }
 }
 
@@ -214,8 +204,6 @@ pub proof fn controllers_are_nested(
 
 pub proof fn is_itself(companies: Companies, id: CompanyId) {
   claim is_or_controls(companies, id, id)
-
-  reached(companies, id, id, 0)
 }
 
 // Exactly half never gives control, even with the votes of every company that is controlled.
@@ -223,20 +211,6 @@ pub proof fn control_takes_a_majority(companies: Companies, controller: CompanyI
   require controls(companies, controller, id)
 
   claim companies.get(id) is some(company) and has_majority(companies, controller, company)
-
-  prove every steps: Steps {
-    if reaches(companies, controller, id, steps.count) {
-      companies.get(id) is some(company) and has_majority(companies, controller, company)
-    }
-  } by {
-    prove every holding in companies[id].holdings {
-      if reaches(companies, controller, holding.holder, steps.count - 1) {
-        is_or_controls(companies, controller, holding.holder)
-      }
-    } by {
-      reached(companies, controller, holding.holder, steps.count - 1)
-    }
-  }
 }
 
 pub spec fn has_majority(companies: Companies, top: CompanyId, company: Company) -> Bool {

@@ -107,8 +107,6 @@ proof fn renaming_follows_control(
   }
 
   prove every id: CompanyId { is_or_controls(companies, after.head_of(id), id) } by {
-    control.is_itself(companies, id)
-    control.is_itself(companies, before.head_of(id))
     control.control_passes_down(companies, after.head_of(id), before.head_of(id), id)
   }
 }
@@ -148,15 +146,6 @@ proof fn circle_is_held_from_within(groups: Groups, companies: Companies, head: 
   require groups.follow_control(companies), groups.head_of(head) == head
 
   claim if is_in_circle(companies, head) { groups.hold_most_of(companies, head) }
-
-  prove every id, _ in companies {
-    if controls(companies, id, head) { groups.hold_most_of(companies, head) }
-  } by {
-    control.control_takes_a_majority(companies, id, head)
-    prove every holding in companies[head].holdings {
-      if is_or_controls(companies, id, holding.holder) { groups.head_of(holding.holder) == head }
-    }
-  }
 }
 
 proof fn below_is_not_in_circle(groups: Groups, companies: Companies, top: CompanyId) {
@@ -191,10 +180,6 @@ proof fn renaming_gives_first_ids(
     if controls(companies, id, after.head_of(id)) { after.head_of(id) < id }
   } by {
     head = before.head_of(id)
-    control.is_itself(companies, head)
     control.control_passes_down(companies, id, after.head_of(id), head)
-    prove before.heads.get(id) == head and before.heads.get(head) == head
-    prove id == head or is_in_circle(companies, head)
-    prove names.has(head)
   }
 }

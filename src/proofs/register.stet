@@ -26,12 +26,3 @@ proof fn return_stays(register: Register, market: MarketId, seller: CompanyId, f
 
   if from < to { return_stays(register, market, seller, from, to - 1) }
 }
-
-proof fn history_stays(before: Register, after: Register, filing: Filing, version: Int) {
-  require after.follows(before, filing), version <= before.version
-  decreases version
-
-  claim after.reads_like(before, version)
-
-  if version > 0 { history_stays(before, after, filing, version - 1) }
-}
