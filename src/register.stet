@@ -137,31 +137,10 @@ fn Register.companies_at(self, version: Int) -> Companies {
   }
 
   var companies = Companies()
-  prove every id: CompanyId {
-    if (every v: Int { v > version or @companies.row((id, v)) is none }) {
-      @company_at(id, version) is none
-    }
-  } by {
-    company_stays(self, id, 0, version)
-  }
-
+  proof unfiled_companies(self, version)
   for row in @companies.all() {
-    invariant every key: (Text, Int) {
-      if _rest.rows_left().get(key) is some(v) { @companies.row(key) == v }
-    }
-
-    invariant every id: Text, a: Int, b: Int {
-      if a < b and _rest.rows_left().has((id, a)) and @companies.row((id, b)) is not none {
-        _rest.rows_left().has((id, b))
-      }
-    }
-
-    invariant if @is_valid() {
-      every id: CompanyId {
-        companies.get(id) == @company_at(id, version)
-          or any v: Int { v <= version and _rest.rows_left().has((id, v)) }
-      }
-    }
+    invariant @has_companies_left(_rest.rows_left())
+    invariant if @is_valid() { @has_read_companies(companies, _rest.rows_left(), version) }
 
     if row.key().1 > version { continue }
     company = row.value()
@@ -180,35 +159,10 @@ fn Register.returns_at(self, version: Int) -> Map<(MarketId, CompanyId), SalesRe
   }
 
   var sales_returns = Map<(MarketId, CompanyId), SalesReturn>()
-  prove every market: MarketId, seller: CompanyId {
-    if (every v: Int {
-      v > version or @sales_returns.row((market, seller, v)) is none
-    }) {
-      @return_at(market, seller, version) is none
-    }
-  } by {
-    return_stays(self, market, seller, 0, version)
-  }
-
+  proof unfiled_returns(self, version)
   for row in @sales_returns.all() {
-    invariant every key: (Text, Text, Int) {
-      if _rest.rows_left().get(key) is some(v) { @sales_returns.row(key) == v }
-    }
-
-    invariant every market: Text, seller: Text, a: Int, b: Int {
-      if a < b
-          and _rest.rows_left().has((market, seller, a))
-          and @sales_returns.row((market, seller, b)) is not none {
-        _rest.rows_left().has((market, seller, b))
-      }
-    }
-
-    invariant if @is_valid() {
-      every market: MarketId, seller: CompanyId {
-        sales_returns.get((market, seller)) == @return_at(market, seller, version)
-          or any v: Int { v <= version and _rest.rows_left().has((market, seller, v)) }
-      }
-    }
+    invariant @has_returns_left(_rest.rows_left())
+    invariant if @is_valid() { @has_read_returns(sales_returns, _rest.rows_left(), version) }
 
     if row.key().2 > version { continue }
     filed = row.value()
