@@ -124,6 +124,10 @@ data Review is Json { reviewed_version: Size }
 
 // Filings never change, so the register's version says exactly what the reviewer saw.
 fn decision_after(review: Review, state: State, tx: Tx) -> Decision {
+  // The rules only see the version that's recorded, so it has to be the one that the reviewer sent.
+  claim if succeeds { result.reviewed_version == review.reviewed_version }
+  claim succeeds == (access.may_decide(tx) and review.reviewed_version == state.register.version)
+
   if not access.may_decide(tx) {
     fail error.forbidden("Only a senior analyst decides on a filing.")
   }
