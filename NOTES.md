@@ -12,10 +12,11 @@ SPEC.md is silent on these. Each says what the service does for now.
 1. The holdings in a company never add up to more than its total votes.
 2. A company controls another exactly when it and the companies that it already controls hold more than half of the votes. Exactly half never gives control, and a circle of holdings can't be its own evidence.
 3. Every finding of control lists the holdings that establish it.
-4. Each outside sale counts toward exactly one group, and a sale within a group counts toward none.
-5. Only a senior analyst's commit changes the register. Staging, previewing and keeping a scenario never do.
-6. What's committed is what was reviewed: the whole filing, once, on the version of the register that the preview used.
-7. What has been committed is never lost or rewritten.
+4. A company is in the same group as each company that it controls, and a group's head controls all of its other members.
+5. Each outside sale counts toward exactly one group, and a sale within a group counts toward none.
+6. Only a senior analyst's commit changes the register. Staging, previewing and keeping a scenario never do.
+7. What's committed is what was reviewed: the whole filing and nothing else, once, on the version of the register that the preview used.
+8. What has been committed is never lost or rewritten.
 
 ## Other rules
 - A filing replaces companies and returns as they stand when it's committed, even if a later upload has changed them since it was staged.

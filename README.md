@@ -63,17 +63,37 @@ A company in a filing replaces that company's whole list of holders, and a sales
 
 ## What's proved, and what's tested
 
-Proved, for every call that returns:
-- Each finding in a trace of control lists real holdings that add up to more than half of the votes. They're held by the controller or by companies earlier in the trace, so neither an exact half nor circular reasoning gives control.
-- A trace misses nothing: the controller and the companies found hold no more than half of any other company.
-- Given the groups and a market's returns, each group is credited with exactly what it sold outside itself. Those sales and the excluded ones add up to the returns' totals.
+The proofs cover every call that returns. They don't rule out a request that panics or runs out of time, and they take the store's word for how its tables work.
 
-Checked at run time:
+**Control is proved,** against SPEC.md's definition, which is `controls` in src/control.stet.
+- A trace lists exactly the companies that are controlled, each of them once, and never the controller.
+- Each finding lists real holdings that add up to more than half of the votes. They're held by the controller or by companies earlier in the trace, so neither an exact half nor circular reasoning gives control.
+- No company has rival controllers: of any two, one controls the other.
+
+**Groups are proved.**
+- A company in the register is in the same group as each company that it controls, and a group's head controls all of its other members. If several could be the head, it's the one with the first id.
+- A holder outside the register would join no group. A filing passes its check only if each holder, seller and buyer is in that filing or is found in the register. Looking them up, and refusing the upload, are only tested.
+
+**Market figures are proved.**
+- Each market is measured from just its own returns, by groups that follow control among the same version's companies.
+- Each group is credited with exactly what it sold outside itself. Those sales and the excluded ones add up to the returns' totals.
+- Percentages, HHI and CR4 are the exact figures, rounded half up to two places, and none is above a monopoly's. The largest share comes first, and ties go by id.
+
+**The stored data is proved** for every route, including any that's added later. These rules are checked on each change as well.
+- Only a senior analyst or an admin commits, or keeps or drops a scenario.
+- Each version comes from one commit, of a filing that was staged earlier. The commit is final, and the version that it records as reviewed is the one that it follows.
+- A new version holds exactly that filing's companies and returns, and is otherwise as before.
+- No earlier version is rewritten, and a filing stays as it was sent until it's withdrawn.
+
+**Reading a version is proved** to give each company and return as it was last filed by then, and a preview is proved to lay a filing over a version in the same way that a commit does. Reading relies on each row being stored under its own ids and version. Every change is proved to keep that true, but nothing checks it in the files.
+
+**The proofs stop before the replies.** These are only tested:
+- Which version and filing a route uses, and what it sends back. Generated filings are staged, kept and committed through the server, and each version, preview and scenario is compared with a slow model, src/model.tests.
+- What a preview picks out: the regrouped companies, whose evidence is in `control_before` and `control_after`, the changed markets and `hhi_change`. That's compared with the same model, as are traces, groups and figures.
+- That a sound filing is accepted, that repeats are refused, and how entries are counted toward the register's quota.
+- Signing in, accounts and who may withdraw a staged filing.
+- Races between decisions, crashes and disk faults during a commit, and a full register.
+
+**Checked at run time,** and not proved:
 - On every company and return: holdings don't exceed the total votes, and sales add up to their total.
-- On every change to the data: only a senior analyst commits or keeps a scenario, a commit is made once and on the version that was reviewed, and no filing or earlier version is rewritten.
-
-Only tested:
-- Sorting companies into groups, against a slow model on generated tangles of holdings.
-- Percentages, HHI and CR4, and which returns and companies belong to a version.
-- That a commit makes just the changes that its preview showed.
-- The routes and roles, races between decisions, crashes and disk faults during a commit, and a full register.
+- On every change: the quotas on the register and on a member's staged filings.
