@@ -30,8 +30,6 @@ proof fn unfiled_companies(register: Register, version: Int) {
   claim every id: CompanyId {
     register.company_at(id, version) is none
       or any v: Int { v <= version and register.companies.row((id, v)) is not none }
-  } by {
-    company_stays(register, id, 0, version)
   }
 }
 
@@ -79,8 +77,6 @@ proof fn unfiled_returns(register: Register, version: Int) {
     register.return_at(market, seller, version) is none or any v: Int {
       v <= version and register.sales_returns.row((market, seller, v)) is not none
     }
-  } by {
-    return_stays(register, market, seller, 0, version)
   }
 }
 
