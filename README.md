@@ -85,7 +85,7 @@ The proofs cover every call that returns. They don't rule out a request that pan
 - A new version holds exactly that filing's companies and returns, and is otherwise as before.
 - No earlier version is rewritten, and a filing stays as it was sent until it's withdrawn.
 
-**Reading a version is proved** to give each company and return as it was last filed by then, and a preview is proved to lay a filing over a version in the same way that a commit does. Reading relies on each row being stored under its own ids and version. Every change is proved to keep that true, but nothing checks it in the files.
+**Reading a version is proved** to give each company and return as it was last filed by then. Laying a filing over the latest version, as a preview does, is proved to give the companies and returns that committing it would. Reading relies on each row being stored under its own ids and version. Every change is proved to keep that true, but nothing checks it in the files.
 
 **The proofs stop before the replies.** These are only tested:
 - Which version and filing a route uses, and what it sends back. Generated filings are staged, kept and committed through the server, and each version, preview and scenario is compared with a slow model, src/model.tests.
