@@ -1,4 +1,4 @@
-import ./company { Votes }
+import ./company { Holding, Votes }
 import ./fixtures { companies_with, tangled_companies }
 import ./model { controlled_in_model, heads_in_model }
 
@@ -33,4 +33,25 @@ test "a company's head is the first of its controllers that nobody outranks" {
         .all(other => groups.head_of(other) == groups.head_of(id))
     }
   }
+}
+
+// Grouping this many takes under a second. Tracing each of them takes minutes, which is far past a
+// test's time limit.
+fn many_ids() -> List<CompanyId> { List.filled_by(20_000, number => "c{number.zero_pad(5)}") }
+
+// Each company is controlled by the next. They're in the order of their ids, as in the register.
+fn chain(bottom_up: [CompanyId]) -> Companies {
+  var companies = List<Company>()
+  for at, id in bottom_up {
+    holdings = bottom_up[at + 1..].first_items(1).map(holder => Holding { holder, votes: 51 })
+    companies.push(Company { id, name: "A company", total_votes: 100, holdings })
+  }
+
+  Map.of(companies.sorted_by(company => company.id[..]), company => (company.id, company))
+}
+
+test "a chain that climbs in the order of a known shuffle is grouped in time" {
+  var ids = many_ids(), rng = random.new(0)
+  rng.shuffle(edit ids)
+  expect Groups(Ownership(chain(ids))).head_of(ids[0]) == ids.last()
 }
