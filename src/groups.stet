@@ -39,14 +39,20 @@ spec fn Groups.have_first_ids(self, companies: Companies) -> Bool {
 pub fn Groups.new(ownership: Ownership) -> Groups {
   claim result.follow_control(ownership.companies) and result.have_first_ids(ownership.companies)
 
-  // The order doesn't affect the answer. Going up a long chain from its bottom would trace each
-  // company once for every one above it, and a shuffle makes that about log n times.
-  var candidates = ownership.companies.keys(), rng = random.new(0)
-  rng.shuffle(edit candidates)
-
+  candidates = tracing_order(ownership.companies)
   var groups = under_any_head(ownership, candidates)
   groups.rename_circles(ownership, candidates)
   groups
+}
+
+// The order doesn't affect the answer. Going up a long chain from its bottom would trace each
+// company once for every one above it, and a shuffle makes that about log n times.
+fn tracing_order(companies: Companies) -> List<CompanyId> {
+  claim every id: CompanyId { result.has(id) == companies.has(id) }
+
+  var ids = companies.keys(), rng = random.new(0)
+  rng.shuffle(edit ids)
+  ids
 }
 
 // Two majorities of one company's votes have a holder in common. So if two traces reach the same

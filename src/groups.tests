@@ -55,3 +55,21 @@ test "a chain that climbs in the order of a known shuffle is grouped in time" {
   rng.shuffle(edit ids)
   expect Groups(Ownership(chain(ids))).head_of(ids[0]) == ids.last()
 }
+
+// A filer can run this code, and lay a chain along the order that it gives for any other filing.
+test "a filer who knows how the order is chosen can't make grouping slow" {
+  var ids = many_ids()
+  if each(false, true) { ids.reverse() }
+  for _ in 0..each(0, 2) { ids = tracing_order(chain(ids)) }
+
+  // The chain's top is a circle of one company, of half of them, or of them all.
+  circle = ids.last_items(each(1, ids.size / 2, ids.size))
+  var companies = chain(ids)
+  top = ids[ids.size - 1]
+  companies[top] = Company {
+    ..companies[top],
+    holdings: [Holding { holder: circle[0], votes: 51 }],
+  }
+
+  expect Groups(Ownership(companies)).head_of(ids[0]) == circle.min()
+}
