@@ -2,7 +2,9 @@
 // others. If several do, because they control each other, the head is the one with the first id.
 part proofs/groups
 
+import json
 import random
+import sha256
 import ./company { Company, CompanyId }
 import ./control { Companies, Ownership, controls, is_or_controls }
 
@@ -50,7 +52,11 @@ pub fn Groups.new(ownership: Ownership) -> Groups {
 fn tracing_order(companies: Companies) -> List<CompanyId> {
   claim every id: CompanyId { result.has(id) == companies.has(id) }
 
-  var ids = companies.keys(), rng = random.new(0)
+  // A filer who knew the order could lay a chain along it, so any change to a holding changes it.
+  var hash = sha256.Sha256()
+  for _, company in companies { hash.add(json.encode(company)) }
+
+  var ids = companies.keys(), rng = random.new(hash.digest().load_le64(0))
   rng.shuffle(edit ids)
   ids
 }
