@@ -91,3 +91,11 @@ test "the quota counts the latest version's entries, and the register knows just
     }
   }
 }
+
+// This takes under a second. If each read went through the history, it would take minutes, which
+// is far past a test's time limit.
+test "the latest version is quick to read after many commits" {
+  var register = Register {}
+  for _ in 0..20_000 { register.commit(filing_with(60)) }
+  for _ in 0..20_000 { expect register.at(register.version).companies.size == 2 }
+}
