@@ -84,3 +84,19 @@ test "a preview is the model's, and a commit makes just the changes that it show
   expect previews.count(it => it.control_before.size > 1 and it.control_after.size > 1) >= 10
   expect previews.count(it => it.markets.count(change => change.hhi_change is not none) > 1) >= 10
 }
+
+// This takes about a second. If each preview passed over the rows that have been replaced, or those
+// that came later, it would take minutes, which is far past a test's time limit.
+test "a preview's work doesn't grow with the history before its version, or after it" {
+  filings = List.filled_by(20_000, number => {
+    Filing { ..holding([("a", 50 + number % 2, "b")]), sales_returns: [sold("b", 1 + number)] }
+  })
+
+  var register = Register()
+  for filing in filings { register.commit(filing) }
+  for version in 1..filings.size {
+    preview = Preview(filings[version], register, version)
+    expect preview.regrouped is [Regrouping { company: "b", .. }]
+    expect preview.markets[0].before?.outside_sales == version
+  }
+}
