@@ -97,20 +97,26 @@ pub spec fn Register.is_valid(self) -> Bool {
 }
 
 // A company reads as it was last filed, in that version or before it.
-spec fn Register.company_at(self, id: CompanyId, version: Int) -> Company? {
+spec fn Register.company_at(self, id: Text, version: Int) -> Company? {
   decreases version
+
+  claim result is none or any v: Int { v <= version and @companies.row((id, v)) is not none }
+  claim if @is_valid() and result is some(company) { company.id == id }
 
   if version <= 0 { return none }
   @companies.row((id, version)) else @company_at(id, version - 1)
 }
 
-spec fn Register.return_at(
-  self,
-  market: MarketId,
-  seller: CompanyId,
-  version: Int,
-) -> SalesReturn? {
+spec fn Register.return_at(self, market: Text, seller: Text, version: Int) -> SalesReturn? {
   decreases version
+
+  claim result is none or any v: Int {
+    v <= version and @sales_returns.row((market, seller, v)) is not none
+  }
+
+  claim if @is_valid() and result is some(filed) {
+    filed.market == market and filed.seller == seller
+  }
 
   if version <= 0 { return none }
   @sales_returns.row((market, seller, version)) else @return_at(market, seller, version - 1)
@@ -130,25 +136,43 @@ pub fn Register.at(self, version: Int) -> Snapshot {
   Snapshot { companies: @companies_at(version), sales_returns: @returns_at(version) }
 }
 
-// Rows come in the order of their keys, so a later version of one replaces an earlier.
+// This skips from one id to the next, since the quota doesn't limit how many versions each has.
 fn Register.companies_at(self, version: Int) -> Companies {
   claim if @is_valid() {
     every id: CompanyId { result.get(id) == @company_at(id, version) }
   }
 
-  var companies = Companies()
-  proof unfiled_companies(self, version)
-  for row in @companies.all() {
-    invariant @has_companies_left(_rest.rows_left())
-    invariant if @is_valid() { @has_read_companies(companies, _rest.rows_left(), version) }
+  var companies = Companies(), done = ""
+  while @company_after(done) is some(next) {
+    invariant if @is_valid() {
+      every id: CompanyId {
+        companies.get(id) == if id <= done { @company_at(id, version) } else { none }
+      }
+    }
 
-    if row.key().1 > version { continue }
-    company = row.value()
-    proof company_stays(self, company.id, row.key().1, version)
-    companies[company.id] = company
+    if @find_company(next, version) is some(company) { companies[company.id] = company }
+    done = next
   }
 
   companies
+}
+
+fn Register.company_after(self, done: Text) -> Text? {
+  claim if result is some(next) { done < next }
+  claim every id: Text, version: Int {
+    if done < id and @company_at(id, version) is not none { result is some(next) and next <= id }
+  }
+
+  (id, _) = try @companies.all().after(done).first()?.key()
+  id
+}
+
+fn Register.find_company(self, id: Text, version: Int) -> Company? {
+  claim if @is_valid() { result == @company_at(id, version) }
+
+  row = try @companies.all().under(id).through((id, version)).reversed().first()
+  proof company_stays(self, id, row.key().1, version)
+  row.value()
 }
 
 fn Register.returns_at(self, version: Int) -> Map<(MarketId, CompanyId), SalesReturn> {
@@ -158,19 +182,67 @@ fn Register.returns_at(self, version: Int) -> Map<(MarketId, CompanyId), SalesRe
     }
   }
 
-  var sales_returns = Map<(MarketId, CompanyId), SalesReturn>()
-  proof unfiled_returns(self, version)
-  for row in @sales_returns.all() {
-    invariant @has_returns_left(_rest.rows_left())
-    invariant if @is_valid() { @has_read_returns(sales_returns, _rest.rows_left(), version) }
+  var sales_returns = Map<(MarketId, CompanyId), SalesReturn>(), done: (Text, Text) = ("", "")
+  while @return_after(done) is some(next) {
+    invariant if @is_valid() {
+      every market: MarketId, seller: CompanyId {
+        sales_returns.get((market, seller)) == @return_at(market, seller, version)
+          or (not sales_returns.has((market, seller)) and done < (Text(market), Text(seller)))
+      }
+    }
 
-    if row.key().2 > version { continue }
-    filed = row.value()
-    proof return_stays(self, filed.market, filed.seller, row.key().2, version)
-    sales_returns[(filed.market, filed.seller)] = filed
+    if @find_return(next.0, next.1, version) is some(filed) {
+      sales_returns[(filed.market, filed.seller)] = filed
+    }
+
+    done = next
   }
 
   sales_returns
+}
+
+fn Register.return_after(self, done: (Text, Text)) -> (Text, Text)? {
+  claim every key: (Text, Text, Int) {
+    if done < (key.0, key.1) and @sales_returns.row(key) is not none {
+      result is some(next) and next <= (key.0, key.1)
+    }
+  }
+
+  // The prover doesn't know where the store puts a bound among keys with two texts and a number.
+  bound: store.Prefix<(Text, Text, Int)> = done
+  if @sales_returns.all().through(bound).reversed().first()?.key() is some(passed)
+      and (passed.0, passed.1) > done {
+    panic("the store's keys are out of order")
+  }
+
+  (market, seller, _) = try @sales_returns.all().after(bound).first()?.key()
+  (market, seller)
+}
+
+fn Register.find_return(self, market: Text, seller: Text, version: Int) -> SalesReturn? {
+  claim if @is_valid() { result == @return_at(market, seller, version) }
+
+  prove every v: Int {
+    bound_at(market, seller, version).follows((market, seller, v)) == (v < version)
+  } by {
+    versions_are_in_order(market, seller, v, version)
+  }
+
+  versions = @sales_returns.all().under((market, seller))
+  row = try versions.through(bound_at(market, seller, version)).reversed().first()
+  spec filed_in = row.key().2
+  prove row.key() == (market, seller, filed_in)
+  prove filed_in <= version
+  prove every v: Int {
+    if filed_in < v <= version { @sales_returns.row((market, seller, v)) is none }
+  }
+
+  proof return_stays(self, market, seller, filed_in, version)
+  row.value()
+}
+
+fn bound_at(market: Text, seller: Text, version: Int) -> store.Prefix<(Text, Text, Int)> {
+  (market, seller, version)
 }
 
 // A commit leaves each earlier version as it was, and the new one differs from the last in the
