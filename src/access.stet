@@ -22,5 +22,10 @@ pub fn may_decide(tx: Tx) -> Bool {
 }
 
 pub fn may_withdraw(tx: Tx, docket: Docket) -> Bool {
+  // An analyst can't destroy a colleague's work, or what a senior analyst has decided on.
+  claim if result and not may_decide(tx) {
+    docket.staged.member == tx.user_id and docket.kept is none and docket.committed is none
+  }
+
   may_decide(tx) or (docket.status() is :staged and docket.staged.member == tx.user_id)
 }

@@ -20,3 +20,12 @@ pub Status is Json
 pub fn Docket.status(self) -> Status {
   if @committed is not none { :committed } else if @kept is not none { :scenario } else { :staged }
 }
+
+// Whether this says all that `earlier` did.
+pub fn Docket.adds_to(self, earlier: Docket) -> Bool {
+  Docket { title, staged, kept, committed } = earlier
+  @title == title
+    and @staged == staged
+    and (kept is none or @kept == kept)
+    and (committed is none or @committed == committed)
+}

@@ -40,6 +40,12 @@ pub fn signature(tx: Tx) -> Signature {
   Signature { member: tx.user_id, name: member.name, at: tx.now }
 }
 
+// A signature that a change adds has to be its caller's.
+fn is_genuine(was: Signature?, now: Signature?, tx: Tx) -> Bool {
+  by = now else return true
+  was == now or (by.member == tx.user_id and by.at == tx.now)
+}
+
 pub State is saved_state.Stored {
   keeps_members = true
 
@@ -47,10 +53,25 @@ pub State is saved_state.Stored {
     // A new table won't compile until it's listed here.
     State { filings, dockets, register } = after
 
-    as_sent =
-      filings.all_changes(before.filings, (id, was, _) => was is none or not dockets.has(id))
+    as_sent = filings.all_changes(before.filings, (_, was, now) => was is none or now is none)
     kept_as_sent = tx.keeps_rule("a filing stays as it was sent until it's withdrawn", as_sent)
     proved require kept_as_sent
+
+    paired = filings.all_changes(before.filings, (id, _, _) => filings.has(id) == dockets.has(id))
+      and dockets.all_changes(before.dockets, (id, was, now) => {
+        (was is none) == (now is none) or filings.has(id) == dockets.has(id)
+      })
+
+    kept_paired = tx.keeps_rule("a filing and its docket come and go together", paired)
+    proved require kept_paired
+
+    withdrawn_by_right = dockets.all_changes(before.dockets, (_, was, now) => {
+      now is not none or (was is some(docket) and access.may_withdraw(tx, docket))
+    })
+
+    kept_withdrawals =
+      tx.keeps_rule("an analyst withdraws only their own staged filings", withdrawn_by_right)
+    proved require kept_withdrawals
 
     commits_stand = dockets.all_old_rows(before.dockets, docket => docket.committed is none)
     kept_commits_stand = tx.keeps_rule("a commit is final", commits_stand)
@@ -96,6 +117,32 @@ pub State is saved_state.Stored {
     kept_as_filed =
       tx.keeps_rule("a new version holds just the filing that was committed", as_filed)
     proved require kept_as_filed
+
+    only_added_to = dockets.all_changes(before.dockets, (_, was, now) => match (was, now) {
+      (some(earlier), some(later)) => later.adds_to(earlier)
+      else => true
+    })
+
+    kept_record = tx.keeps_rule("nothing on a docket is rewritten", only_added_to)
+    proved require kept_record
+
+    signed_by_caller = dockets.all_changes(before.dockets, (_, was, now) => {
+      is_genuine(was?.staged, now?.staged, tx)
+        and is_genuine(was?.kept?.by, now?.kept?.by, tx)
+        and is_genuine(was?.committed?.by, now?.committed?.by, tx)
+    })
+
+    kept_signatures = tx.keeps_rule("a docket says who took each step, and when", signed_by_caller)
+    proved require kept_signatures
+
+    kept_on_latest = dockets.all_new_values(
+      before.dockets,
+      docket => docket.kept?.reviewed_version,
+      version => { version is none or version == before.register.version },
+    )
+    kept_scenario_version =
+      tx.keeps_rule("a scenario is kept on the version that was reviewed", kept_on_latest)
+    proved require kept_scenario_version
 
     if not tx.skips_proof {
       proved require if before.register.is_valid() { register.is_valid() }

@@ -1,14 +1,15 @@
 // These break each rule in `State.rules` on purpose. The routes never do, so nothing else would
 // notice if one were weakened.
 import ./access { Role }
-import ./docket { Decision }
+import ./docket { Decision, Status }
 import ./register { Tampering, filing_with, tamper }
 
 const signed = Signature { member: "ann", name: "Ann", at: Moment.epoch() }
+const signed_by_bo = Signature { member: "bo", name: "Bo", at: Moment.epoch() }
 
-fn stage(edit state: State, id: Str, filing: Filing) {
+fn stage(edit state: State, id: Str, filing: Filing, by: Signature = signed) {
   state.filings.insert(id, filing)
-  state.dockets.insert(id, Docket { title: filing.title, staged: signed })
+  state.dockets.insert(id, Docket { title: filing.title, staged: by })
 }
 
 fn sign_off(edit state: State, id: Str, reviewed_version: Int) {
@@ -22,14 +23,17 @@ fn commit(edit state: State, id: Str, reviewed_version: Int) {
   state.register.commit(state.filing(id) catch _ { panic("no such filing") })
 }
 
-// Starts from version 2, with "first" and "old" committed, and "new" and "rival" staged.
+// Starts from version 2, with "first" and "old" committed, and "new" and "rival" staged. "kept"
+// is a scenario on version 1. Ann staged all but "bo's", and it's she who makes the edit.
 fn broken_rule(role: Role, make_edit: fn(edit State)) -> Text? {
   var before = State {}
-  for (id, votes) in [("first", 10), ("old", 20), ("new", 60), ("rival", 30)] {
+  for (id, votes) in [("first", 10), ("old", 20), ("new", 60), ("rival", 30), ("kept", 40)] {
     stage(edit before, id, filing_with(votes))
   }
 
+  stage(edit before, "bo's", filing_with(50), signed_by_bo)
   commit(edit before, "first", 0)
+  keep(edit before, "kept", 1)
   commit(edit before, "old", 1)
   var after = copy before, tx = saved_state.fake_tx("ann", Moment.epoch(), role.rank)
   make_edit(edit after)
@@ -110,11 +114,81 @@ test "nothing is committed that couldn't have been previewed" {
   expect unseen == not_as_filed and two_at_once == not_as_filed
 }
 
-fn keep(edit state: State) {
-  decision = Decision { by: signed, reviewed_version: 2 }
-  _ = state.dockets.update("new", docket => { docket.kept = decision })
+fn keep(edit state: State, id: Str, reviewed_version: Int) {
+  _ = state.dockets.update(id, docket => {
+    docket.kept = Decision { by: signed, reviewed_version }
+  })
 }
 
-test "only a senior analyst keeps a scenario" {
-  expect is_allowed(:senior, keep) and not is_allowed(:analyst, keep)
+test "only a senior analyst keeps a scenario, on the version that was reviewed" {
+  expect is_allowed(:senior, state => keep(edit state, "new", 2))
+  expect not is_allowed(:analyst, state => keep(edit state, "new", 2))
+  wrong = each(1, 3)
+  expect not is_allowed(:senior, state => keep(edit state, "new", wrong))
+}
+
+test "a kept scenario isn't moved to another version, or erased by its commit" {
+  expect is_allowed(:senior, state => commit(edit state, "kept", 2))
+  expect not is_allowed(:senior, state => keep(edit state, "kept", 2))
+  expect not is_allowed(:senior, state => {
+    commit(edit state, "kept", 2)
+    _ = state.dockets.update("kept", docket => { docket.kept = none })
+  })
+}
+
+fn withdraw(edit state: State, id: Str) {
+  state.dockets.remove(id)
+  state.filings.remove(id)
+}
+
+test "an analyst withdraws only their own staged filings" {
+  (role, id) = (each(Role.all), each("new", "bo's", "kept"))
+  expect is_allowed(role, state => withdraw(edit state, id))
+    == (role is not :analyst or id == "new")
+}
+
+test "nobody takes over another's filing, or retitles one" {
+  expect not is_allowed(:admin, state => state.dockets.put("bo's", Docket {
+    title: "A stake",
+    staged: signed,
+  }))
+
+  expect not is_allowed(:admin, state => state.dockets.put("new", Docket {
+    title: "Other",
+    staged: signed,
+  }))
+}
+
+// Otherwise a filing could be rewritten while its docket is away, after it has been reviewed.
+test "a filing and its docket come and go together" {
+  expect not is_allowed(:admin, state => state.dockets.remove("new"))
+  expect not is_allowed(:admin, state => state.filings.remove("new"))
+  expect not is_allowed(:admin, state => state.filings.insert("lone", filing_with(70)))
+  expect not is_allowed(:admin, state => state.dockets.insert("lone", Docket {
+    title: "Lone",
+    staged: signed,
+  }))
+
+  expect not is_allowed(:admin, state => {
+    state.dockets.remove("new")
+    state.filings.put("new", filing_with(70))
+  })
+}
+
+test "nobody signs for another member, or for another time" {
+  by = each(signed, signed_by_bo, Signature { ..signed, at: signed.at + 1s })
+  decision = Decision { by, reviewed_version: 2 }
+  step = each(Status.all)
+  allowed = is_allowed(:senior, state => match step {
+    :staged => stage(edit state, "next", filing_with(70), by)
+    :scenario => {
+      _ = state.dockets.update("new", docket => { docket.kept = decision })
+    }
+    :committed => {
+      commit(edit state, "new", 2)
+      _ = state.dockets.update("new", docket => { docket.committed = decision })
+    }
+  })
+
+  expect allowed == (by == signed)
 }
