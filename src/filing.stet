@@ -35,37 +35,53 @@ spec fn Filing.knows_parties(
   }
 }
 
+spec fn Filing.has_sound_holders(
+  self,
+  holdings: [Holding],
+  is_registered: fn(CompanyId) -> Bool,
+) -> Bool {
+  holdings.all_distinct(holding => holding.holder)
+    and every holding in holdings { @knows(holding.holder, is_registered) }
+}
+
+// An unknown holder or buyer would be in no group, so its control or its purchases would go unseen.
+// A repeat would hide a row from the preview, or count a holder's votes twice.
+pub spec fn Filing.is_sound(self, is_registered: fn(CompanyId) -> Bool) -> Bool {
+  @companies.all_distinct(company => company.id)
+    and (every company in @companies { @has_sound_holders(company.holdings, is_registered) })
+    and @sales_returns.all_distinct(sent => (sent.market, sent.seller))
+    and every sent in @sales_returns { @knows_parties(sent, is_registered) }
+}
+
 // Returns every reason why the filing can't be staged.
 pub fn Filing.problems(self, is_registered: fn(CompanyId) -> Bool) -> List<Problem> {
-  // An unknown holder or buyer would be in no group, so its control or its purchases would go
-  // unseen.
-  claim if result.is_empty() {
-    (every company in @companies {
-      every holding in company.holdings { @knows(holding.holder, is_registered) }
-    }) and every sent in @sales_returns { @knows_parties(sent, is_registered) }
-  }
+  claim result.is_empty() == @is_sound(is_registered)
 
   var problems = List<Problem>(), filed = Set<CompanyId>()
   for at, company in @companies {
-    invariant every id in filed { @companies.any(it => it.id == id) }
+    invariant every id: CompanyId { filed.has(id) == @companies[..at].any(it => it.id == id) }
+    invariant problems.is_empty() == @companies[..at].all_distinct(it => it.id)
 
     if not filed.add(company.id) {
       problems.push(Problem { field: "companies[{at}]", fault: :listed_twice })
     }
   }
 
+  spec has_distinct_companies = problems.is_empty()
   for at, company in @companies {
-    invariant if problems.is_empty() {
-      every done in @companies[..at] {
-        every holding in done.holdings { @knows(holding.holder, is_registered) }
-      }
-    }
+    invariant problems.is_empty()
+      == (has_distinct_companies
+        and every done in @companies[..at] { @has_sound_holders(done.holdings, is_registered) })
 
+    spec was_sound = problems.is_empty()
     var holders = Set<CompanyId>()
     for line, Holding { holder, .. } in company.holdings {
-      invariant if problems.is_empty() {
-        every holding in company.holdings[..line] { @knows(holding.holder, is_registered) }
+      invariant every id: CompanyId {
+        holders.has(id) == company.holdings[..line].any(it => it.holder == id)
       }
+
+      invariant problems.is_empty()
+        == (was_sound and @has_sound_holders(company.holdings[..line], is_registered))
 
       field = "companies[{at}].holdings[{line}].holder"
       if not holders.add(holder) {
@@ -76,11 +92,17 @@ pub fn Filing.problems(self, is_registered: fn(CompanyId) -> Bool) -> List<Probl
     }
   }
 
+  spec has_sound_companies = problems.is_empty()
   var reported = Set<(MarketId, CompanyId)>()
   for at, SalesReturn { seller, market, sales, .. } in @sales_returns {
-    invariant if problems.is_empty() {
-      every done in @sales_returns[..at] { @knows_parties(done, is_registered) }
+    invariant every key: (MarketId, CompanyId) {
+      reported.has(key) == @sales_returns[..at].any(it => (it.market, it.seller) == key)
     }
+
+    invariant problems.is_empty()
+      == (has_sound_companies
+        and @sales_returns[..at].all_distinct(done => (done.market, done.seller))
+        and every done in @sales_returns[..at] { @knows_parties(done, is_registered) })
 
     if not reported.add((market, seller)) {
       problems.push(Problem { field: "sales_returns[{at}]", fault: :listed_twice })
@@ -88,13 +110,14 @@ pub fn Filing.problems(self, is_registered: fn(CompanyId) -> Bool) -> List<Probl
       problems.push(Problem { field: "sales_returns[{at}].seller", fault: :unknown_company })
     }
 
+    spec was_sound = problems.is_empty()
+
     // A misspelled buyer would turn a sale within a group into an outside one.
     for line, sale in sales {
-      invariant if problems.is_empty() {
-        every done in sales[..line] {
+      invariant problems.is_empty()
+        == (was_sound and every done in sales[..line] {
           if done.buyer is some(buyer) { @knows(buyer, is_registered) }
-        }
-      }
+        })
 
       if sale.buyer is some(buyer) and not filed.has(buyer) and not is_registered(buyer) {
         field = "sales_returns[{at}].sales[{line}].buyer"

@@ -28,7 +28,15 @@ pub Register is store.Tables
 
 pub fn Register.new() -> Register { Register {} }
 
-pub fn Register.has_company(self, id: Str) -> Bool { @companies.count_under(id) > 0 }
+pub spec fn Register.has_rows_of(self, id: Str) -> Bool {
+  any key: (Text, Int) { key.0 == id and @companies.row(key) is not none }
+}
+
+pub fn Register.has_company(self, id: Str) -> Bool {
+  claim result == @has_rows_of(id)
+
+  @companies.count_under(id) > 0
+}
 
 pub fn Register.commit(edit self, filing: Filing) {
   claim @follows(old self, filing) and @is_edit_of(old self)

@@ -146,6 +146,13 @@ pub State is saved_state.Stored {
 
     if not tx.skips_proof {
       proved require if before.register.is_valid() { register.is_valid() }
+
+      // No route stages a filing that fails its check. That's too much work to repeat at run time.
+      proved require every id: Text {
+        if before.filings.row(id) is none and filings.row(id) is some(filing) {
+          filing.is_sound(company => before.register.has_rows_of(company))
+        }
+      }
     }
 
     // The routes leave the quotas to these rules, so they can only be checked at run time.
