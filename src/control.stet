@@ -82,7 +82,11 @@ spec fn establishes(companies: Companies, holders: [CompanyId], finding: Finding
     and 2 * finding.votes_held > company.total_votes
 }
 
-spec fn is_established(companies: Companies, controller: CompanyId, findings: [Finding]) -> Bool {
+pub spec fn is_established(
+  companies: Companies,
+  controller: CompanyId,
+  findings: [Finding],
+) -> Bool {
   every at, finding in findings {
     establishes(companies, bloc(controller, findings[..at]), finding)
   }

@@ -1,7 +1,7 @@
 // What a filing would change, for a senior analyst to review.
 import json { Json }
 import ./company { CompanyId }
-import ./control { Finding, Ownership }
+import ./control { Companies, Finding, Ownership }
 import ./filing { Filing }
 import ./groups { Groups }
 import ./market { Figure, Figures }
@@ -31,7 +31,18 @@ pub fn Preview.new(filing: Filing, register: Register, version: Int) -> Preview 
   var snapshot = register.at(version)
   before = Analysis(snapshot)
   snapshot.apply(filing)
-  after = Analysis(snapshot)
+  compare(before, Analysis(snapshot), version)
+}
+
+fn compare(before: Analysis, after: Analysis, version: Int) -> Preview {
+  claim are_regroupings(result.regrouped, before, after)
+  claim are_market_changes(result.markets, before, after)
+
+  // No reviewer is told that a company left or joined a group without the evidence for that group.
+  claim every moved in result.regrouped {
+    after.explains(result.control_after, moved.after)
+      and if moved.before is some(head) { before.explains(result.control_before, head) }
+  }
 
   regrouped = regroupings(before, after)
   Preview {
@@ -51,15 +62,47 @@ fn Analysis.new(snapshot: Snapshot) -> Analysis {
   Analysis { markets: snapshot.markets(groups), ownership, groups }
 }
 
+spec fn Analysis.explains(self, shown: [Control], head: CompanyId) -> Bool {
+  every id: CompanyId {
+    if control.controls(@ownership.companies, head, id) {
+      shown.any(
+        group => group.head == head
+          and group.controls.any(finding => finding.company == id)
+          and control.is_established(@ownership.companies, head, group.controls)
+      )
+    }
+  }
+}
+
 fn Analysis.control_by(self, heads: [CompanyId]) -> List<Control> {
+  claim every head in heads { @explains(result, head) }
+
   Set.of(heads).keys().sorted().filter_map(head => {
     controls = @ownership.controlled_by(head)
     if controls.is_empty() { none } else { Control { head, controls } }
   })
 }
 
+spec fn Analysis.group_of(self, id: CompanyId) -> CompanyId? {
+  if @ownership.companies.has(id) { some(@groups.head_of(id)) } else { none }
+}
+
+// These are just the companies that are new or have another head, each with its own two groups.
+spec fn are_regroupings(shown: [Regrouping], before: Analysis, after: Analysis) -> Bool {
+  (every moved in shown {
+    moved.before == before.group_of(moved.company)
+      and after.group_of(moved.company) == moved.after
+      and moved.before != moved.after
+  })
+    and every id, _ in after.ownership.companies {
+      before.group_of(id) == after.group_of(id) or shown.any(moved => moved.company == id)
+    }
+}
+
 // A filing removes no company or market, so `after` has all of them.
 fn regroupings(before: Analysis, after: Analysis) -> List<Regrouping> {
+  claim are_regroupings(result, before, after)
+
   var regrouped = List<Regrouping>()
   for id, company in after.ownership.companies {
     was = if before.ownership.companies.has(id) { some(before.groups.head_of(id)) } else { none }
@@ -73,7 +116,29 @@ fn regroupings(before: Analysis, after: Analysis) -> List<Regrouping> {
   regrouped
 }
 
+// These are just the markets whose figures differ, each with its own figures.
+spec fn are_market_changes(shown: [MarketChange], before: Analysis, after: Analysis) -> Bool {
+  (every change in shown {
+    change.before == before.markets.get(change.market)
+      and after.markets.get(change.market) == change.after
+      and change.before != change.after
+      and change.has_true_rise()
+  })
+    and every market, now in after.markets {
+      before.markets.get(market) == now or shown.any(change => change.market == market)
+    }
+}
+
+spec fn MarketChange.has_true_rise(self) -> Bool {
+  match (@before?.hhi, @after.hhi) {
+    (some(was), some(now)) => @hhi_change is some(change) and was.units + change.units == now.units
+    else => @hhi_change is none
+  }
+}
+
 fn market_changes(before: Analysis, after: Analysis) -> List<MarketChange> {
+  claim are_market_changes(result, before, after)
+
   var changes = List<MarketChange>()
   for market, now in after.markets {
     was: read Figures? = before.markets.get(market)
