@@ -1,7 +1,7 @@
 // What a filing would change, for a senior analyst to review.
 import json { Json }
 import ./company { CompanyId }
-import ./control { Companies, Finding, Ownership }
+import ./control { Finding, Ownership }
 import ./filing { Filing }
 import ./groups { Groups }
 import ./market { Figure, Figures }
