@@ -36,6 +36,8 @@ api /markets/cement
 
 Alder controls Birch but not Cedar, and Birch's sales to Alder are excluded. So the shares are 70% and 30%, and the HHI is 5,800.
 
+All of the data is held in memory, including earlier versions and staged filings, so keep it under half of `STET_MEMORY` (the machine's memory, unless you set it). A staged filing takes up to 11 MB, and about twice that once it's committed. On a full register, the costliest preview that's been tried takes about 7 s and 500 MB more. Reads that find no room or time get 503, 504 or 507.
+
 ## Routes
 
 | Route | Who | What it does |
@@ -72,26 +74,32 @@ The proofs cover every call that returns. They don't rule out a request that pan
 
 **Groups are proved.**
 - A company in the register is in the same group as each company that it controls, and a group's head controls all of its other members. If several could be the head, it's the one with the first id.
-- A holder outside the register would join no group. A filing passes its check only if each holder, seller and buyer is in that filing or is found in the register. Looking them up, and refusing the upload, are only tested.
+- A holder outside the register would join no group. A filing passes its check exactly when it repeats no company, holder or return, and each holder, seller and buyer is in that filing or in the register. No route can stage one that fails.
 
 **Market figures are proved.**
 - Each market is measured from just its own returns, by groups that follow control among the same version's companies.
 - Each group is credited with exactly what it sold outside itself. Those sales and the excluded ones add up to the returns' totals.
 - Percentages, HHI and CR4 are the exact figures, rounded half up to two places, and none is above a monopoly's. The largest share comes first, and ties go by id.
 
+**What a preview picks out is proved,** given the groups and figures before and after.
+- It lists just the companies that are new or have another head, and just the markets whose figures differ. `hhi_change` is the difference of the two HHIs.
+- For each group that a company leaves or joins, it has the evidence for all that the group's head controls.
+
 **The stored data is proved** for every route, including any that's added later. These rules are checked on each change as well.
-- Only a senior analyst or an admin commits, or keeps or drops a scenario.
+- Only a senior analyst or an admin commits, or keeps or drops a scenario. An analyst withdraws only their own staged filings.
+- A filing's record has the id of the member who took each step, and the time. Nothing in it is rewritten, and a scenario stays on the version that was the latest when it was kept.
 - Each version comes from one commit, of a filing that was staged earlier. The commit is final, and the version that it records as reviewed is the one that it follows.
 - A new version holds exactly that filing's companies and returns, and is otherwise as before.
 - No earlier version is rewritten, and a filing stays as it was sent until it's withdrawn.
 
-**Reading a version is proved** to give each company and return as it was last filed by then. Laying a filing over the latest version, as a preview does, is proved to give the companies and returns that committing it would. Reading relies on each row being stored under its own ids and version. Every change is proved to keep that true, but nothing checks it in the files.
+**Reading a version is proved** to give each company and return as it was last filed by then. Laying a filing over the latest version, as a preview does, is proved to give the companies and returns that committing it would. Reading relies on each row being stored under its own ids and version. Every change is proved to keep that true, but nothing checks it in the files. That the store skips no sales return as it seeks the next is checked on every read.
 
 **The proofs stop before the replies.** These are only tested:
 - Which version and filing a route uses, and what it sends back. Generated filings are staged, kept and committed through the server, and each version, preview and scenario is compared with a slow model, src/model.tests.
-- What a preview picks out: the regrouped companies, whose evidence is in `control_before` and `control_after`, the changed markets and `hhi_change`. That's compared with the same model, as are traces, groups and figures.
-- That a sound filing is accepted, that repeats are refused, and how entries are counted toward the register's quota.
-- Signing in, accounts and who may withdraw a staged filing.
+- That a preview compares the register with and without its filing, the order of its lists, and that they have no repeats or needless evidence. That's compared with the same model, as are traces, groups and figures.
+- That the route accepts a sound filing, which fields a refusal names, and how entries are counted toward the register's quota.
+- Signing in, accounts, and the members' names in a filing's record.
+- That reads stay quick, however a chain of control is laid out and however long the history is.
 - Races between decisions, crashes and disk faults during a commit, and a full register.
 
 **Checked at run time,** and not proved:
