@@ -5,12 +5,13 @@ import tasks
 import server/access_test { Customer }
 import server/request_search
 import server/scenarios { TestClient, anonymous, as_user, power_loss, start }
-import ./company { Company }
+import ./company { Company, CompanyId, Holding, Votes }
 import ./control { Finding }
-import ./fixtures { tangled_filing }
+import ./fixtures { sold, tangled_filing }
 import ./model { ModelRegister, expect_evidence, expect_preview, heads_in_model }
 import ./filing { Filing }
 import ./preview { Preview }
+import ./sales { Amount, MarketId, SalesReturn }
 
 with scenarios
 
@@ -424,5 +425,39 @@ test "every version, preview and scenario that the server shows is the model's" 
     }
 
     for sent in filings { expect_previews(sue, sent, versions) }
+  })
+}
+
+fn company_of(id: CompanyId, holdings: [Holding] = []) -> Company {
+  Company { id, name: "A company", total_votes: 100, holdings }
+}
+
+fn d_held(by_a: Votes, by_b: Votes) -> Company {
+  company_of("d", [Holding { holder: "a", votes: by_a }, Holding { holder: "b", votes: by_b }])
+}
+
+fn d_sold(amount: Amount, market: MarketId = "m") -> SalesReturn {
+  SalesReturn { ..sold("d", amount), market }
+}
+
+fn stage_rows(client: TestClient, companies: [Company], sales_returns: [SalesReturn] = []) -> Text {
+  stage(client, json.encode(Filing { title: "A filing", companies, sales_returns }))
+}
+
+// Commits version 1, in which a and b each hold 30 of d's votes, and d sells 500.
+fn register_d(senior: TestClient) {
+  path = stage_rows(senior, [company_of("a"), company_of("b"), d_held(30, 30)], [d_sold(500)])
+  expect senior.post("{path}/commit", reviewed(0)).status() == 200
+}
+
+test "an older upload doesn't undo a newer one unasked" {
+  with_server(() => {
+    sue = hire("sue", :senior)
+    register_d(sue)
+    older = stage_rows(sue, [d_held(30, 25)])
+    expect sue.post("{stage_rows(sue, [d_held(45, 30)])}/commit", reviewed(1)).status() == 200
+
+    expect sue.post("{older}/commit", reviewed(2)).status() == 409
+    expect sue.get("/companies/d").json_at("company") == json.encode(d_held(45, 30))
   })
 }
