@@ -7,12 +7,16 @@ pub data Signature is Json { member: Text, name: Text, at: Moment }
 
 pub data Decision is Json { by: Signature, reviewed_version: Int }
 
+// Earlier releases didn't record `staged_on` or `overwrote`.
 pub data Docket {
   title: Name,
   staged: Signature,
+  staged_on: Int? = none,  // The register's version at the time. Read it with `State.staged_on`.
   kept: Decision? = none,  // Kept as a scenario, which may still be committed later.
   committed: Decision? = none,
+  overwrote: Bool? = none,  // Whether its committer chose to replace what had overtaken it.
 }
+  where committed is not none or overwrote is none
 
 pub type Status = staged | scenario | committed
 pub Status is Json
@@ -23,9 +27,10 @@ pub fn Docket.status(self) -> Status {
 
 // Whether this says all that `earlier` did.
 pub fn Docket.adds_to(self, earlier: Docket) -> Bool {
-  Docket { title, staged, kept, committed } = earlier
+  Docket { title, staged, staged_on, kept, committed, overwrote } = earlier
   @title == title
     and @staged == staged
+    and @staged_on == staged_on
     and (kept is none or @kept == kept)
-    and (committed is none or @committed == committed)
+    and (committed is none or (@committed == committed and @overwrote == overwrote))
 }

@@ -39,7 +39,7 @@ data DocketView is Json {
 }
 
 fn view_of(id: Str, docket: Docket) -> DocketView {
-  Docket { title, staged, kept, committed } = docket
+  Docket { title, staged, kept, committed, .. } = docket
   DocketView { id, title, status: docket.status(), staged, kept, committed }
 }
 
@@ -55,7 +55,7 @@ fn stage(caller: SignedIn<Text>, request: Request, filing: Filing) -> Response {
 
     id = tx.new_id()
     state.filings.insert(id, filing)
-    docket = Docket { title: filing.title, staged: signature(tx) }
+    docket = Docket { title: filing.title, staged: signature(tx), staged_on: state.register.version }
     state.dockets.insert(id, docket)
     Created(view_of(id, docket)).respond()
   })

@@ -1,7 +1,8 @@
 // The register: the companies and sales that have been committed. Each commit makes a new version,
 // and the earlier ones can still be read.
-part proofs/register
+part overtaken, proofs/register
 
+import json { Json }
 import server/store
 import ./company { Company, CompanyId }
 import ./control { Companies }
@@ -158,7 +159,7 @@ fn Register.companies_at(self, version: Int) -> Companies {
       }
     }
 
-    if @find_company(next, version) is some(company) { companies[company.id] = company }
+    if @find_company(next, version) is some((_, company)) { companies[company.id] = company }
     done = next
   }
 
@@ -175,12 +176,32 @@ fn Register.company_after(self, done: Text) -> Text? {
   id
 }
 
-fn Register.find_company(self, id: Text, version: Int) -> Company? {
-  claim if @is_valid() { result == @company_at(id, version) }
+// Returns the latest version up to `version` that listed the company, and what it says.
+fn Register.find_company(self, id: Text, version: Int) -> (Int, Company)? {
+  claim if @is_valid() { result?.1 == @company_at(id, version) }
+  claim if result is some((filed_in, company)) {
+    filed_in <= version and @companies.row((id, filed_in)) == company
+  }
 
-  row = try @companies.all().under(id).through((id, version)).reversed().first()
-  proof company_stays(self, id, row.key().1, version)
-  row.value()
+  claim every v: Int {
+    if v <= version and @companies.row((id, v)) is not none {
+      result is some((filed_in, _)) and v <= filed_in
+    }
+  }
+
+  bound: store.Prefix<(Text, Int)> = (id, version)
+  prove every v: Int { bound.follows((id, v)) == (v < version) }
+
+  row = try @companies.all().under(id).through(bound).reversed().first()
+  filed_in = row.key().1
+  prove row.key() == (id, filed_in)
+  prove filed_in <= version
+  prove every v: Int {
+    if filed_in < v <= version { @companies.row((id, v)) is none }
+  }
+
+  proof company_stays(self, id, filed_in, version)
+  (filed_in, row.value())
 }
 
 fn Register.returns_at(self, version: Int) -> Map<(MarketId, CompanyId), SalesReturn> {
@@ -199,7 +220,7 @@ fn Register.returns_at(self, version: Int) -> Map<(MarketId, CompanyId), SalesRe
       }
     }
 
-    if @find_return(next.0, next.1, version) is some(filed) {
+    if @find_return(next.0, next.1, version) is some((_, filed)) {
       sales_returns[(filed.market, filed.seller)] = filed
     }
 
@@ -227,8 +248,17 @@ fn Register.return_after(self, done: (Text, Text)) -> (Text, Text)? {
   (market, seller)
 }
 
-fn Register.find_return(self, market: Text, seller: Text, version: Int) -> SalesReturn? {
-  claim if @is_valid() { result == @return_at(market, seller, version) }
+fn Register.find_return(self, market: Text, seller: Text, version: Int) -> (Int, SalesReturn)? {
+  claim if @is_valid() { result?.1 == @return_at(market, seller, version) }
+  claim if result is some((filed_in, filed)) {
+    filed_in <= version and @sales_returns.row((market, seller, filed_in)) == filed
+  }
+
+  claim every v: Int {
+    if v <= version and @sales_returns.row((market, seller, v)) is not none {
+      result is some((filed_in, _)) and v <= filed_in
+    }
+  }
 
   prove every v: Int {
     bound_at(market, seller, version).follows((market, seller, v)) == (v < version)
@@ -238,7 +268,7 @@ fn Register.find_return(self, market: Text, seller: Text, version: Int) -> Sales
 
   versions = @sales_returns.all().under((market, seller))
   row = try versions.through(bound_at(market, seller, version)).reversed().first()
-  spec filed_in = row.key().2
+  filed_in = row.key().2
   prove row.key() == (market, seller, filed_in)
   prove filed_in <= version
   prove every v: Int {
@@ -246,7 +276,7 @@ fn Register.find_return(self, market: Text, seller: Text, version: Int) -> Sales
   }
 
   proof return_stays(self, market, seller, filed_in, version)
-  row.value()
+  (filed_in, row.value())
 }
 
 fn bound_at(market: Text, seller: Text, version: Int) -> store.Prefix<(Text, Text, Int)> {

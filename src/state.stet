@@ -35,6 +35,26 @@ pub proof fn new_register_is_valid() { claim State {}.register.is_valid() }
 
 pub fn State.filing(self, id: Str) -> Filing { error.found(@filings.get(id)) }
 
+// The version that was the latest when a filing was staged. If its docket is too old to say, a
+// commit counts as later than the staging unless every record puts it earlier.
+pub fn State.staged_on(self, id: Str, docket: Docket) -> Int {
+  claim if docket.staged_on is some(recorded) { result == recorded }
+
+  if docket.staged_on is some(recorded) { return recorded }
+
+  var version = docket.kept?.reviewed_version else @register.version
+  for row in @dockets.all() {
+    other = row.value()
+    commit = other.committed else continue
+
+    // Times aren't enough, since a clock can be set back. Ids are always in order of staging.
+    is_earlier = commit.by.at < docket.staged.at and row.key() < id and other.overwrote is none
+    if not is_earlier { version = min(version, commit.reviewed_version) }
+  }
+
+  version
+}
+
 pub fn signature(tx: Tx) -> Signature {
   member = tx.members.get(tx.user_id) else panic("only members sign")
   Signature { member: tx.user_id, name: member.name, at: tx.now }
@@ -117,6 +137,25 @@ pub State is saved_state.Stored {
     kept_as_filed =
       tx.keeps_rule("a new version holds just the filing that was committed", as_filed)
     proved require kept_as_filed
+
+    staged_on_latest = dockets.all_changes(before.dockets, (_, was, now) => {
+      was is not none or now?.staged_on == before.register.version
+    })
+
+    kept_staged_on = tx.keeps_rule("a docket says which version it was staged on", staged_on_latest)
+    proved require kept_staged_on
+
+    overwrites_by_choice = dockets.all_changes(before.dockets, (id, was, now) => {
+      if now?.committed is none { return true }
+      (some(open), some(filing)) = (was, before.filings.get(id)) else return false
+      now?.overwrote == before.register.has_overtaken(filing, before.staged_on(id, open))
+    })
+
+    kept_newer_filings = tx.keeps_rule(
+      "a commit replaces what was committed since its staging only by choice",
+      overwrites_by_choice,
+    )
+    proved require kept_newer_filings
 
     only_added_to = dockets.all_changes(before.dockets, (_, was, now) => match (was, now) {
       (some(earlier), some(later)) => later.adds_to(earlier)

@@ -1,7 +1,9 @@
 // These break each rule in `State.rules` on purpose. The routes never do, so nothing else would
 // notice if one were weakened.
+import random
 import ./access { Role }
 import ./docket { Decision, Status }
+import ./fixtures { sold }
 import ./register { Tampering, filing_with, tamper }
 
 const signed = Signature { member: "ann", name: "Ann", at: Moment.epoch() }
@@ -9,12 +11,17 @@ const signed_by_bo = Signature { member: "bo", name: "Bo", at: Moment.epoch() }
 
 fn stage(edit state: State, id: Str, filing: Filing, by: Signature = signed) {
   state.filings.insert(id, filing)
-  state.dockets.insert(id, Docket { title: filing.title, staged: by })
+  state.dockets.insert(id, Docket {
+    title: filing.title,
+    staged: by,
+    staged_on: state.register.version,
+  })
 }
 
 fn sign_off(edit state: State, id: Str, reviewed_version: Int) {
   _ = state.dockets.update(id, docket => {
     docket.committed = Decision { by: signed, reviewed_version }
+    docket.overwrote = false
   })
 }
 
@@ -24,17 +31,20 @@ fn commit(edit state: State, id: Str, reviewed_version: Int) {
 }
 
 // Starts from version 2, with "first" and "old" committed, and "new" and "rival" staged. "kept"
-// is a scenario on version 1. Ann staged all but "bo's", and it's she who makes the edit.
+// is a scenario on version 1, and "overtaken" was staged on it. Ann staged all but "bo's", and it's
+// she who makes the edit.
 fn broken_rule(role: Role, make_edit: fn(edit State)) -> Text? {
   var before = State {}
-  for (id, votes) in [("first", 10), ("old", 20), ("new", 60), ("rival", 30), ("kept", 40)] {
-    stage(edit before, id, filing_with(votes))
-  }
-
-  stage(edit before, "bo's", filing_with(50), signed_by_bo)
+  stage(edit before, "first", filing_with(10))
   commit(edit before, "first", 0)
+
+  for (id, votes) in [("old", 20), ("overtaken", 40)] { stage(edit before, id, filing_with(votes)) }
+  stage(edit before, "kept", Filing { title: "Other sales", sales_returns: [sold("a", 40)] })
   keep(edit before, "kept", 1)
   commit(edit before, "old", 1)
+
+  for (id, votes) in [("new", 60), ("rival", 30)] { stage(edit before, id, filing_with(votes)) }
+  stage(edit before, "bo's", filing_with(50), signed_by_bo)
   var after = copy before, tx = saved_state.fake_tx("ann", Moment.epoch(), role.rank)
   make_edit(edit after)
   saved_state.run_rules(before, after, edit tx)
@@ -151,11 +161,13 @@ test "nobody takes over another's filing, or retitles one" {
   expect not is_allowed(:admin, state => state.dockets.put("bo's", Docket {
     title: "A stake",
     staged: signed,
+    staged_on: 2,
   }))
 
   expect not is_allowed(:admin, state => state.dockets.put("new", Docket {
     title: "Other",
     staged: signed,
+    staged_on: 2,
   }))
 }
 
@@ -167,6 +179,7 @@ test "a filing and its docket come and go together" {
   expect not is_allowed(:admin, state => state.dockets.insert("lone", Docket {
     title: "Lone",
     staged: signed,
+    staged_on: 2,
   }))
 
   expect not is_allowed(:admin, state => {
@@ -191,4 +204,87 @@ test "nobody signs for another member, or for another time" {
   })
 
   expect allowed == (by == signed)
+}
+
+test "an overtaken filing is committed only with the choice to overwrite on its docket" {
+  (id, overwrote) = (each("new", "overtaken"), each(false, true))
+  broken = broken_rule(:senior, state => {
+    commit(edit state, id, 2)
+    _ = state.dockets.update(id, docket => { docket.overwrote = overwrote })
+  })
+
+  if overwrote == (id == "overtaken") {
+    expect broken is none
+  } else {
+    expect broken == "a commit replaces what was committed since its staging only by choice"
+  }
+}
+
+test "nobody misstates or changes the version that a filing was staged on" {
+  staged_on: Int? = each(none, some(1), some(2), some(3))
+  is_staged = is_allowed(:admin, state => {
+    stage(edit state, "next", filing_with(70))
+    _ = state.dockets.update("next", docket => { docket.staged_on = staged_on })
+  })
+
+  is_edited = is_allowed(:admin, state => {
+    _ = state.dockets.update("overtaken", docket => { docket.staged_on = staged_on })
+  })
+
+  expect is_staged == (staged_on == 2) and is_edited == (staged_on == 1)
+}
+
+// Stages and commits filings as earlier releases did, while the clock moves by one of `ticks` at a
+// time. Also returns the version that each was really staged on.
+fn older_state(edit rng: random.Rng, ticks: [Duration]) -> (State, Map<Text, Int>) {
+  var state = State {}, truth = Map<Text, Int>(), by = copy signed
+  for step in 0..20 {
+    by.at = by.at + ticks[rng.below(ticks.size)]
+    open = truth.keys().filter(id => state.dockets.get(id)?.committed is none)
+    if open.get(rng.below(2 * open.size + 1)) is some(id) {
+      decision = Decision { by, reviewed_version: state.register.version }
+      _ = state.dockets.update(id, docket => { docket.committed = decision })
+      state.register.commit(filing_with(10))
+    } else {
+      state.dockets.insert(step.zero_pad(2), Docket { title: "Older", staged: by })
+      truth[step.zero_pad(2)] = state.register.version
+    }
+  }
+
+  (state, truth)
+}
+
+test "an older docket's version is exact if times differ, and never too late if they tie" (
+  seed: u32,
+) {
+  var rng = random.new(seed)
+  has_ties = each(false, true)
+  (state, truth) = older_state(edit rng, [1ms, if has_ties { 0ms } else { 1h }])
+  for (id, docket) in state.dockets.all().to_list() {
+    found = state.staged_on(id, docket)
+    expect found == truth[id] or (has_ties and 0 <= found < truth[id])
+  }
+}
+
+test "a clock that was set back hides no commit that another record puts after an older docket" {
+  (is_newer, was_kept_before, is_since_upgrade) =
+    (each(false, true), each(false, true), each(false, true))
+  var state = State {}
+  state.register.commit(filing_with(10))
+  decision = Decision { by: signed, reviewed_version: 0 }
+  state.dockets.insert(if is_newer { "3" } else { "1" }, Docket {
+    title: "Committed",
+    staged: signed,
+    committed: decision,
+    overwrote: if is_since_upgrade { some(false) } else { none },
+  })
+
+  docket = Docket {
+    title: "Older",
+    staged: Signature { ..signed, at: signed.at + 1h },
+    kept: if was_kept_before { some(decision) } else { none },
+  }
+
+  expect state.staged_on("2", docket)
+    == if is_newer or was_kept_before or is_since_upgrade { 0 } else { 1 }
 }
