@@ -15,8 +15,7 @@ pub data Docket {
   kept: Decision? = none,  // Kept as a scenario, which may still be committed later.
   committed: Decision? = none,
   overwrote: Bool? = none,  // Whether its committer chose to replace what had overtaken it.
-}
-  where committed is not none or overwrote is none
+} where committed is not none or overwrote is none
 
 pub type Status = staged | scenario | committed
 pub Status is Json

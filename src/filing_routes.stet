@@ -55,7 +55,12 @@ fn stage(caller: SignedIn<Text>, request: Request, filing: Filing) -> Response {
 
     id = tx.new_id()
     state.filings.insert(id, filing)
-    docket = Docket { title: filing.title, staged: signature(tx), staged_on: state.register.version }
+    docket = Docket {
+      title: filing.title,
+      staged: signature(tx),
+      staged_on: state.register.version,
+    }
+
     state.dockets.insert(id, docket)
     Created(view_of(id, docket)).respond()
   })
@@ -88,12 +93,16 @@ fn show_contents(_: SignedIn<Text>, request: Request, id: Str) -> Response {
   database.read(request, state => http.json_of(200, state.filing(id)))
 }
 
+fn preview_of(state: State, id: Str, docket: Docket, version: Int) -> Preview {
+  Preview(state.filing(id), state.register, state.staged_on(id, docket), version)
+}
+
 // A committed filing goes on showing the preview that it was committed on.
 fn show_preview(_: SignedIn<Text>, request: Request, id: Str) -> Response {
   database.read(request, state => {
     docket = error.found(state.dockets.get(id))
     version = docket.committed?.reviewed_version else state.register.version
-    http.json_of(200, Preview(state.filing(id), state.register, version))
+    http.json_of(200, preview_of(state, id, docket, version))
   })
 }
 
@@ -143,12 +152,37 @@ fn decision_after(review: Review, state: State, tx: Tx) -> Decision {
   Decision { by: signature(tx), reviewed_version: version }
 }
 
+data Approval is Json { reviewed_version: Size, overwrite: Bool = false }
+
+// Returns whether the commit replaces anything that was committed after the filing was staged.
+fn Approval.overwrites(self, is_overtaken: Bool) -> Bool {
+  // The rules only see the choice that's recorded, so it has to be one that the reviewer sent.
+  claim if succeeds and result { @overwrite }
+  claim fails == (is_overtaken and not @overwrite)
+
+  if is_overtaken and not @overwrite {
+    fail error.conflict(
+      "This would replace newer filings, as its preview lists. To do so, send overwrite.",
+      code: "overtaken",
+    )
+  }
+
+  is_overtaken
+}
+
 // The filing was checked as it was staged. That still holds, as no company leaves the register.
-fn commit(caller: SignedIn<Text>, request: Request, id: Str, review: Review) -> Response {
+fn commit(caller: SignedIn<Text>, request: Request, id: Str, sent: Approval) -> Response {
   database.write(request, caller, (state, tx) => {
     var docket = open_docket(state, id)
-    docket.committed = decision_after(review, state, tx)
-    state.register.commit(state.filing(id))
+    decision = decision_after(Review { reviewed_version: sent.reviewed_version }, state, tx)
+    filing = state.filing(id)
+    is_overtaken = state.register.has_overtaken(filing, state.staged_on(id, docket))
+    state.register.commit(filing)
+
+    // The quota comes first, so that nobody is asked to overwrite with a filing that can't fit.
+    state.check_register_quota()
+    docket.committed = decision
+    docket.overwrote = sent.overwrites(is_overtaken)
     state.dockets.put(id, docket)
     http.json_of(200, view_of(id, docket))
   })
@@ -171,7 +205,7 @@ fn keep_as_scenario(caller: SignedIn<Text>, request: Request, id: Str, review: R
 // The preview as it was when the filing was kept, whatever has been committed since.
 fn show_scenario(_: SignedIn<Text>, request: Request, id: Str) -> Response {
   database.read(request, state => {
-    kept = error.found(state.dockets.get(id)?.kept)
-    http.json_of(200, Preview(state.filing(id), state.register, kept.reviewed_version))
+    docket = error.found(state.dockets.get(id))
+    http.json_of(200, preview_of(state, id, docket, error.found(docket.kept).reviewed_version))
   })
 }

@@ -4,13 +4,14 @@ import random
 import tasks
 import server/access_test { Customer }
 import server/request_search
-import server/scenarios { TestClient, anonymous, as_user, power_loss, start }
+import server/scenarios { Reply, TestClient, anonymous, as_user, move_clock, power_loss, start }
 import ./company { Company, CompanyId, Holding, Votes }
 import ./control { Finding }
 import ./fixtures { sold, tangled_filing }
 import ./model { ModelRegister, expect_evidence, expect_preview, heads_in_model }
 import ./filing { Filing }
 import ./preview { Preview }
+import ./register { OvertakenCompany }
 import ./sales { Amount, MarketId, SalesReturn }
 
 with scenarios
@@ -139,6 +140,10 @@ test "a staged filing is withdrawn by its author or a senior analyst" {
 }
 
 fn reviewed(version: Int) -> Text { json.object().put("reviewed_version", version).finish() }
+
+fn overwriting(version: Int, overwrite: Bool = true) -> Text {
+  json.object().put("reviewed_version", version).put("overwrite", overwrite).finish()
+}
 
 // Birch buys enough of Alder's stake to take Cedar over.
 const takeover = `{"title":"Takeover","companies":[{"id":"cedar","name":"Cedar","total_votes":100,`
@@ -370,7 +375,13 @@ fn expect_markets(client: TestClient, register: ModelRegister) {
 }
 
 // `kept` and `committed` are the versions that it was decided on.
-data ModelFiling { path: Text, filing: Filing, kept: Int? = none, committed: Int? = none }
+data ModelFiling {
+  path: Text,
+  filing: Filing,
+  staged_on: Int,
+  kept: Int? = none,
+  committed: Int? = none,
+}
 
 fn expect_previews(client: TestClient, sent: ModelFiling, versions: [ModelRegister]) {
   for (route, version) in [
@@ -379,15 +390,18 @@ fn expect_previews(client: TestClient, sent: ModelFiling, versions: [ModelRegist
   ] {
     reply = client.get("{sent.path}/{route}")
     if version is some(number) {
-      expect_preview(
-        json.decode<Preview>(reply.body),
-        versions[number],
-        versions[number].after(sent.filing),
-      )
+      preview = json.decode<Preview>(reply.body)
+      expect_preview(preview, versions[number], versions[number].after(sent.filing))
+      expect (preview.overtaken_companies, preview.overtaken_returns)
+        == versions[number].overtaken(sent.filing, sent.staged_on)
     } else {
       expect reply.status() == 404
     }
   }
+}
+
+fn expect_conflict(reply: Reply, code: Str) {
+  expect reply.status() == 409 and reply.text_at("error") == code
 }
 
 // Filings are decided out of order, so some land on versions that came after they were staged.
@@ -399,15 +413,24 @@ test "every version, preview and scenario that the server shows is the model's" 
     for _ in 0..8 {
       latest = copy versions[versions.size - 1]
       filing = tangled_filing(edit rng, latest.companies.keys())
-      filings.push(ModelFiling { path: stage(sue, json.encode(filing)), filing })
+      path = stage(sue, json.encode(filing))
+      filings.push(ModelFiling { path, filing, staged_on: latest.version })
 
       edit chosen = filings[rng.below(filings.size)]
       keeps = rng.below(3) == 0
       is_open = chosen.committed is none and not (keeps and chosen.kept is not none)
-      reply = sue.post(
-        "{chosen.path}/{if keeps { "scenario" } else { "commit" }}",
-        reviewed(latest.version),
-      )
+      is_overtaken = latest.overtaken(chosen.filing, chosen.staged_on) is not ([], [])
+      if is_open and is_overtaken {
+        expect_conflict(sue.post("{chosen.path}/commit", reviewed(latest.version)), "overtaken")
+      }
+
+      overwrite = is_overtaken or rng.below(2) == 0
+      reply = if keeps {
+        sue.post("{chosen.path}/scenario", reviewed(latest.version))
+      } else {
+        sue.post("{chosen.path}/commit", overwriting(latest.version, overwrite))
+      }
+
       expect reply.status() == if is_open { 200 } else { 409 }
       if is_open and keeps {
         chosen.kept = latest.version
@@ -457,7 +480,72 @@ test "an older upload doesn't undo a newer one unasked" {
     older = stage_rows(sue, [d_held(30, 25)])
     expect sue.post("{stage_rows(sue, [d_held(45, 30)])}/commit", reviewed(1)).status() == 200
 
-    expect sue.post("{older}/commit", reviewed(2)).status() == 409
+    expect_conflict(sue.post("{older}/commit", reviewed(2)), "overtaken")
     expect sue.get("/companies/d").json_at("company") == json.encode(d_held(45, 30))
+  })
+}
+
+fn expect_nothing_overtaken(preview: Reply) {
+  for list in ["overtaken_companies", "overtaken_returns"] { expect preview.json_at(list) == "[]" }
+}
+
+test "a preview lists what's overtaken as of its version, and a senior analyst may overwrite it" {
+  with_server(() => {
+    (ann, sue) = (hire("ann", :analyst), hire("sue", :senior))
+    register_d(sue)
+    x = stage_rows(ann, [d_held(30, 25)], [d_sold(600)])
+    y = stage_rows(ann, [d_held(45, 30)], [d_sold(700)])
+    for path in [x, y] { expect_nothing_overtaken(ann.get("{path}/preview")) }
+
+    expect sue.post("{y}/commit", reviewed(1)).status() == 200
+    expect_nothing_overtaken(ann.get("{y}/preview"))
+    on_two = ann.get("{x}/preview")
+    expect on_two.int_at("version") == 2
+    expect on_two.json_at("overtaken_companies")
+      == `[{"company":"d","filed_in":2,"registered":` + json.encode(d_held(45, 30)) + `}]`
+    expect on_two.json_at("overtaken_returns")
+      == `[{"market":"m","seller":"d","filed_in":2,"registered":` + json.encode(d_sold(700)) + `}]`
+
+    expect_conflict(sue.post("{x}/commit", overwriting(1)), "stale_review")
+    expect_conflict(sue.post("{x}/commit", reviewed(1)), "stale_review")
+    expect_conflict(sue.post("{x}/commit", reviewed(2)), "overtaken")
+    expect_conflict(sue.post("{x}/commit", overwriting(2, false)), "overtaken")
+    expect ann.post("{x}/commit", overwriting(2)).status() == 403
+    expect ann.get("/groups").int_at("version") == 2 and ann.get(x).text_at("status") == "staged"
+    expect sue.post("{x}/scenario", reviewed(2)).status() == 200
+
+    // Listing a company again overtakes, even with no change. A return in another market doesn't.
+    z = stage_rows(ann, [d_held(45, 30)])
+    w = stage_rows(ann, [], [d_sold(10, "n")])
+    expect sue.post("{z}/commit", reviewed(2)).status() == 200
+    start([])
+    expect_nothing_overtaken(ann.get("{w}/preview"))
+    on_three = ann.get("{x}/preview")
+    expect on_three.int_at("overtaken_companies.0.filed_in") == 3
+    expect on_three.int_at("overtaken_returns.0.filed_in") == 2
+    expect ann.get("{x}/scenario").body == on_two.body
+
+    expect_conflict(sue.post("{x}/commit", reviewed(3)), "overtaken")
+    expect sue.post("{x}/commit", overwriting(3)).status() == 200
+    for (version, d, sales) in [(4, d_held(30, 25), 600), (3, d_held(45, 30), 700)] {
+      expect ann.get("/companies/d?version={version}").json_at("company") == json.encode(d)
+      expect ann.get("/markets/m?version={version}").int_at("figures.outside_sales") == sales
+    }
+
+    expect ann.get("{x}/preview").body == on_three.body
+  })
+}
+
+test "a new company is overtaken too, whichever was staged first and whatever the clock says" {
+  (winner, clock_change) = (each(0, 1), each(0s, -1h))
+  with_server(() => {
+    sue = hire("sue", :senior)
+    paths = List.filled_by(2, _ => stage_rows(sue, [company_of("e")]))
+    move_clock(clock_change)
+    expect sue.post("{paths[winner]}/commit", reviewed(0)).status() == 200
+
+    preview = json.decode<Preview>(sue.get("{paths[1 - winner]}/preview").body)
+    expect preview.overtaken_companies is [OvertakenCompany { company: "e", filed_in: 1, .. }]
+    expect_conflict(sue.post("{paths[1 - winner]}/commit", reviewed(1)), "overtaken")
   })
 }

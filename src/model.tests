@@ -5,6 +5,7 @@ import ./control { Companies, Finding }
 import ./filing { Filing }
 import ./market { Figure, Figures, Share }
 import ./preview { Control, MarketChange, Preview, Regrouping }
+import ./register { OvertakenCompany, OvertakenReturn }
 import ./sales { MarketId, SalesReturn }
 
 pub fn controlled_in_model(companies: Companies, controller: CompanyId) -> Set<CompanyId> {
@@ -74,6 +75,7 @@ pub data ModelRegister {
   version: Int = 0,
   companies: Companies = Companies(),
   sales_returns: List<SalesReturn> = [],
+  commits: List<Filing> = [],
 }
 
 pub fn ModelRegister.after(self, filing: Filing) -> ModelRegister {
@@ -84,7 +86,12 @@ pub fn ModelRegister.after(self, filing: Filing) -> ModelRegister {
     not filing.sales_returns.any(it => it.market == earlier.market and it.seller == earlier.seller)
   })
 
-  ModelRegister { version: @version + 1, companies, sales_returns: standing + filing.sales_returns }
+  ModelRegister {
+    version: @version + 1,
+    companies,
+    sales_returns: standing + filing.sales_returns,
+    commits: @commits + [filing],
+  }
 }
 
 pub fn ModelRegister.markets(self) -> List<MarketId> {
@@ -94,6 +101,36 @@ pub fn ModelRegister.markets(self) -> List<MarketId> {
 pub fn ModelRegister.figures(self, market: MarketId) -> Figures? {
   sales_returns = @sales_returns.filter(filed => filed.market == market)
   if sales_returns.is_empty() { none } else { figures_in_model(@companies, sales_returns) }
+}
+
+// What was also listed by a filing that was committed after this one was staged.
+pub fn ModelRegister.overtaken(
+  self,
+  filing: Filing,
+  staged_on: Int,
+) -> (List<OvertakenCompany>, List<OvertakenReturn>) {
+  var companies = Map<CompanyId, OvertakenCompany>()
+  var sales_returns = Map<(MarketId, CompanyId), OvertakenReturn>()
+  for filed_in in staged_on + 1..=@version {
+    other = @commits[filed_in - 1]
+    for registered in other.companies {
+      if filing.companies.any(it => it.id == registered.id) {
+        companies[registered.id] = OvertakenCompany { company: registered.id, filed_in, registered }
+      }
+    }
+
+    for registered in other.sales_returns {
+      SalesReturn { market, seller, .. } = registered
+      if filing.sales_returns.any(it => it.market == market and it.seller == seller) {
+        sales_returns[(market, seller)] = OvertakenReturn { market, seller, filed_in, registered }
+      }
+    }
+  }
+
+  (
+    companies.keys().sorted().map(id => companies[id]),
+    sales_returns.keys().sorted().map(key => sales_returns[key]),
+  )
 }
 
 // Findings may come in any order in which each rests on those before it.

@@ -5,7 +5,7 @@ import ./control { Finding, Ownership }
 import ./filing { Filing }
 import ./groups { Groups }
 import ./market { Figure, Figures }
-import ./register { Register, Snapshot }
+import ./register { OvertakenCompany, OvertakenReturn, Register, Snapshot }
 import ./sales { MarketId }
 
 pub data Preview {
@@ -14,6 +14,8 @@ pub data Preview {
   control_before: List<Control>,  // The evidence for each group that a company leaves,
   control_after: List<Control>,   // and for each that one joins.
   markets: List<MarketChange>,
+  overtaken_companies: List<OvertakenCompany> = [],
+  overtaken_returns: List<OvertakenReturn> = [],
 }
 
 pub Preview is Json
@@ -27,11 +29,24 @@ pub data Control is Json { head: CompanyId, controls: List<Finding> }
 pub data MarketChange { market: MarketId, hhi_change: Figure?, before: Figures?, after: Figures }
 pub MarketChange is Json { writes_null = true }
 
-pub fn Preview.new(filing: Filing, register: Register, version: Int) -> Preview {
+pub fn Preview.new(filing: Filing, register: Register, staged_on: Int, version: Int) -> Preview {
+  // A commit asks for the choice to overwrite exactly when the latest preview lists something.
+  claim if version == register.version {
+    register.has_overtaken(filing, staged_on)
+      == (result.overtaken_companies.size + result.overtaken_returns.size > 0)
+  }
+
+  claim result.overtaken_companies == register.overtaken_companies(filing, staged_on, version)
+  claim result.overtaken_returns == register.overtaken_returns(filing, staged_on, version)
+
   var snapshot = register.at(version)
   before = Analysis(snapshot)
   snapshot.apply(filing)
-  compare(before, Analysis(snapshot), version)
+  Preview {
+    ..compare(before, Analysis(snapshot), version),
+    overtaken_companies: register.overtaken_companies(filing, staged_on, version),
+    overtaken_returns: register.overtaken_returns(filing, staged_on, version),
+  }
 }
 
 fn compare(before: Analysis, after: Analysis, version: Int) -> Preview {

@@ -25,7 +25,7 @@ fn before_the_deal() -> Register {
 }
 
 test "one more vote regroups a company with its subsidiary, and makes their trade internal" {
-  preview = Preview(holding([("a", 51, "b")]), before_the_deal(), 1)
+  preview = Preview(holding([("a", 51, "b")]), before_the_deal(), 1, 1)
   expect preview.regrouped == [
     Regrouping { company: "b", name: "A company", before: "b", after: "a" },
     Regrouping { company: "c", name: "A company", before: "b", after: "a" },
@@ -42,27 +42,30 @@ test "one more vote regroups a company with its subsidiary, and makes their trad
 }
 
 test "a stake that gives no control changes nothing" {
-  preview = Preview(holding([("a", 50, "d")]), before_the_deal(), 1)
+  preview = Preview(holding([("a", 50, "d")]), before_the_deal(), 1, 1)
   expect preview.regrouped == [] and preview.control_after == [] and preview.markets == []
 }
 
 test "a new company and a new market have nothing before" {
   slate = SalesReturn { ..sold("e", 1), market: "slate" }
   filing = Filing { ..holding([("a", 60, "e")]), sales_returns: [slate] }
-  preview = Preview(filing, before_the_deal(), 1)
+  preview = Preview(filing, before_the_deal(), 1, 1)
   expect preview.regrouped is [Regrouping { company: "e", before: none, after: "a", .. }]
   expect preview.markets is [MarketChange { market: "slate", before: none, hhi_change: none, .. }]
 }
 
 test "a preview is the model's, and a commit makes just the changes that it showed" {
   var rng = random.new(3), previews = List<Preview>()
-  for _ in 0..300 {
+  for number in 0..300 {
     var register = Register(), before = ModelRegister {}
     for version in 0..3 {
       filing = tangled_filing(edit rng, before.companies.keys())
       after = before.after(filing)
-      preview = Preview(filing, register, version)
+      staged_on = number % (version + 1)
+      preview = Preview(filing, register, staged_on, version)
       expect_preview(preview, before, after)
+      expect (preview.overtaken_companies, preview.overtaken_returns)
+        == before.overtaken(filing, staged_on)
 
       register.commit(filing)
       committed = Analysis(register.at(register.version))
@@ -73,7 +76,7 @@ test "a preview is the model's, and a commit makes just the changes that it show
 
       expect committed.markets.keys().sorted() == after.markets()
       for market, figures in committed.markets { expect after.figures(market) == figures }
-      expect Preview(filing, register, version) == preview
+      expect Preview(filing, register, staged_on, version) == preview
 
       previews.push(preview)
       before = after
@@ -83,6 +86,8 @@ test "a preview is the model's, and a commit makes just the changes that it show
   // The filings have to be varied enough to fill each part of a preview.
   expect previews.count(it => it.control_before.size > 1 and it.control_after.size > 1) >= 10
   expect previews.count(it => it.markets.count(change => change.hhi_change is not none) > 1) >= 10
+  expect previews.count(it => it.overtaken_companies.size > 1 and it.overtaken_returns.size > 1)
+    >= 10
 }
 
 // This takes about a second. If each preview passed over the rows that have been replaced, or those
@@ -95,7 +100,8 @@ test "a preview's work doesn't grow with the history before its version, or afte
   var register = Register()
   for filing in filings { register.commit(filing) }
   for version in 1..filings.size {
-    preview = Preview(filings[version], register, version)
+    preview = Preview(filings[version], register, 0, version)
+    expect preview.overtaken_returns[0].filed_in == version
     expect preview.regrouped is [Regrouping { company: "b", .. }]
     expect preview.markets[0].before?.outside_sales == version
   }

@@ -55,6 +55,12 @@ pub fn State.staged_on(self, id: Str, docket: Docket) -> Int {
   version
 }
 
+pub fn State.check_register_quota(self) {
+  if @register.entries > max_entries {
+    fail error.conflict("The register would have too many companies, holdings and sales.")
+  }
+}
+
 pub fn signature(tx: Tx) -> Signature {
   member = tx.members.get(tx.user_id) else panic("only members sign")
   Signature { member: tx.user_id, name: member.name, at: tx.now }
@@ -194,12 +200,9 @@ pub State is saved_state.Stored {
       }
     }
 
-    // The routes leave the quotas to these rules, so they can only be checked at run time.
-    tx.guard_rule(
-      "the register stays within its quota",
-      register.entries <= max_entries,
-      message: "The register would have too many companies, holdings and sales.",
-    )
+    tx.guard_rule("the register stays within its quota", register.entries <= max_entries)
+
+    // The routes leave this quota to the rule, so it can only be checked at run time.
     tx.guard_rule(
       "a member stays within their quota",
       dockets.count_by(it => it.staged_by, tx.user_id) <= max_staged_per_member,

@@ -47,8 +47,8 @@ class Server:
     def stage(self, **rows):
         return "/filings/" + self.call("/filings", {"title": "Large", **rows}, 201)["id"]
 
-    def decide(self, path, status=200):
-        self.call(path, {"reviewed_version": self.version}, status)
+    def decide(self, path, status=200, **choices):
+        return self.call(path, {"reviewed_version": self.version, **choices}, status)
 
     def load(self, kind, rows):
         """Commits the rows in filings that are as large as the limits allow."""
@@ -124,7 +124,33 @@ def fan(server):
     assert len(refusal["problems"]) == len(strangers)
 
 
-for shape in (ring, crowd, fan):
+def overtaken(server):
+    """A filing of the most rows, which between them would overwrite a whole, full register."""
+    server.load("companies", [company(0, [])])
+
+    def returns(sales, count=MAX_ROWS - 1):
+        filed = {"total": sales, "sales": [{"amount": 1, "buyer": long_id(0)}] * sales}
+        return [sales_return(0, long_id(n)) | filed for n in range(count)]
+
+    path = server.stage(companies=[company(0, [])], sales_returns=returns(1)[::-1])
+    too_large = server.stage(sales_returns=returns(100, count=200))
+    server.load("companies", [company(0, [])])
+    server.load("sales_returns", returns(19))
+
+    preview = server.call(path + "/preview")
+    assert [it["registered"] for it in preview["overtaken_returns"]] == returns(19)
+    assert server.decide(path + "/commit", 409)["error"] == "overtaken"
+    for overwrite in (False, True):
+        assert server.decide(too_large + "/commit", 409, overwrite=overwrite) == {
+            "error": "conflict",
+            "message": "The register would have too many companies, holdings and sales.",
+        }
+
+    server.decide(path + "/commit", overwrite=True)
+    assert server.call(path + "/preview") == preview
+
+
+for shape in (ring, crowd, fan, overtaken):
     server = Server(shape.__name__)
     try:
         server.start()
