@@ -50,6 +50,41 @@ test "only an admin adds members, changes their roles and removes them" {
   })
 }
 
+fn member_path(admin: TestClient, name: Str) -> Text {
+  listed = json.parse(admin.get("/members").body)
+  for member in listed.at("members").items() {
+    if member.at("name").text() == name { return "/members/{member.at("id").text()}" }
+  }
+
+  panic("no such member")
+}
+
+fn set_role(client: TestClient, path: Str, role: Role) -> Reply {
+  client.put("{path}/role", json.object().put("role", role).finish())
+}
+
+test "an admin demotes or removes any other admin, and the first one stays removed" {
+  with_server(() => {
+    (root, second, third) = (log_in("root"), hire("second", :admin), hire("third", :admin))
+    filed = stage(root, three_companies)
+    expect set_role(second, member_path(second, "third"), :analyst).status() == 204
+    expect third.get("/members").status() == 403
+    expect third.post("{filed}/commit", reviewed(0)).status() == 403
+    expect second.delete(member_path(second, "root")).status() == 204
+    expect root.get(filed).status() == 401
+
+    own = member_path(second, "second")
+    for refused in [second.delete(own), set_role(second, own, :analyst)] {
+      expect refused.status() == 403 and refused.text_at("error") == "outranked"
+    }
+
+    start([])
+    expect anonymous().post("/login", `{"name":"root","password":"root's password"}`).status()
+      == 401
+    expect second.get(filed).text_at("staged.name") == "root"
+  })
+}
+
 test "a member can replace the password that the admin gave them" {
   with_server(() => {
     change = `{"old_password":"ann's password","new_password":"only Ann knows"}`
