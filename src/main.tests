@@ -85,6 +85,51 @@ test "an admin demotes or removes any other admin, and the first one stays remov
   })
 }
 
+// With no role, this removes the member.
+fn set_access(client: TestClient, path: Str, role: Role?) -> Reply {
+  if role is some(given) { set_role(client, path, given) } else { client.delete(path) }
+}
+
+type Seat = Int where 0 <= it < 3
+data AccessChange { by: Seat, of: Seat, role: Role? }
+
+test "a member's access is whatever another admin last made it" (changes: [AccessChange; 6]) {
+  with_server(() => {
+    people = [log_in("root"), hire("second", :admin), hire("third", :admin)]
+    paths = ["root", "second", "third"].map(name => member_path(people[0], name))
+    var roles: List<Role?> = [:admin, :admin, :admin]
+    for AccessChange { by, of, role } in changes {
+      expected = match roles[by] {
+        none => 401
+        some(:admin) if by != of => if roles[of] is none { 404 } else { 204 }
+        else => 403
+      }
+
+      expect set_access(people[by], paths[of], role).status() == expected
+      if expected == 204 { roles[of] = role }
+      expect (roles[of], people[of].get("/members").status()) is (none, 401)
+        | (some(:admin), 200)
+        | (some(:analyst | :senior), 403)
+    }
+  })
+}
+
+test "of two admins who demote or remove each other at once, one remains" {
+  roles: List<Role?> = [each(none, some(Role.senior)), each(none, some(Role.analyst))]
+  with_server(() => {
+    admins = [log_in("root"), hire("second", :admin)]
+    rivals = ["second", "root"].map(name => member_path(admins[0], name))
+    statuses = simulate(only: [], () => {
+      tasks.map_index(2, i => set_access(admins[i], rivals[i], roles[i]).status())
+    })
+
+    expect statuses.count(status => status == 204) == 1
+    for i, admin in admins {
+      expect (admin.get("/members").status() == 200) == (statuses[i] == 204)
+    }
+  })
+}
+
 test "a member can replace the password that the admin gave them" {
   with_server(() => {
     change = `{"old_password":"ann's password","new_password":"only Ann knows"}`
