@@ -1,5 +1,7 @@
 // Who may do what. Every member works for the same regulator, and may read all of its filings.
+import error
 import json { Json }
+import server/members
 import server/saved_state { Tx }
 import ./docket { Docket }
 
@@ -28,4 +30,14 @@ pub fn may_withdraw(tx: Tx, docket: Docket) -> Bool {
   }
 
   may_decide(tx) or (docket.status() is :staged and docket.staged.member == tx.user_id)
+}
+
+// The permission to remove a member or change their role. `members.as_staff` leaves out admins.
+pub fn permission_over(tx: Tx, member: Str) -> members.Permission {
+  // The role is read again, as another admin may have lowered it since the request began.
+  if member == tx.user_id or tx.members.get(tx.user_id)?.role != Role.admin.rank {
+    fail error.forbidden(code: "outranked")
+  }
+
+  members.allowed_by_app()
 }

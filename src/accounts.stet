@@ -70,7 +70,7 @@ data RoleChange is Json { role: Role }
 
 fn set_role(admin: Staff<Text>, request: Request, id: Str, sent: RoleChange) -> Response {
   database.write(request, admin, (_, tx) => {
-    members.set_role(edit tx, id, sent.role.rank, members.as_staff(admin), database)
+    members.set_role(edit tx, id, sent.role.rank, access.permission_over(tx, id), database)
     http.empty(204)
   })
 }
@@ -78,7 +78,7 @@ fn set_role(admin: Staff<Text>, request: Request, id: Str, sent: RoleChange) -> 
 // Their filings belong to the regulator, and stay.
 fn remove_member(admin: Staff<Text>, request: Request, id: Str) -> Response {
   database.write(request, admin, (_, tx) => {
-    members.remove_account(edit tx, id, members.as_staff(admin), database)
+    members.remove_account(edit tx, id, access.permission_over(tx, id), database)
     http.empty(204)
   })
 }

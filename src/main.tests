@@ -130,6 +130,19 @@ test "of two admins who demote or remove each other at once, one remains" {
   })
 }
 
+test "a start with an admin's name that's new regains access, and one that's been used doesn't" {
+  with_server(() => {
+    lost = hire("lost", :admin)
+    expect set_role(lost, member_path(lost, "root"), :analyst).status() == 204
+    start([])
+    expect log_in("root").get("/members").status() == 403
+
+    start(["ADMIN_NAME=rescue", "ADMIN_PASSWORD=rescue's password"])
+    rescue = log_in("rescue")
+    expect rescue.delete(member_path(rescue, "lost")).status() == 204
+  })
+}
+
 test "a member can replace the password that the admin gave them" {
   with_server(() => {
     change = `{"old_password":"ann's password","new_password":"only Ann knows"}`

@@ -2,7 +2,7 @@
 import error
 import server/saved_state { Tx }
 import server/store
-import ./access
+import ./access { Role }
 import ./docket { Docket, Signature }
 import ./filing { Filing }
 import ./register { Register }
@@ -200,6 +200,11 @@ pub State is saved_state.Stored {
       }
     }
 
+    // Only an admin can get the permission to edit an admin, so other changes skip the search.
+    tx.guard_rule(
+      "an admin remains",
+      tx.role < Role.admin.rank or tx.members.list().items.any(it => it.role == Role.admin.rank),
+    )
     tx.guard_rule("the register stays within its quota", register.entries <= max_entries)
 
     // The routes leave this quota to the rule, so it can only be checked at run time.

@@ -1,7 +1,7 @@
 // These break each rule in `State.rules` on purpose. The routes never do, so nothing else would
 // notice if one were weakened.
 import random
-import ./access { Role }
+import server/members
 import ./docket { Decision, Status }
 import ./fixtures { sold }
 import ./register { Tampering, filing_with, tamper }
@@ -30,6 +30,13 @@ fn commit(edit state: State, id: Str, reviewed_version: Int) {
   state.register.commit(state.filing(id) catch _ { panic("no such filing") })
 }
 
+// Returns the new member's id.
+fn add_admin(edit tx: Tx) -> Text {
+  member = members.add_account(edit tx, "root", members.no_password(), database)
+  members.set_role(edit tx, member.id, Role.admin.rank, members.allowed_by_app(), database)
+  member.id
+}
+
 // Starts from version 2, with "first" and "old" committed, and "new" and "rival" staged. "kept"
 // is a scenario on version 1, and "overtaken" was staged on it. Ann staged all but "bo's", and it's
 // she who makes the edit.
@@ -46,6 +53,7 @@ fn broken_rule(role: Role, make_edit: fn(edit State)) -> Text? {
   for (id, votes) in [("new", 60), ("rival", 30)] { stage(edit before, id, filing_with(votes)) }
   stage(edit before, "bo's", filing_with(50), signed_by_bo)
   var after = copy before, tx = saved_state.fake_tx("ann", Moment.epoch(), role.rank)
+  _ = add_admin(edit tx)
   make_edit(edit after)
   saved_state.run_rules(before, after, edit tx)
   tx.broken_rule.map(rule => "{rule}")
@@ -232,6 +240,19 @@ test "nobody misstates or changes the version that a filing was staged on" {
   })
 
   expect is_staged == (staged_on == 2) and is_edited == (staged_on == 1)
+}
+
+test "the last admin isn't demoted or removed" {
+  var tx = saved_state.fake_tx("ann", Moment.epoch(), Role.admin.rank)
+  id = add_admin(edit tx)
+  if each(false, true) {
+    members.remove_account(edit tx, id, members.allowed_by_app(), database)
+  } else {
+    members.set_role(edit tx, id, Role.senior.rank, members.allowed_by_app(), database)
+  }
+
+  saved_state.run_rules(State {}, State {}, edit tx)
+  expect tx.broken_rule.map(rule => "{rule}") == "an admin remains"
 }
 
 // Stages and commits filings as earlier releases did, while the clock moves by one of `ticks` at a
