@@ -642,3 +642,24 @@ test "a new company is overtaken too, whichever was staged first and whatever th
     expect_conflict(sue.post("{paths[1 - winner]}/commit", reviewed(1)), "overtaken")
   })
 }
+
+test "a withdrawn filing's id doesn't come to mean another, even after a restart in the past" {
+  restarts = each(false, true)
+  with_server(() => {
+    (ann, sue) = (hire("ann", :analyst), hire("sue", :senior))
+    register_d(sue)
+    previewed = stage_rows(ann, [d_held(31, 25)])
+    expect sue.get("{previewed}/preview").int_at("version") == 1
+    expect ann.delete(previewed).status() == 204
+    if restarts {
+      power_loss()
+      move_clock(-1h)
+      start([])
+    }
+
+    expect stage_rows(ann, [d_held(60, 25)]) != previewed
+    expect sue.post("{previewed}/commit", reviewed(1)).status() == 404
+    d = sue.get("/companies/d")
+    expect d.int_at("version") == 1 and d.text_at("group") == "d"
+  })
+}
