@@ -3,6 +3,7 @@ import error
 import json { Json }
 import server/http { Created, Reply, Request, Response, SignedIn }
 import server/saved_state { Tx }
+import server/store
 import server/verbs { Verbs }
 import ./access
 import ./docket { Decision, Docket, Signature, Status }
@@ -47,6 +48,9 @@ data Rejection is Json { error: Text, message: Text, problems: List<Problem> }
 
 fn stage(caller: SignedIn<Text>, request: Request, filing: Filing) -> Response {
   database.write(request, caller, (state, tx) => {
+    // An id that's worked out from the stored ones could be a withdrawn filing's.
+    claim before store.Table<Text, Filing>.insert(_, key, _) { Tx.new_id returned key }
+
     problems = filing.problems(company => state.register.has_company(company))
     if not problems.is_empty() {
       message = "The filing has {problems.size.with_noun("problem", "problems")}."
@@ -125,6 +129,7 @@ fn withdraw(caller: SignedIn<Text>, request: Request, id: Str) -> Response {
 
     state.dockets.remove(id)
     state.filings.remove(id)
+    if id > state.highest_withdrawn_id { state.highest_withdrawn_id = id }
     http.empty(204)
   })
 }

@@ -25,6 +25,7 @@ pub type State {
   pub filings: store.Table<Text, Filing> = store.Table(),
   pub dockets: store.Table<Text, Docket, store.InMemory, DocketIndexes> = store.Table(),
   pub register: Register = Register(),
+  pub highest_withdrawn_id: Text = "",  // Each new filing's id has to be above this.
 }
 
 pub State is store.Tables
@@ -77,7 +78,7 @@ pub State is saved_state.Stored {
 
   fn rules(before: State, after: State, edit tx: Tx) {
     // A new table won't compile until it's listed here.
-    State { filings, dockets, register } = after
+    State { filings, dockets, register, highest_withdrawn_id } = after
 
     as_sent = filings.all_changes(before.filings, (_, was, now) => was is none or now is none)
     kept_as_sent = tx.keeps_rule("a filing stays as it was sent until it's withdrawn", as_sent)
@@ -98,6 +99,23 @@ pub State is saved_state.Stored {
     kept_withdrawals =
       tx.keeps_rule("an analyst withdraws only their own staged filings", withdrawn_by_right)
     proved require kept_withdrawals
+
+    ids_retired = highest_withdrawn_id >= before.highest_withdrawn_id
+      and filings.all_changes(
+        before.filings,
+        (id, _, now) => now is not none or id <= highest_withdrawn_id,
+      )
+    kept_ids_retired = tx.keeps_rule("a withdrawn filing's id is retired for good", ids_retired)
+    proved require kept_ids_retired
+
+    // `tx.new_id()` gives rising ids. The prover doesn't know that, so this is only checked.
+    tx.guard_rule(
+      "no filing gets a retired id",
+      filings.all_changes(
+        before.filings,
+        (id, was, _) => was is not none or id > before.highest_withdrawn_id,
+      ),
+    )
 
     commits_stand = dockets.all_old_rows(before.dockets, docket => docket.committed is none)
     kept_commits_stand = tx.keeps_rule("a commit is final", commits_stand)

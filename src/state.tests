@@ -52,6 +52,10 @@ fn broken_rule(role: Role, make_edit: fn(edit State)) -> Text? {
 
   for (id, votes) in [("new", 60), ("rival", 30)] { stage(edit before, id, filing_with(votes)) }
   stage(edit before, "bo's", filing_with(50), signed_by_bo)
+  broken_rule_from(before, role, make_edit)
+}
+
+fn broken_rule_from(before: State, role: Role, make_edit: fn(edit State)) -> Text? {
   var after = copy before, tx = saved_state.fake_tx("ann", Moment.epoch(), role.rank)
   _ = add_admin(edit tx)
   make_edit(edit after)
@@ -157,12 +161,33 @@ test "a kept scenario isn't moved to another version, or erased by its commit" {
 fn withdraw(edit state: State, id: Str) {
   state.dockets.remove(id)
   state.filings.remove(id)
+  state.highest_withdrawn_id = id
 }
 
 test "an analyst withdraws only their own staged filings" {
   (role, id) = (each(Role.all), each("new", "bo's", "kept"))
   expect is_allowed(role, state => withdraw(edit state, id))
     == (role is not :analyst or id == "new")
+}
+
+test "a withdrawal has to retire its id" {
+  mark = each("", "ne")
+  broken = broken_rule(:senior, state => {
+    withdraw(edit state, "new")
+    state.highest_withdrawn_id = mark
+  })
+
+  expect broken == "a withdrawn filing's id is retired for good"
+}
+
+test "a retired id is neither given to a filing nor freed" {
+  before = State { highest_withdrawn_id: "b" }
+  id = each("a", "b", "c")
+  staging = broken_rule_from(before, :senior, state => stage(edit state, id, filing_with(10)))
+  expect (staging is none) == (id == "c")
+
+  marking = broken_rule_from(before, :senior, state => { state.highest_withdrawn_id = id })
+  expect (marking is none) == (id != "a")
 }
 
 test "nobody takes over another's filing, or retitles one" {
@@ -182,7 +207,8 @@ test "nobody takes over another's filing, or retitles one" {
 // Otherwise a filing could be rewritten while its docket is away, after it has been reviewed.
 test "a filing and its docket come and go together" {
   expect not is_allowed(:admin, state => state.dockets.remove("new"))
-  expect not is_allowed(:admin, state => state.filings.remove("new"))
+  expect broken_rule(:admin, state => state.filings.remove("new"))
+    == "a filing and its docket come and go together"
   expect not is_allowed(:admin, state => state.filings.insert("lone", filing_with(70)))
   expect not is_allowed(:admin, state => state.dockets.insert("lone", Docket {
     title: "Lone",
