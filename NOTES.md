@@ -1,16 +1,7 @@
 # Notes
 
 ## Open questions
-SPEC.md is silent on these. Each says what the service does for now.
-- **Do a company's holdings in itself still vote?** They stay in its total, so they make it harder to control. To treat them as suspended, leave them out of both the holdings and the total.
-- **Who heads a group whose top companies control each other?** They form one group, which is named after whichever of them has the first id in byte order.
-- **Do sales have a period or a currency?** Neither. Amounts are whole numbers of one unit, and a period can go in a market's id, as in `cement-2026`.
-- **May senior analysts commit their own uploads?** Yes. The filing records who staged it and who decided on it.
-- **Are several uploads ever reviewed together?** No. One filing holds any number of companies and sales returns, and is previewed and committed by itself.
-- **Should an older upload be able to undo a newer one?** It can. A filing replaces companies and returns as they stand when it's committed, even if they've changed since it was staged, and its preview is empty unless a group or a figure moves. The preview could list what's replaced, or the commit could be refused.
-- **Should old companies and markets ever be retired?** None leaves the register, and even a cleared return counts toward its quota. So a market for each year fills it in the end, and only a release with a higher quota makes room.
-- **How much may one member store?** Up to 100 staged filings, which can take 1.1 GB of memory. Scenarios and history have no limit. Once memory is full, uploads and commits get 507. A quota in bytes would bound that.
-- **Who removes an admin?** Nobody can, since an admin can't demote or remove an admin. One who leaves keeps their access. A higher role for the first admin would allow it.
+None.
 
 ## Rules that must always hold
 1. The holdings in a company never add up to more than its total votes.
@@ -22,8 +13,17 @@ SPEC.md is silent on these. Each says what the service does for now.
 7. What's committed is what was reviewed: the whole filing and nothing else, once, on the version of the register that the preview used.
 8. What has been committed is never lost or rewritten.
 9. A filing's record says who staged, kept and committed it, and when, and is never rewritten. An analyst withdraws only their own staged filings.
+10. A commit never replaces something committed since its filing was staged, unless the preview listed it and the senior analyst chose to overwrite.
+11. At least one admin always remains, even if two try to remove or demote each other at once.
+12. A filing's id never comes to mean another filing.
 
 ## Other rules
+- A company's holdings in itself stay in its total, so they make it harder to control.
+- Top companies that control each other form one group, which is named after the one with the first id in byte order.
+- Sales have no period or currency. Amounts are whole numbers of one unit, and a period can go in a market's id, as in `cement-2026`.
+- Senior analysts may commit their own uploads.
+- Each filing is previewed and committed by itself.
+- A commit that's both overtaken and past the register's quota is refused for the quota.
 - To clear a company's holders or a seller's sales, file an empty list.
 - Votes that no holding accounts for belong to small shareholders, who control nothing.
 - Nobody is found to control itself, even in a circle, and a company's sales to itself are within its group.
@@ -33,5 +33,4 @@ SPEC.md is silent on these. Each says what the service does for now.
 - A group with no outside sales has no share, and a market with none has a null `hhi` and `cr4`.
 - Every member may read every filing. A removed member's filings stay, with their name.
 - Ids have 1 to 64 of a-z, 0-9, - and _. Names and titles have up to 400 bytes, votes go from 1 to 10^15, and amounts and totals from 0 to 10^13.
-- A filing has at most 4 MiB, and 10,000 companies and returns together. A member has at most 100 staged filings.
-- The register's latest version has at most 200,000 companies, holdings, returns and sales together. A commit past that gets 409.
+- No company or market is retired, cleared returns count toward the register's quota, and there's no quota in bytes. README.md gives the limits.

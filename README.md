@@ -36,6 +36,16 @@ api /markets/cement
 
 Alder controls Birch but not Cedar, and Birch's sales to Alder are excluded. So the shares are 70% and 30%, and the HHI is 5,800.
 
+### If no admin can sign in
+
+Start the server on the same `DATA`, with an `ADMIN_NAME` that no member has ever had, and an `ADMIN_PASSWORD` for it. That adds an admin, who can demote or remove the others. A name that's been used does nothing: it doesn't reset a password, restore a role or bring back a removed admin.
+
+### Limits
+
+- A filing has at most 4 MiB, and 10,000 companies and returns together.
+- The register's latest version has at most 200,000 companies, holdings, returns and sales together, and a commit past that gets 409. Nothing is retired, and even a cleared return counts, so a market for each year fills it in the end.
+- A member has at most 100 staged filings, which can take 1.1 GB. There's no quota in bytes, and none on scenarios or history. Once memory is full, uploads and commits get 507.
+
 All of the data is held in memory, including earlier versions and staged filings, so keep it under half of `STET_MEMORY` (the machine's memory, unless you set it). A staged filing takes up to 11 MB, and about twice that once it's committed. On a full register, the costliest preview that's been tried takes about 7 s and 500 MB more. Reads that find no room or time get 503, 504 or 507.
 
 ## Routes
@@ -46,22 +56,32 @@ All of the data is held in memory, including earlier versions and staged filings
 | `GET /filings` | analyst | Lists filings, newest first. It takes `status` (`staged`, `scenario` or `committed`), `limit`, and `from`, which is the last page's `next` |
 | `GET /filings/:id` | analyst | Its status, and who did what with it |
 | `GET /filings/:id/contents` | analyst | What was uploaded |
-| `GET /filings/:id/preview` | analyst | The regrouped companies, the evidence for their old and new groups, the changed markets, and the `version` that it compares with |
-| `POST /filings/:id/commit` | senior | Commits it. Send the preview's version as `reviewed_version`. If the register has changed since, it's refused with 409 `stale_review` |
-| `POST /filings/:id/scenario` | senior | Keeps it as a scenario, with the same body. It can still be committed later |
+| `GET /filings/:id/preview` | analyst | The regrouped companies, the evidence for their old and new groups, the changed markets, what's overtaken, and the `version` that it compares with |
+| `POST /filings/:id/commit` | senior | Commits it. Send the preview's version as `reviewed_version`. If the register has changed since, it's refused with 409 `stale_review`. If anything is overtaken, it's refused with 409 `overtaken`, unless you also send `"overwrite": true` |
+| `POST /filings/:id/scenario` | senior | Keeps it as a scenario, with the same `reviewed_version`, even if it's overtaken. It can still be committed later |
 | `GET /filings/:id/scenario` | analyst | The preview as it was when the scenario was kept |
 | `DELETE /filings/:id` | senior, or its author while it's staged | Withdraws a filing that hasn't been committed |
 | `GET /companies/:id` | analyst | Its holders, its group, and each company that it controls, with the holdings that establish that |
 | `GET /groups` | analyst | Every group and its members |
 | `GET /markets`, `GET /markets/:id` | analyst | `hhi` (the sum of the squared percentages), `cr4` (the four largest groups' share), and for one market each group's share |
 | `POST /members` | admin | Adds a member, from a `name`, a `password` and a `role` |
-| `GET /members`, `PUT /members/:id/role`, `DELETE /members/:id` | admin | Lists members, sets a `role`, removes a member |
+| `GET /members`, `PUT /members/:id/role`, `DELETE /members/:id` | admin | Lists members, sets a `role`, removes a member. That may be any other admin, but oneself gets 403. It applies from the member's next request |
 | `POST /logout`, `PUT /me/password` | analyst | Ends the session, or takes an `old_password` and a `new_password` |
 | `POST /login`, `GET /healthz` | anyone | Gives a token, or says that the service is up |
 
 The roles are `analyst`, `senior` and `admin`, and each includes those before it. Add `?version=N` to read companies, groups or markets as they were.
 
 A company in a filing replaces that company's whole list of holders, and a sales return replaces the one for its seller and market. A sale with no `buyer` went to customers outside the register. A wrong total or a value out of range gets 400 with its field. Repeats and unknown companies get 422, with a list of them all.
+
+### Overtaken filings
+
+A company or return in a filing is *overtaken* if another filing, committed after this one was staged, also listed it, whatever it said. A preview has two lists, both as of its `version`:
+- `overtaken_companies` has `{company, filed_in, registered}`, in order of id.
+- `overtaken_returns` has `{market, seller, filed_in, registered}`, in order of market and then seller.
+
+`filed_in` is the latest version that listed it, and `registered` is what that version says, in a filing's own form.
+
+Earlier releases didn't record which version a filing was staged on. For their filings, **a commit counts as later than the staging unless every record puts it earlier,** and so does each commit after that one. So a commit in the same millisecond counts. The records are the two times, the order of the two uploads, the version of the filing's scenario, and whether an earlier release made the commit. They can all be wrong only if the clock was set back between the staging and an earlier release's commit of an older upload. Those releases won't start on data that has this one's records.
 
 ## What's proved, and what's tested
 
@@ -85,23 +105,31 @@ The proofs cover every call that returns. They don't rule out a request that pan
 - It lists just the companies that are new or have another head, and just the markets whose figures differ. `hhi_change` is the difference of the two HHIs.
 - For each group that a company leaves or joins, it has the evidence for all that the group's head controls.
 
+**What's overtaken is proved,** given the version that the filing was staged on.
+- A preview lists just those of the filing's companies and returns that a later version listed, up to its own. Each comes with the latest such version, and what that says.
+
 **The stored data is proved** for every route, including any that's added later. These rules are checked on each change as well.
 - Only a senior analyst or an admin commits, or keeps or drops a scenario. An analyst withdraws only their own staged filings.
 - A filing's record has the id of the member who took each step, and the time. Nothing in it is rewritten, and a scenario stays on the version that was the latest when it was kept.
 - Each version comes from one commit, of a filing that was staged earlier. The commit is final, and the version that it records as reviewed is the one that it follows.
 - A new version holds exactly that filing's companies and returns, and is otherwise as before.
 - No earlier version is rewritten, and a filing stays as it was sent until it's withdrawn.
+- A new filing's record has the version that it was staged on. A commit is recorded as an overwrite exactly when something in it is overtaken.
+- A withdrawal retires the filing's id for good. That no new filing gets a retired id is only checked on each change, though today's route is proved to take a fresh id from the store.
 
 **Reading a version is proved** to give each company and return as it was last filed by then. Laying a filing over the latest version, as a preview does, is proved to give the companies and returns that committing it would. Reading relies on each row being stored under its own ids and version. Every change is proved to keep that true, but nothing checks it in the files. That the store skips no sales return as it seeks the next is checked on every read.
 
 **The proofs stop before the replies.** These are only tested:
 - Which version and filing a route uses, and what it sends back. Generated filings are staged, kept and committed through the server, and each version, preview and scenario is compared with a slow model, src/model.tests.
 - That a preview compares the register with and without its filing, the order of its lists, and that they have no repeats or needless evidence. That's compared with the same model, as are traces, groups and figures.
+- That the commit route overwrites only when it's sent `overwrite`, and the order of its refusals.
+- Which version an earlier release's filing counts as staged on.
 - That the route accepts a sound filing, which fields a refusal names, and how entries are counted toward the register's quota.
-- Signing in, accounts, and the members' names in a filing's record.
+- Signing in, who may demote or remove whom, and the members' names in a filing's record.
 - That reads stay quick, however a chain of control is laid out and however long the history is.
-- Races between decisions, crashes and disk faults during a commit, and a full register.
+- Races between decisions or between admins, crashes and disk faults during a commit, and a full register.
 
 **Checked at run time,** and not proved:
 - On every company and return: holdings don't exceed the total votes, and sales add up to their total.
-- On every change: the quotas on the register and on a member's staged filings.
+- On every change: the quotas on the register and on a member's staged filings, and that no filing gets a retired id. Earlier releases kept no trace of the ids that they withdrew.
+- On every change by an admin: an admin remains.
