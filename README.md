@@ -81,7 +81,7 @@ A company or return in a filing is *overtaken* if another filing, committed afte
 
 `filed_in` is the latest version that listed it, and `registered` is what that version says, in a filing's own form.
 
-Earlier releases didn't record which version a filing was staged on. For their filings, **a commit counts as later than the staging unless every record puts it earlier,** and so does each commit after that one. So a commit in the same millisecond counts. The records are the two times, the order of the two uploads, the version of the filing's scenario, and whether an earlier release made the commit. They can all be wrong only if the clock was set back between the staging and an earlier release's commit of an older upload. Those releases won't start on data that has this one's records.
+Earlier releases didn't record which version a filing was staged on. For their filings, **a commit counts as later than the staging unless every record puts it earlier.** So one in the same millisecond counts, and once one does, all that follow it do too. The records are the two times, the order of the two uploads, the version of the filing's scenario, and whether an earlier release made the commit. They can all be wrong only if the clock was set back between the staging and an earlier release's commit of an older upload. Those releases won't start on data that has this one's records.
 
 ## What's proved, and what's tested
 
