@@ -13,16 +13,24 @@ None.
 7. What's committed is what was reviewed: the whole filing and nothing else, once, on the version of the register that the preview used.
 8. What has been committed is never lost or rewritten.
 9. A filing's record says who staged, kept and committed it, and when, and is never rewritten. An analyst withdraws only their own staged filings.
-10. A commit never replaces something committed since its filing was staged, unless the preview listed it and the senior analyst chose to overwrite.
+10. A commit never replaces something committed since its filing was staged, or transfers votes on top of a list of holders committed since then, unless the preview listed it and the senior analyst chose to overwrite.
 11. At least one admin always remains, even if two try to remove or demote each other at once.
 12. A filing's id never comes to mean another filing.
+13. A transfer moves exactly its votes, and nobody gives up votes that they don't have. It changes no other holding, and no company's total.
+14. A filing's transfers take effect all together and once, or not at all.
+15. Previewing filings together changes nothing, and shows the holdings, groups and figures that committing them in that order gives.
 
 ## Other rules
 - A company's holdings in itself stay in its total, so they make it harder to control.
 - Top companies that control each other form one group, which is named after the one with the first id in byte order.
 - Sales have no period or currency. Amounts are whole numbers of one unit, and a period can go in a market's id, as in `cement-2026`.
 - Senior analysts may commit their own uploads.
-- Each filing is previewed and committed by itself.
+- Filings may be previewed together, but each is kept and committed by itself.
+- A holder whose votes fall to zero, and who then gets some back, is a new holder and goes last, even within one filing.
+- A company may give or receive its own votes, like any other holder.
+- Transfers that cancel out still overtake a filing that lists their company, though they change no holding.
+- A filing's contents have `transfers` only if it was sent with that list.
+- A filing that's past the register's quota can be previewed by itself and kept, but not previewed with others.
 - A commit that's both overtaken and past the register's quota is refused for the quota.
 - To clear a company's holders or a seller's sales, file an empty list.
 - Votes that no holding accounts for belong to small shareholders, who control nothing.
