@@ -20,3 +20,16 @@ pub data Company { id: CompanyId, name: Name, total_votes: Votes, holdings: List
     "has holdings that exceed its total votes"
 
 pub Company is Json
+
+pub spec fn votes_of(holder: CompanyId, holdings: [Holding]) -> Int {
+  holdings.sum(holding => if holding.holder == holder { holding.votes } else { 0 })
+}
+
+// The holders are in the order that they're listed in.
+pub fn votes_by_holder(holdings: [Holding]) -> Map<CompanyId, Int> {
+  claim every holder: CompanyId { (result.get(holder) else 0) == votes_of(holder, holdings) }
+
+  var votes = Map<CompanyId, Int>()
+  for holding in holdings { votes.get_or_insert(holding.holder, 0) += holding.votes }
+  votes
+}

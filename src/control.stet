@@ -2,7 +2,7 @@
 part proofs/control
 
 import json { Json }
-import ./company { Company, CompanyId, Holding, Votes }
+import ./company { Company, CompanyId, Holding, Votes, votes_of }
 
 pub type Companies = Map<CompanyId, Company>
 
@@ -58,10 +58,6 @@ pub type Ownership { pub readonly companies: Companies, portfolios: Portfolios }
 
 spec fn stake(portfolios: Portfolios, holder: CompanyId, id: CompanyId) -> Int {
   if portfolios.get(holder) is some(stakes) { stakes.get(id) else 0 } else { 0 }
-}
-
-spec fn votes_of(holder: CompanyId, holdings: [Holding]) -> Int {
-  holdings.sum(holding => if holding.holder == holder { holding.votes } else { 0 })
 }
 
 spec fn votes_of_all(holders: [CompanyId], holdings: [Holding]) -> Int {

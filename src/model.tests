@@ -3,6 +3,7 @@
 import ./company { CompanyId }
 import ./control { Companies, Finding }
 import ./filing { Filing }
+import ./holding_changes { HoldingChange }
 import ./market { Figure, Figures, Share }
 import ./preview { Control, MarketChange, Preview, Regrouping }
 import ./register { OvertakenCompany, OvertakenReturn }
@@ -158,8 +159,29 @@ fn expect_controls(companies: Companies, heads: [CompanyId], shown: [Control]) {
   for group in shown { expect_evidence(companies, group.head, group.controls) }
 }
 
+fn ModelRegister.votes(self, id: CompanyId, holder: CompanyId) -> Int {
+  company = @companies.get(id) else return 0
+  company.holdings.first_where(it => it.holder == holder)?.votes else 0
+}
+
+fn changed_holdings(before: ModelRegister, after: ModelRegister) -> List<HoldingChange> {
+  ids = after.companies.keys().sorted()
+  var changes = List<HoldingChange>()
+  for company in ids {
+    for holder in ids {
+      (was, now) = (before.votes(company, holder), after.votes(company, holder))
+      if was != now {
+        changes.push(HoldingChange { company, holder, before: was, after: now })
+      }
+    }
+  }
+
+  changes
+}
+
 pub fn expect_preview(preview: Preview, before: ModelRegister, after: ModelRegister) {
   expect preview.version == before.version
+  expect preview.holdings_changed == changed_holdings(before, after)
 
   (old_heads, new_heads) = (heads_in_model(before.companies), heads_in_model(after.companies))
   moved = new_heads.keys().sorted().filter(id => old_heads.get(id) != new_heads[id])

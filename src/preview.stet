@@ -4,6 +4,7 @@ import ./company { CompanyId }
 import ./control { Finding, Ownership }
 import ./filing { Filing }
 import ./groups { Groups }
+import ./holding_changes { HoldingChange, are_holding_changes, holding_changes }
 import ./market { Figure, Figures }
 import ./register { OvertakenCompany, OvertakenReturn, Register, Snapshot }
 import ./sales { MarketId }
@@ -14,6 +15,7 @@ pub data Preview {
   control_before: List<Control>,  // The evidence for each group that a company leaves,
   control_after: List<Control>,   // and for each that one joins.
   markets: List<MarketChange>,
+  holdings_changed: List<HoldingChange>,
   overtaken_companies: List<OvertakenCompany> = [],
   overtaken_returns: List<OvertakenReturn> = [],
 }
@@ -52,6 +54,9 @@ pub fn Preview.new(filing: Filing, register: Register, staged_on: Int, version: 
 fn compare(before: Analysis, after: Analysis, version: Int) -> Preview {
   claim are_regroupings(result.regrouped, before, after)
   claim are_market_changes(result.markets, before, after)
+  claim are_holding_changes(
+    result.holdings_changed, before.ownership.companies, after.ownership.companies,
+  )
 
   // No reviewer is told that a company left or joined a group without the evidence for that group.
   claim every moved in result.regrouped {
@@ -66,6 +71,7 @@ fn compare(before: Analysis, after: Analysis, version: Int) -> Preview {
     control_after: after.control_by(regrouped.map(moved => moved.after)),
     regrouped,
     markets: market_changes(before, after),
+    holdings_changed: holding_changes(before.ownership.companies, after.ownership.companies),
   }
 }
 

@@ -46,6 +46,16 @@ test "a stake that gives no control changes nothing" {
   expect preview.regrouped == [] and preview.control_after == [] and preview.markets == []
 }
 
+test "a preview lists the holdings that come, go or change, and not those that only move" {
+  filing = holding([("c", 7, "d"), ("a", 1, "d"), ("d", 5, "b"), ("b", 99, "c")])
+  expect Preview(filing, before_the_deal(), 1, 1).holdings_changed == [
+    HoldingChange { company: "b", holder: "a", before: 50, after: 0 },
+    HoldingChange { company: "b", holder: "d", before: 0, after: 5 },
+    HoldingChange { company: "c", holder: "b", before: 100, after: 99 },
+    HoldingChange { company: "d", holder: "c", before: 0, after: 7 },
+  ]
+}
+
 test "a new company and a new market have nothing before" {
   slate = SalesReturn { ..sold("e", 1), market: "slate" }
   filing = Filing { ..holding([("a", 60, "e")]), sales_returns: [slate] }

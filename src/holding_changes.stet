@@ -1,0 +1,53 @@
+// The holdings whose votes differ between two states of the register.
+import json { Json }
+import ./company { CompanyId, Holding, votes_by_holder, votes_of }
+import ./control { Companies }
+
+// `before` or `after` is 0 if there's no such holding.
+pub data HoldingChange is Json { company: CompanyId, holder: CompanyId, before: Int, after: Int }
+
+spec fn votes_in(companies: Companies, id: CompanyId, holder: CompanyId) -> Int {
+  if companies.get(id) is some(company) { votes_of(holder, company.holdings) } else { 0 }
+}
+
+// These are just the holdings whose votes differ, each with its own two numbers.
+pub spec fn are_holding_changes(
+  shown: [HoldingChange],
+  before: Companies,
+  after: Companies,
+) -> Bool {
+  (every change in shown {
+    change.before == votes_in(before, change.company, change.holder)
+      and change.after == votes_in(after, change.company, change.holder)
+      and change.before != change.after
+  })
+    and every id, _ in after {
+      every holder: CompanyId {
+        votes_in(before, id, holder) == votes_in(after, id, holder)
+          or shown.any(change => change.company == id and change.holder == holder)
+      }
+    }
+}
+
+// A filing removes no company, so `after` has all of them.
+pub fn holding_changes(before: Companies, after: Companies) -> List<HoldingChange> {
+  claim are_holding_changes(result, before, after)
+
+  var changes = List<HoldingChange>()
+  for id, company in after {
+    was: [Holding] = if before.get(id) is some(earlier) { earlier.holdings } else { [] }
+    if was != company.holdings { changes.append(changes_in(id, was, company.holdings)) }
+  }
+
+  changes.sort_by(change => (change.company[..], change.holder[..]))
+  changes
+}
+
+fn changes_in(company: CompanyId, was: [Holding], now: [Holding]) -> List<HoldingChange> {
+  (old_votes, new_votes) = (votes_by_holder(was), votes_by_holder(now))
+  holders = Set.of(old_votes.keys()).union(Set.of(new_votes.keys()))
+  holders.keys().filter_map(holder => {
+    (before, after) = (old_votes.get(holder) else 0, new_votes.get(holder) else 0)
+    if before == after { none } else { HoldingChange { company, holder, before, after } }
+  })
+}
