@@ -3,7 +3,9 @@ import random
 import ./company { Company, CompanyId, Holding, Votes }
 import ./control { Companies }
 import ./filing { Filing }
+import ./model { transfers_in_model }
 import ./sales { Amount, MarketId, Sale, SalesReturn }
+import ./transfer { Transfer }
 
 // Takes rows of (holder, votes, company held). Every company has 100 votes.
 pub fn companies_with(rows: [(CompanyId, Votes, CompanyId)]) -> Companies {
@@ -22,6 +24,10 @@ pub fn companies_with(rows: [(CompanyId, Votes, CompanyId)]) -> Companies {
 // A return with one sale of cement.
 pub fn sold(seller: CompanyId, amount: Amount, buyer: CompanyId? = none) -> SalesReturn {
   SalesReturn { seller, market: "cement", total: amount, sales: [Sale { buyer, amount }] }
+}
+
+pub fn transfer_of_d(votes: Votes, from: CompanyId?, to: CompanyId?) -> Transfer {
+  Transfer { company: "d", from, to, votes }
 }
 
 // Up to nine companies with few votes each, so that exact halves and circles are common.
@@ -64,6 +70,27 @@ pub fn tangled_returns(
 
   rng.shuffle(edit sales_returns)
   sales_returns
+}
+
+// Transfers of a few companies' votes. Most that would fall short are left out, so that long runs
+// get through, and holders sell out and come back.
+pub fn tangled_transfers(edit rng: random.Rng, companies: Companies) -> List<Transfer> {
+  ids = companies.keys()
+  traded = List.filled_by(3, _ => ids[rng.below(ids.size)])
+  var transfers = List<Transfer>(), now = copy companies
+  for _ in 0..rng.below(60) {
+    (from, to) = (ids.get(rng.below(ids.size + 1)), ids.get(rng.below(ids.size + 1)))
+    if from == to { continue }
+    transfer = Transfer { company: traded[rng.below(3)], from, to, votes: 1 + rng.below(2) }
+    now = transfers_in_model(now, [transfer]) catch _ {
+      if rng.below(80) == 0 { transfers.push(transfer) }
+      continue
+    }
+
+    transfers.push(transfer)
+  }
+
+  transfers
 }
 
 const markets: List<MarketId> = ["timber", "cement", "slate"]

@@ -1,6 +1,6 @@
 // A slow model, written from the words of SPEC.md and NOTES.md. It uses the service's types, and
 // has to call none of its functions, or one slip would change both.
-import ./company { CompanyId }
+import ./company { Company, CompanyId, Holding }
 import ./control { Companies, Finding }
 import ./filing { Filing }
 import ./holding_changes { HoldingChange }
@@ -8,6 +8,7 @@ import ./market { Figure, Figures, Share }
 import ./preview { Control, MarketChange, Preview, Regrouping }
 import ./register { OvertakenCompany, OvertakenReturn }
 import ./sales { MarketId, SalesReturn }
+import ./transfer { Shortfall, Transfer }
 
 pub fn controlled_in_model(companies: Companies, controller: CompanyId) -> Set<CompanyId> {
   var controlled = Set<CompanyId>()
@@ -69,6 +70,35 @@ pub fn figures_in_model(companies: Companies, sales_returns: [SalesReturn]) -> F
 fn rounded(numerator: i128, denominator: i128) -> Figure {
   thousandths = Int(1_000 * numerator / denominator)
   Figure.units(thousandths / 10 + if thousandths % 10 >= 5 { 1 } else { 0 })
+}
+
+// Rewrites a company's whole list of holders for each transfer.
+pub fn transfers_in_model(before: Companies, transfers: [Transfer]) -> Companies {
+  var companies = copy before
+  for at, Transfer { company, from, to, votes } in transfers {
+    Company { name, total_votes, holdings, .. } = companies[company]
+    available = if from is none {
+      total_votes - holdings.sum(it => it.votes)
+    } else {
+      holdings.first_where(it => it.holder == from)?.votes else 0
+    }
+
+    if available < votes { fail Shortfall { transfer: at, available } }
+
+    var after = List<Holding>()
+    for Holding { holder, votes: had } in holdings {
+      has = if holder == from { had - votes } else if holder == to { had + votes } else { had }
+      if has > 0 { after.push(Holding { holder, votes: has }) }
+    }
+
+    if to is some(holder) and not holdings.any(it => it.holder == holder) {
+      after.push(Holding { holder, votes })
+    }
+
+    companies[company] = Company { id: company, name, total_votes, holdings: after }
+  }
+
+  companies
 }
 
 // The register at one version.
