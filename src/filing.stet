@@ -2,21 +2,27 @@
 import json { Json }
 import ./company { Company, CompanyId, Holding, Name }
 import ./sales { MarketId, SalesReturn }
+import ./transfer { Transfer }
 
 // A commit saves all of a filing's rows in one change, which other writers wait for.
 const max_rows = 10_000
 
 // Each company replaces all that the register says of its votes and holders, and each sales return
-// replaces the one for its seller and market.
+// replaces the one for its seller and market. The transfers are then made, in order.
 pub data Filing {
   title: Name,
   companies: List<Company> = [],
   sales_returns: List<SalesReturn> = [],
+  transfers: List<Transfer>? = none,  // Optional, so that contents only show a list that was sent.
 }
-  where companies.size + sales_returns.size <= max_rows,
-    "has over 10,000 companies and sales returns"
+  where companies.size + sales_returns.size + (transfers?.size else 0) <= max_rows,
+    "has over 10,000 companies, sales returns and transfers"
 
-pub Filing is Json
+pub Filing is Json { null_is_none = false }
+
+pub fn Filing.all_transfers(self) -> [Transfer] {
+  if @transfers is some(sent) { sent } else { [] }
+}
 
 pub type Fault = listed_twice | unknown_company
 pub data Problem is Json { field: Text, fault: Fault }
@@ -35,6 +41,16 @@ spec fn Filing.knows_parties(
   }
 }
 
+spec fn Filing.knows_all_in(
+  self,
+  transfer: Transfer,
+  is_registered: fn(CompanyId) -> Bool,
+) -> Bool {
+  @knows(transfer.company, is_registered)
+    and (if transfer.from is some(giver) { @knows(giver, is_registered) })
+    and if transfer.to is some(receiver) { @knows(receiver, is_registered) }
+}
+
 spec fn Filing.has_sound_holders(
   self,
   holdings: [Holding],
@@ -50,7 +66,8 @@ pub spec fn Filing.is_sound(self, is_registered: fn(CompanyId) -> Bool) -> Bool 
   @companies.all_distinct(company => company.id)
     and (every company in @companies { @has_sound_holders(company.holdings, is_registered) })
     and @sales_returns.all_distinct(sent => (sent.market, sent.seller))
-    and every sent in @sales_returns { @knows_parties(sent, is_registered) }
+    and (every sent in @sales_returns { @knows_parties(sent, is_registered) })
+    and every transfer in @all_transfers() { @knows_all_in(transfer, is_registered) }
 }
 
 // Returns every reason why the filing can't be staged.
@@ -122,6 +139,19 @@ pub fn Filing.problems(self, is_registered: fn(CompanyId) -> Bool) -> List<Probl
       if sale.buyer is some(buyer) and not filed.has(buyer) and not is_registered(buyer) {
         field = "sales_returns[{at}].sales[{line}].buyer"
         problems.push(Problem { field, fault: :unknown_company })
+      }
+    }
+  }
+
+  spec has_sound_rows = problems.is_empty()
+  transfers = @all_transfers()
+  for at, Transfer { company, from, to, .. } in transfers {
+    invariant problems.is_empty()
+      == (has_sound_rows and every done in transfers[..at] { @knows_all_in(done, is_registered) })
+
+    for (name, named) in [("company", some(company)), ("from", from), ("to", to)] {
+      if named is some(id) and not filed.has(id) and not is_registered(id) {
+        problems.push(Problem { field: "transfers[{at}].{name}", fault: :unknown_company })
       }
     }
   }

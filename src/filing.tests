@@ -1,4 +1,4 @@
-import ./fixtures { companies_with, sold }
+import ./fixtures { companies_with, sold, transfer_of_d }
 
 fn faults(filing: Filing, registered: [Str]) -> List<Text> {
   filing.problems(id => registered.has(id)).map(problem => "{problem.field} {problem.fault}")
@@ -13,6 +13,18 @@ test "holders, sellers and buyers have to be in the filing or the register" {
     "companies[0].holdings[0].holder unknown_company",
     "sales_returns[0].seller unknown_company",
     "sales_returns[1].sales[0].buyer unknown_company",
+  ]
+}
+
+test "a transfer's company and holders have to be in the filing or the register, and it may repeat" {
+  transfers: List<Transfer> = [transfer_of_d(5, "a", "b"), transfer_of_d(5, "a", "b")]
+  companies = companies_with([("a", 60, "d")]).values()
+  expect faults(Filing { title: "A deal", companies, transfers }, ["b"]) == []
+  expect faults(Filing { title: "A deal", transfers }, ["a", "b", "d"]) == []
+  expect faults(Filing { title: "A deal", transfers: copy transfers[..1] }, []) == [
+    "transfers[0].company unknown_company",
+    "transfers[0].from unknown_company",
+    "transfers[0].to unknown_company",
   ]
 }
 

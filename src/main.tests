@@ -7,7 +7,7 @@ import server/request_search
 import server/scenarios { Reply, TestClient, anonymous, as_user, move_clock, power_loss, start }
 import ./company { Company, CompanyId, Holding, Votes }
 import ./control { Finding }
-import ./fixtures { sold, tangled_filing }
+import ./fixtures { sold, tangled_filing, transfer_of_d }
 import ./model { ModelRegister, expect_evidence, expect_preview, heads_in_model }
 import ./filing { Filing }
 import ./preview { Preview }
@@ -661,5 +661,47 @@ test "a withdrawn filing's id doesn't come to mean another, even after a restart
     expect sue.post("{previewed}/commit", reviewed(1)).status() == 404
     d = sue.get("/companies/d")
     expect d.int_at("version") == 1 and d.text_at("group") == "d"
+  })
+}
+
+fn deal_of(transfers: Str) -> Text { `{"title":"A deal","transfers":[` + transfers + `]}` }
+
+test "a transfer needs votes, two sides and known companies, and counts toward a filing's size" {
+  with_server(() => {
+    sue = hire("sue", :senior)
+    register_d(sue)
+    for wrong in [
+      `{"company":"d","from":"a","to":"b","votes":0}`,
+      `{"company":"d","from":"a","to":"b","votes":1000000000000001}`,
+      `{"company":"d","from":"a","to":"a","votes":1}`,
+      `{"company":"d","votes":1}`,
+    ] {
+      expect sue.post("/filings", deal_of(wrong)).status() == 400
+    }
+
+    for (count, status) in [(9_999, 201), (10_000, 400)] {
+      transfers = List.filled(count, transfer_of_d(1, "a", "b"))
+      filing = json.object()
+        .put("title", "Many")
+        .put("companies", [company_of("e")])
+        .put("transfers", transfers)
+      expect sue.post("/filings", filing.finish()).status() == status
+    }
+
+    unknown = sue.post("/filings", deal_of(`{"company":"y","from":"a","to":"z","votes":1}`))
+    expect unknown.status() == 422
+    expect unknown.json_at("problems")
+      == `[{"field":"transfers[0].company","fault":"unknown_company"},`
+        + `{"field":"transfers[0].to","fault":"unknown_company"}]`
+  })
+}
+
+test "a filing's contents show its transfers as they were sent" {
+  with_server(() => {
+    sue = hire("sue", :senior)
+    register_d(sue)
+    for sent in ["", `{"company":"d","to":"a","votes":1},{"company":"d","from":"b","votes":999}`] {
+      expect sue.get("{stage(sue, deal_of(sent))}/contents").json_at("transfers") == "[{sent}]"
+    }
   })
 }

@@ -54,6 +54,7 @@ spec fn Shortfall.is_first_in(self, transfers: [Transfer], companies: Companies)
 pub fn make_transfers(edit companies: Companies, transfers: [Transfer]) {
   claim succeeds == are_covered(transfers, old companies)
   claim if fails { identical(companies, old companies) }
+  claim if fails Shortfall(short) { short.is_first_in(transfers, old companies) }
 
   var ledgers = Map<CompanyId, Ledger>()
   for turn, Transfer { company, from, to, votes } in transfers {
