@@ -11,6 +11,7 @@ import ./filing { Filing, Problem }
 import ./preview { Preview }
 import ./register_routes { heavy_work }
 import ./state { State, database, signature }
+import ./transfer { Shortfall }
 
 pub fn add_routes(edit router: http.Router<Text>) {
   router.with(http.Options { max_body: 4 << 20, cpu: 2s }, group => {
@@ -22,10 +23,10 @@ pub fn add_routes(edit router: http.Router<Text>) {
   router.read("GET /filings/:id", show)
   router.read("GET /filings/:id/contents", show_contents)
   router.write("DELETE /filings/:id", withdraw)
-  router.write("POST /filings/:id/scenario", keep_as_scenario)
   router.with(heavy_work, group => {
     group.read("GET /filings/:id/preview", show_preview)
     group.read("GET /filings/:id/scenario", show_scenario)
+    group.write("POST /filings/:id/scenario", keep_as_scenario)
     group.write("POST /filings/:id/commit", commit)
   })
 }
@@ -97,6 +98,24 @@ fn show_contents(_: SignedIn<Text>, request: Request, id: Str) -> Response {
   database.read(request, state => http.json_of(200, state.filing(id)))
 }
 
+data ShortOfVotes is Json {
+  error: Text,
+  message: Text,
+  filing: Text,
+  transfer: Int,
+  available: Int,
+}
+
+fn short_of_votes(id: Str, short: Shortfall) -> Response {
+  http.json(409, json.encode(ShortOfVotes {
+    error: "short_of_votes",
+    message: "A transfer moves more votes than its giver has.",
+    filing: id,
+    transfer: short.transfer,
+    available: short.available,
+  }))
+}
+
 fn preview_of(state: State, id: Str, docket: Docket, version: Int) -> Preview {
   Preview(state.filing(id), state.register, state.staged_on(id, docket), version)
 }
@@ -106,7 +125,9 @@ fn show_preview(_: SignedIn<Text>, request: Request, id: Str) -> Response {
   database.read(request, state => {
     docket = error.found(state.dockets.get(id))
     version = docket.committed?.reviewed_version else state.register.version
-    http.json_of(200, preview_of(state, id, docket, version))
+    http.json_of(200, preview_of(state, id, docket, version)) catch Shortfall(short) {
+      short_of_votes(id, short)
+    }
   })
 }
 
@@ -182,7 +203,7 @@ fn commit(caller: SignedIn<Text>, request: Request, id: Str, sent: Approval) -> 
     decision = decision_after(Review { reviewed_version: sent.reviewed_version }, state, tx)
     filing = state.filing(id)
     is_overtaken = state.register.has_overtaken(filing, state.staged_on(id, docket))
-    state.register.commit(filing)
+    state.register.commit(filing) catch short { return short_of_votes(id, short) }
 
     // The quota comes first, so that nobody is asked to overwrite with a filing that can't fit.
     state.check_register_quota()
@@ -201,6 +222,13 @@ fn keep_as_scenario(caller: SignedIn<Text>, request: Request, id: Str, review: R
       fail error.conflict("This filing is already a scenario.", code: "already_kept")
     }
 
+    _ = state.register.companies_after(
+      state.filing(id),
+      decision.reviewed_version,
+    ) catch Shortfall(short) {
+      return short_of_votes(id, short)
+    }
+
     docket.kept = decision
     state.dockets.put(id, docket)
     http.json_of(200, view_of(id, docket))
@@ -211,6 +239,9 @@ fn keep_as_scenario(caller: SignedIn<Text>, request: Request, id: Str, review: R
 fn show_scenario(_: SignedIn<Text>, request: Request, id: Str) -> Response {
   database.read(request, state => {
     docket = error.found(state.dockets.get(id))
-    http.json_of(200, preview_of(state, id, docket, error.found(docket.kept).reviewed_version))
+    version = error.found(docket.kept).reviewed_version
+    http.json_of(200, preview_of(state, id, docket, version)) catch Shortfall(_) {
+      panic("a scenario had the votes when it was kept")
+    }
   })
 }

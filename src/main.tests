@@ -10,9 +10,11 @@ import ./control { Finding }
 import ./fixtures { sold, tangled_filing, transfer_of_d }
 import ./model { ModelRegister, expect_evidence, expect_preview, heads_in_model }
 import ./filing { Filing }
+import ./holding_changes { HoldingChange }
 import ./preview { Preview }
 import ./register { OvertakenCompany }
 import ./sales { Amount, MarketId, SalesReturn }
+import ./transfer { Transfer }
 
 with scenarios
 
@@ -703,5 +705,200 @@ test "a filing's contents show its transfers as they were sent" {
     for sent in ["", `{"company":"d","to":"a","votes":1},{"company":"d","from":"b","votes":999}`] {
       expect sue.get("{stage(sue, deal_of(sent))}/contents").json_at("transfers") == "[{sent}]"
     }
+  })
+}
+
+fn stage_deal(
+  client: TestClient,
+  transfers: [Transfer],
+  sales_returns: [SalesReturn] = [],
+) -> Text {
+  stage(client, json.encode(Filing { title: "A deal", sales_returns, transfers: copy transfers }))
+}
+
+fn commit(senior: TestClient, path: Str, version: Int) {
+  expect senior.post("{path}/commit", reviewed(version)).status() == 200
+}
+
+// Commits a, b, c and d as version 1. a and b each hold 30 of d's votes.
+fn open_market() -> (TestClient, TestClient) {
+  (ann, sue) = (hire("ann", :analyst), hire("sue", :senior))
+  sales = [sold("a", 400), sold("b", 300), sold("c", 100), sold("d", 200)]
+  path = stage_rows(
+    ann,
+    [company_of("a"), company_of("b"), company_of("c"), d_held(30, 30)],
+    sales.map(filed => SalesReturn { ..filed, market: "m" }),
+  )
+
+  commit(sue, path, 0)
+  expect ann.get("{path}/preview").json_at("holdings_changed")
+    == `[{"company":"d","holder":"a","before":0,"after":30},`
+      + `{"company":"d","holder":"b","before":0,"after":30}]`
+  (ann, sue)
+}
+
+fn changes_in(preview: Reply) -> Text {
+  changes = json.decode<List<HoldingChange>>(preview.json_at("holdings_changed"))
+  changes.map(it => "{it.holder} {it.before}→{it.after}").join(", ")
+}
+
+fn holders_in(reply: Reply, field: Str = "company") -> Text {
+  company = json.decode<Company>(reply.json_at(field))
+  company.holdings.map(it => "{it.holder} {it.votes}").join(", ")
+}
+
+fn id_of(path: Str) -> Str { path.trim_prefix("/filings/") }
+
+fn expect_short(reply: Reply, path: Str, transfer: Int, available: Int) {
+  expect_conflict(reply, "short_of_votes")
+  expect reply.text_at("filing") == id_of(path)
+  expect reply.int_at("transfer") == transfer and reply.int_at("available") == available
+}
+
+test "two deals in one company add up, and overtake a list of its holders" {
+  with_server(() => {
+    (ann, sue) = open_market()
+    x = stage_deal(ann, [transfer_of_d(15, none, "a")])
+    y = stage_deal(ann, [transfer_of_d(10, "b", "a")])
+    l = stage_rows(ann, [d_held(30, 25)])
+    for (path, changes) in [(x, "a 30→45"), (y, "a 30→40, b 30→20"), (l, "b 30→25")] {
+      preview = ann.get("{path}/preview")
+      expect changes_in(preview) == changes
+      expect preview.json_at("regrouped") == "[]" and preview.json_at("markets") == "[]"
+    }
+
+    x_on_one = ann.get("{x}/preview")
+    commit(sue, x, 1)
+    y_on_two = ann.get("{y}/preview")
+    expect changes_in(y_on_two) == "a 45→55, b 30→20"
+    expect y_on_two.text_at("regrouped.0.company") == "d"
+    expect_nothing_overtaken(y_on_two)
+
+    commit(sue, y, 2)
+    expect holders_in(ann.get("/companies/d?version=3")) == "a 55, b 20"
+    expect holders_in(ann.get("/companies/d?version=2")) == "a 45, b 30"
+    expect ann.get("{x}/preview").body == x_on_one.body
+
+    l_on_three = ann.get("{l}/preview")
+    expect l_on_three.int_at("overtaken_companies.0.filed_in") == 3
+    expect holders_in(l_on_three, "overtaken_companies.0.registered") == "a 55, b 20"
+    expect_conflict(sue.post("{l}/commit", reviewed(3)), "overtaken")
+  })
+}
+
+// Goes on to version 3, in which a holds 55 of d's votes and b holds 20.
+fn after_two_deals() -> (TestClient, TestClient) {
+  (ann, sue) = open_market()
+  commit(sue, stage_deal(ann, [transfer_of_d(15, none, "a")]), 1)
+  commit(sue, stage_deal(ann, [transfer_of_d(10, "b", "a")]), 2)
+  (ann, sue)
+}
+
+test "a filing that's short of votes is staged, but not previewed, kept or committed" {
+  with_server(() => {
+    (ann, sue) = after_two_deals()
+    p = stage_deal(ann, [transfer_of_d(20, "b", "c")])
+    q = stage_deal(ann, [transfer_of_d(5, "b", "a")])
+    r = stage_deal(ann, [transfer_of_d(26, none, "c")])
+    expect_short(ann.get("{r}/preview"), r, 0, 25)
+    expect_short(sue.post("{r}/scenario", reviewed(3)), r, 0, 25)
+    expect ann.get(r).text_at("status") == "staged"
+
+    expect sue.post("{q}/scenario", reviewed(3)).status() == 200
+    commit(sue, p, 3)
+    start([])
+    expect holders_in(ann.get("/companies/d?version=4")) == "a 55, c 20"
+
+    // The other refusals come first.
+    for step in ["commit", "scenario"] {
+      expect ann.post("{q}/{step}", reviewed(4)).status() == 403
+      expect_conflict(sue.post("{q}/{step}", reviewed(3)), "stale_review")
+      expect_conflict(sue.post("{p}/{step}", reviewed(4)), "already_committed")
+    }
+
+    expect_conflict(sue.post("{q}/scenario", reviewed(4)), "already_kept")
+    expect_short(sue.post("{q}/commit", overwriting(4)), q, 0, 0)
+    expect_short(ann.get("{q}/preview"), q, 0, 0)
+    expect changes_in(ann.get("{q}/scenario")) == "a 55→60, b 20→15"
+  })
+}
+
+// Goes on to version 4, in which a holds 55 of d's votes and c holds 20.
+fn after_three_deals() -> (TestClient, TestClient) {
+  (ann, sue) = after_two_deals()
+  commit(sue, stage_deal(ann, [transfer_of_d(20, "b", "c")]), 3)
+  (ann, sue)
+}
+
+test "a filing's transfers are made in order, and one that falls short stops all of the filing" {
+  with_server(() => {
+    (ann, sue) = after_three_deals()
+    (buy, sell) = (transfer_of_d(10, "c", "b"), transfer_of_d(10, "b", none))
+    expect changes_in(ann.get("{stage_deal(ann, [buy, sell])}/preview")) == "c 20→10"
+    backwards = stage_deal(ann, [sell, buy])
+    expect_short(ann.get("{backwards}/preview"), backwards, 0, 0)
+
+    sales = SalesReturn { ..sold("a", 1), market: "m" }
+    twice = stage_deal(ann, List.filled(2, transfer_of_d(15, "c", "b")), [sales])
+    expect_short(sue.post("{twice}/commit", reviewed(4)), twice, 1, 5)
+    m = ann.get("/markets/m")
+    expect m.int_at("version") == 4 and m.int_at("figures.outside_sales") == 1_000
+  })
+}
+
+test "transfers apply after the filing's own companies" {
+  with_server(() => {
+    (ann, sue) = open_market()
+    filing = json.encode(Filing {
+      title: "Founded and sold",
+      companies: [company_of("e", [Holding { holder: "b", votes: 60 }])],
+      transfers: [Transfer { company: "e", from: "b", to: "c", votes: 51 }],
+    })
+
+    path = stage(ann, filing)
+    preview = ann.get("{path}/preview")
+    expect changes_in(preview) == "b 0→9, c 0→51"
+    expect preview.json_at("regrouped")
+      == `[{"company":"e","name":"A company","before":null,"after":"c"}]`
+
+    commit(sue, path, 1)
+    expect holders_in(ann.get("/companies/e")) == "b 9, c 51"
+    expect ann.get("{path}/contents").body == filing
+  })
+}
+
+test "a deal that two senior analysts commit at once moves its votes once" {
+  with_server(() => {
+    (ann, sue) = open_market()
+    seniors = [sue, hire("sam", :senior)]
+    path = stage_deal(ann, [transfer_of_d(10, "b", "a")])
+    statuses = simulate(only: [], () => tasks.map_index(4, i => {
+      seniors[i % 2].post("{path}/commit", overwriting(1 + i / 2)).status()
+    }))
+
+    expect statuses.sorted() == [200, 409, 409, 409]
+    expect holders_in(ann.get("/companies/d")) == "a 40, b 20"
+  })
+}
+
+fn holders_of_c_and_d(client: TestClient) -> Text {
+  ["c", "d"].map(id => holders_in(client.get("/companies/{id}"))).join("; ")
+}
+
+test "whatever fails, a deal's transfers are saved together and once" {
+  with_server(() => {
+    (ann, sue) = open_market()
+    path =
+      stage_deal(ann, [transfer_of_d(10, "b", "a"), Transfer { company: "c", to: "b", votes: 5 }])
+    retrying = sue.with_header("idempotency-key", "once")
+    _ = simulate(() => retrying.post("{path}/commit", reviewed(1)))
+
+    is_saved = ann.get(path).text_at("status") == "committed"
+    expect holders_of_c_and_d(ann) == if is_saved { "b 5; a 40, b 20" } else { "; a 30, b 30" }
+
+    commit(retrying, path, 1)
+    power_loss()
+    start([])
+    expect holders_of_c_and_d(ann) == "b 5; a 40, b 20"
   })
 }

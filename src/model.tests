@@ -112,6 +112,7 @@ pub data ModelRegister {
 pub fn ModelRegister.after(self, filing: Filing) -> ModelRegister {
   var companies = copy @companies
   for company in filing.companies { companies[company.id] = company }
+  companies = transfers_in_model(companies, filing.transfers else [])
 
   standing = @sales_returns.filter(earlier => {
     not filing.sales_returns.any(it => it.market == earlier.market and it.seller == earlier.seller)

@@ -33,17 +33,20 @@ pub MarketChange is Json { writes_null = true }
 
 pub fn Preview.new(filing: Filing, register: Register, staged_on: Int, version: Int) -> Preview {
   // A commit asks for the choice to overwrite exactly when the latest preview lists something.
-  claim if version == register.version {
+  claim if succeeds and version == register.version {
     register.has_overtaken(filing, staged_on)
       == (result.overtaken_companies.size + result.overtaken_returns.size > 0)
   }
 
-  claim result.overtaken_companies == register.overtaken_companies(filing, staged_on, version)
-  claim result.overtaken_returns == register.overtaken_returns(filing, staged_on, version)
+  claim if succeeds {
+    result.overtaken_companies == register.overtaken_companies(filing, staged_on, version)
+      and result.overtaken_returns == register.overtaken_returns(filing, staged_on, version)
+  }
 
+  companies = register.companies_after(filing, version)
   var snapshot = register.at(version)
   before = Analysis(snapshot)
-  snapshot.apply(filing)
+  snapshot.apply(companies, filing.sales_returns)
   Preview {
     ..compare(before, Analysis(snapshot), version),
     overtaken_companies: register.overtaken_companies(filing, staged_on, version),

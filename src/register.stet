@@ -10,6 +10,7 @@ import ./filing { Filing }
 import ./groups { Groups }
 import ./market { Figures, measure }
 import ./sales { MarketId, SalesReturn }
+import ./transfer { Shortfall, Transfer, make_transfers }
 
 // What the register says at one version.
 pub data Snapshot {
@@ -39,12 +40,33 @@ pub fn Register.has_company(self, id: Str) -> Bool {
   @companies.count_under(id) > 0
 }
 
-pub fn Register.commit(edit self, filing: Filing) {
-  claim @follows(old self, filing) and @is_edit_of(old self)
+// The companies that a filing lists or transfers votes of, as its commit on `version` leaves them.
+pub fn Register.companies_after(self, filing: Filing, version: Int) -> List<Company> {
+  var companies = @companies_before_transfers(filing, version)
+  make_transfers(edit companies, filing.all_transfers())
+  companies.values()
+}
 
+fn Register.companies_before_transfers(self, filing: Filing, version: Int) -> Companies {
+  var companies = Companies()
+  for company in filing.companies { companies[company.id] = company }
+  for Transfer { company: id, .. } in filing.all_transfers() {
+    if companies.has(id) { continue }
+    (_, registered) = @find_company(id, version) else panic("staging checked the company")
+    companies[id] = registered
+  }
+
+  companies
+}
+
+pub fn Register.commit(edit self, filing: Filing) {
+  claim if succeeds { @follows(old self, filing) and @is_edit_of(old self) }
+  claim if fails { identical(self, old self) }
+
+  companies = @companies_after(filing, @version)
   @version += 1
-  for at, company in filing.companies {
-    invariant @adds_companies(old self, filing.companies[..at]) and @is_edit_of(old self)
+  for at, company in companies {
+    invariant @adds_companies(old self, companies[..at]) and @is_edit_of(old self)
 
     replaced = @companies.all().under(company.id).reversed().limit(1).values()
     @entries += 1 + company.holdings.size - replaced.sum(it => 1 + it.holdings.size)
@@ -63,7 +85,8 @@ pub fn Register.commit(edit self, filing: Filing) {
 // This is `earlier` with one more version, which has exactly the filing's rows.
 spec fn Register.follows(self, earlier: Register, filing: Filing) -> Bool {
   @version == earlier.version + 1
-    and @adds_companies(earlier, filing.companies)
+    and earlier.companies_after(filing, earlier.version) returns companies
+    and @adds_companies(earlier, companies)
     and @adds_returns(earlier, filing.sales_returns)
 }
 
@@ -287,10 +310,12 @@ fn bound_at(market: Text, seller: Text, version: Int) -> store.Prefix<(Text, Tex
 // same way as `Snapshot.apply` does for a preview.
 pub proof fn commit_reads_as_filed(before: Register, after: Register, filing: Filing) {
   require before.is_valid(), after.follows(before, filing)
+  require before.companies_after(filing, before.version) returns _
 
   claim every id: CompanyId {
     after.company_at(id, after.version)
-      == (filed_company(filing.companies, id) else before.company_at(id, before.version))
+      == (filed_company(before.companies_after(filing, before.version), id)
+        else before.company_at(id, before.version))
   }
 
   claim every market: MarketId, seller: CompanyId {
@@ -335,20 +360,20 @@ pub fn Snapshot.markets(self, groups: Groups) -> Map<MarketId, Figures> {
   Map.of_pairs(by_market.map((id, sales_returns) => (id, measure(sales_returns, groups))))
 }
 
-// Makes the snapshot read as if the filing had been committed.
-pub fn Snapshot.apply(edit self, filing: Filing) {
+// Makes the snapshot read as if these had been committed.
+pub fn Snapshot.apply(edit self, companies: [Company], sales_returns: [SalesReturn]) {
   claim every id: CompanyId {
-    @companies.get(id) == (filed_company(filing.companies, id) else (old @companies).get(id))
+    @companies.get(id) == (filed_company(companies, id) else (old @companies).get(id))
   }
 
   claim every market: MarketId, seller: CompanyId {
     @sales_returns.get((market, seller))
-      == (filed_return(filing.sales_returns, market, seller)
+      == (filed_return(sales_returns, market, seller)
         else (old @sales_returns).get((market, seller)))
   }
 
-  for company in filing.companies { @companies[company.id] = company }
-  for filed in filing.sales_returns { @sales_returns[(filed.market, filed.seller)] = filed }
+  for company in companies { @companies[company.id] = company }
+  for filed in sales_returns { @sales_returns[(filed.market, filed.seller)] = filed }
 }
 
 // Whether every version that `earlier` had still reads the same.
@@ -368,10 +393,11 @@ pub fn Register.keeps_history_of(self, earlier: Register) -> Bool {
 pub fn Register.adds_just(self, earlier: Register, filing: Filing) -> Bool {
   claim if @is_edit_of(earlier) { result == @follows(earlier, filing) }
 
-  ids = Set.of(filing.companies.map(company => Text(company.id)))
+  companies = earlier.companies_after(filing, earlier.version) catch _ { return false }
+  ids = Set.of(companies.map(company => Text(company.id)))
   reported = Set.of(filing.sales_returns.map(filed => (Text(filed.market), Text(filed.seller))))
   @version == earlier.version + 1
-    and filing.companies.all(company => @companies.get((company.id, @version)) == company)
+    and companies.all(company => @companies.get((company.id, @version)) == company)
     and filing.sales_returns.all(
       filed => @sales_returns.get((filed.market, filed.seller, @version)) == filed
     )

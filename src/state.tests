@@ -5,6 +5,7 @@ import server/members
 import ./docket { Decision, Status }
 import ./fixtures { sold }
 import ./register { Tampering, filing_with, tamper }
+import ./transfer { Shortfall, Transfer }
 
 const signed = Signature { member: "ann", name: "Ann", at: Moment.epoch() }
 const signed_by_bo = Signature { member: "bo", name: "Bo", at: Moment.epoch() }
@@ -40,7 +41,7 @@ fn add_admin(edit tx: Tx) -> Text {
 // Starts from version 2, with "first" and "old" committed, and "new" and "rival" staged. "kept"
 // is a scenario on version 1, and "overtaken" was staged on it. Ann staged all but "bo's", and it's
 // she who makes the edit.
-fn broken_rule(role: Role, make_edit: fn(edit State)) -> Text? {
+fn broken_rule(role: Role, make_edit: fn(edit State) fails Shortfall) -> Text? {
   var before = State {}
   stage(edit before, "first", filing_with(10))
   commit(edit before, "first", 0)
@@ -55,7 +56,7 @@ fn broken_rule(role: Role, make_edit: fn(edit State)) -> Text? {
   broken_rule_from(before, role, make_edit)
 }
 
-fn broken_rule_from(before: State, role: Role, make_edit: fn(edit State)) -> Text? {
+fn broken_rule_from(before: State, role: Role, make_edit: fn(edit State) fails Shortfall) -> Text? {
   var after = copy before, tx = saved_state.fake_tx("ann", Moment.epoch(), role.rank)
   _ = add_admin(edit tx)
   make_edit(edit after)
@@ -63,7 +64,7 @@ fn broken_rule_from(before: State, role: Role, make_edit: fn(edit State)) -> Tex
   tx.broken_rule.map(rule => "{rule}")
 }
 
-fn is_allowed(role: Role, make_edit: fn(edit State)) -> Bool {
+fn is_allowed(role: Role, make_edit: fn(edit State) fails Shortfall) -> Bool {
   broken_rule(role, make_edit) is none
 }
 
@@ -120,6 +121,27 @@ test "a commit can't stand for another filing" {
   })
 
   expect broken == not_as_filed
+}
+
+// A filing that moves these numbers of b's votes from a to the small shareholders.
+fn selling(amounts: [Int]) -> Filing {
+  transfers = amounts.map(votes => Transfer { company: "b", from: "a", votes })
+  Filing { title: "A sale", transfers }
+}
+
+test "a commit makes all of its transfers once, and none if one falls short" {
+  sales: List<List<Int>> = [[], [5], [5, 6], [5, 6, 5, 6], [5, 26]]
+  (staged, made) = (sales[each(2, 4)], sales[each(0..4)])
+  var before = State {}
+  stage(edit before, "first", filing_with(30))
+  commit(edit before, "first", 0)
+  stage(edit before, "sale", selling(staged))
+  broken = broken_rule_from(before, :senior, state => {
+    sign_off(edit state, "sale", 1)
+    state.register.commit(selling(made))
+  })
+
+  expect broken == if made == staged { none } else { some(not_as_filed) }
 }
 
 test "nothing is committed that couldn't have been previewed" {

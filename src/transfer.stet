@@ -37,13 +37,13 @@ spec fn held_after(
 }
 
 // Each giver has the votes when its turn comes.
-spec fn are_covered(transfers: [Transfer], companies: Companies) -> Bool {
+pub spec fn are_covered(transfers: [Transfer], companies: Companies) -> Bool {
   every at, it in transfers {
     it.votes <= held_after(transfers[..at], companies, it.company, it.from)
   }
 }
 
-spec fn Shortfall.is_first_in(self, transfers: [Transfer], companies: Companies) -> Bool {
+pub spec fn Shortfall.is_first_in(self, transfers: [Transfer], companies: Companies) -> Bool {
   transfers.get(@transfer) is some(short)
     and are_covered(transfers[..@transfer], companies)
     and @available == held_after(transfers[..@transfer], companies, short.company, short.from)
