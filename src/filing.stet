@@ -24,6 +24,17 @@ pub fn Filing.all_transfers(self) -> [Transfer] {
   if @transfers is some(sent) { sent } else { [] }
 }
 
+// The companies whose votes it transfers, and which aren't in its `companies`. Each comes once.
+pub fn Filing.only_transferred(self) -> List<CompanyId> {
+  claim every id: CompanyId {
+    result.has(id)
+      == (@all_transfers().any(it => it.company == id) and not @companies.any(it => it.id == id))
+  }
+
+  listed = Set.of(@companies.map(company => company.id))
+  Set.of(@all_transfers().map(transfer => transfer.company)).difference(listed).keys()
+}
+
 pub type Fault = listed_twice | unknown_company
 pub data Problem is Json { field: Text, fault: Fault }
 

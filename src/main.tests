@@ -846,6 +846,31 @@ test "a filing's transfers are made in order, and one that falls short stops all
   })
 }
 
+test "a later list of holders overtakes a transfer, which can then apply on top" {
+  with_server(() => {
+    (ann, sue) = after_three_deals()
+    t = stage_deal(ann, [transfer_of_d(5, "a", none)])
+    too_many = stage_deal(ann, [transfer_of_d(55, "a", none)])
+    d = company_of("d", [Holding { holder: "a", votes: 50 }, Holding { holder: "c", votes: 20 }])
+    commit(sue, stage_rows(ann, [d]), 4)
+    commit(sue, stage_deal(ann, [transfer_of_d(1, none, "b")]), 5)
+    start([])
+
+    preview = ann.get("{t}/preview")
+    expect changes_in(preview) == "a 50→45"
+    expect preview.int_at("overtaken_companies.size") == 1
+    expect preview.text_at("overtaken_companies.0.company") == "d"
+    expect preview.int_at("overtaken_companies.0.filed_in") == 6
+    expect holders_in(preview, "overtaken_companies.0.registered") == "a 50, c 20, b 1"
+
+    expect_short(sue.post("{too_many}/commit", reviewed(6)), too_many, 0, 50)
+    expect_conflict(sue.post("{t}/commit", reviewed(6)), "overtaken")
+    expect sue.post("{t}/commit", overwriting(6)).status() == 200
+    expect holders_in(ann.get("/companies/d?version=7")) == "a 45, c 20, b 1"
+    expect ann.get("{t}/preview").body == preview.body
+  })
+}
+
 test "transfers apply after the filing's own companies" {
   with_server(() => {
     (ann, sue) = open_market()

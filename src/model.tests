@@ -135,19 +135,27 @@ pub fn ModelRegister.figures(self, market: MarketId) -> Figures? {
   if sales_returns.is_empty() { none } else { figures_in_model(@companies, sales_returns) }
 }
 
-// What was also listed by a filing that was committed after this one was staged.
+fn lists(filing: Filing, id: CompanyId) -> Bool { filing.companies.any(it => it.id == id) }
+
+fn transfers(filing: Filing, id: CompanyId) -> Bool {
+  (filing.transfers else []).any(it => it.company == id)
+}
+
+// What has been overtaken by the filings that were committed after this one was staged.
 pub fn ModelRegister.overtaken(
   self,
   filing: Filing,
   staged_on: Int,
 ) -> (List<OvertakenCompany>, List<OvertakenReturn>) {
+  later = @commits[staged_on..]
   var companies = Map<CompanyId, OvertakenCompany>()
   var sales_returns = Map<(MarketId, CompanyId), OvertakenReturn>()
   for filed_in in staged_on + 1..=@version {
     other = @commits[filed_in - 1]
-    for registered in other.companies {
-      if filing.companies.any(it => it.id == registered.id) {
-        companies[registered.id] = OvertakenCompany { company: registered.id, filed_in, registered }
+    for id, registered in @companies {
+      is_exposed = lists(filing, id) or (transfers(filing, id) and later.any(it => lists(it, id)))
+      if is_exposed and (lists(other, id) or transfers(other, id)) {
+        companies[id] = OvertakenCompany { company: id, filed_in, registered }
       }
     }
 

@@ -1,8 +1,11 @@
 // A filing's company or return is overtaken if another filing, committed after this one was staged,
-// also listed it, whatever it said. `staged_on` is the version that was the latest at the staging.
+// also listed it, whatever it said, or transferred the company's votes. Transfers add up, so
+// they're only overtaken by a listing. `staged_on` is the version that was the latest at the
+// staging.
 part of register
 
-// `filed_in` is the latest version that listed it, and `registered` is what that version says.
+// `filed_in` is the latest version that listed it or transferred its votes, and `registered` is how
+// that version left it.
 pub data OvertakenCompany { company: CompanyId, filed_in: Int, registered: Company }
 pub OvertakenCompany is Json
 
@@ -15,14 +18,41 @@ pub data OvertakenReturn {
 
 pub OvertakenReturn is Json
 
-// Whether committing the filing now would replace anything that was committed since its staging.
+// Whether that version's filing had the company in its `companies`.
+spec fn Register.lists(self, id: Text, version: Int) -> Bool {
+  @companies.row((id, version)) is not none and @last_listed.row((id, version)) is none
+}
+
+spec fn Register.is_last_listing(self, id: Text, listed_in: Int, version: Int) -> Bool {
+  0 <= listed_in <= version and (listed_in == 0 or @lists(id, listed_in)) and every v: Int {
+    if listed_in < v <= version { not @lists(id, v) }
+  }
+}
+
+// The latest version up to `version` that listed the company, or 0 if none did.
+fn Register.listed_in(self, id: Text, version: Int) -> Int {
+  claim if @is_valid() and version >= 0 { @is_last_listing(id, result, version) }
+
+  (filed_in, _) = @find_company(id, version) else return 0
+  @last_listed.get((id, filed_in)) else filed_in
+}
+
+// Whether version `v` overtakes the filing in this company, if it came after the staging.
+spec fn Register.overtakes(self, v: Int, filing: Filing, id: CompanyId) -> Bool {
+  (filing.companies.any(company => company.id == id) and @companies.row((id, v)) is not none)
+    or (filing.all_transfers().any(transfer => transfer.company == id) and @lists(id, v))
+}
+
+// Whether anything in the filing has been overtaken by now.
 pub fn Register.has_overtaken(self, filing: Filing, staged_on: Int) -> Bool {
-  claim result == any v: Int {
-    staged_on < v <= @version
-      and ((any company in filing.companies { @companies.row((company.id, v)) is not none })
-        or any filed in filing.sales_returns {
-          @sales_returns.row((filed.market, filed.seller, v)) is not none
-        })
+  claim if @is_valid() and staged_on >= 0 {
+    result == any v: Int {
+      staged_on < v <= @version
+        and ((any id: CompanyId { @overtakes(v, filing, id) })
+          or any filed in filing.sales_returns {
+            @sales_returns.row((filed.market, filed.seller, v)) is not none
+          })
+    }
   }
 
   not @overtaken_companies(filing, staged_on, @version).is_empty()
@@ -35,24 +65,26 @@ pub fn Register.overtaken_companies(
   staged_on: Int,
   version: Int,
 ) -> List<OvertakenCompany> {
-  // Each is in the filing, and was registered as it's shown, after the staging.
+  // Each was registered as it's shown, after the staging, and no later version has changed it.
   claim every shown in result {
-    filing.companies.any(company => company.id == shown.company)
-      and staged_on < shown.filed_in <= version
+    staged_on < shown.filed_in <= version
       and @companies.row((shown.company, shown.filed_in)) == shown.registered
+      and every v: Int {
+        if shown.filed_in < v <= version { @companies.row((shown.company, v)) is none }
+      }
   }
 
-  // None is left out, or shown only as an earlier version had it.
-  claim every company in filing.companies {
-    every v: Int {
-      if staged_on < v <= version and @companies.row((company.id, v)) is not none {
-        result.any(shown => shown.company == company.id and shown.filed_in >= v)
-      }
+  // They're just those that are overtaken.
+  claim if @is_valid() and staged_on >= 0 {
+    every id: CompanyId {
+      result.any(shown => shown.company == id)
+        == any v: Int { staged_on < v <= version and @overtakes(v, filing, id) }
     }
   }
 
+  relisted = filing.only_transferred().filter(id => @listed_in(id, version) > staged_on)
   var overtaken = List<OvertakenCompany>()
-  for Company { id, .. } in filing.companies {
+  for id in filing.companies.map(company => company.id) + relisted {
     if @find_company(id, version) is some((filed_in, registered)) and filed_in > staged_on {
       overtaken.push(OvertakenCompany { company: id, filed_in, registered })
     }

@@ -10,7 +10,7 @@ import ./filing { Filing }
 import ./groups { Groups }
 import ./market { Figures, measure }
 import ./sales { MarketId, SalesReturn }
-import ./transfer { Shortfall, Transfer, make_transfers }
+import ./transfer { Shortfall, make_transfers }
 
 // What the register says at one version.
 pub data Snapshot {
@@ -24,6 +24,9 @@ pub type Register {
   pub readonly entries: Int = 0,  // Companies, holdings, returns and sales in the latest version.
   companies: store.Table<(Text, Int), Company> = store.Table(),
   sales_returns: store.Table<(Text, Text, Int), SalesReturn> = store.Table(),
+
+  // For each row of `companies` that came only from transfers, the last version that listed it.
+  last_listed: store.Table<(Text, Int), Int> = store.Table(),
 }
 
 pub Register is store.Tables
@@ -50,8 +53,7 @@ pub fn Register.companies_after(self, filing: Filing, version: Int) -> List<Comp
 fn Register.companies_before_transfers(self, filing: Filing, version: Int) -> Companies {
   var companies = Companies()
   for company in filing.companies { companies[company.id] = company }
-  for Transfer { company: id, .. } in filing.all_transfers() {
-    if companies.has(id) { continue }
+  for id in filing.only_transferred() {
     (_, registered) = @find_company(id, version) else panic("staging checked the company")
     companies[id] = registered
   }
@@ -64,7 +66,9 @@ pub fn Register.commit(edit self, filing: Filing) {
   claim if fails { identical(self, old self) }
 
   companies = @companies_after(filing, @version)
+  listings = filing.only_transferred().map(id => (id, @listed_in(id, @version)))
   @version += 1
+  for (id, listed_in) in listings { @last_listed.insert((id, @version), listed_in) }
   for at, company in companies {
     invariant @adds_companies(old self, companies[..at]) and @is_edit_of(old self)
 
@@ -88,6 +92,17 @@ spec fn Register.follows(self, earlier: Register, filing: Filing) -> Bool {
     and earlier.companies_after(filing, earlier.version) returns companies
     and @adds_companies(earlier, companies)
     and @adds_returns(earlier, filing.sales_returns)
+    and @adds_listings(earlier, filing.only_transferred())
+}
+
+spec fn Register.adds_listings(self, earlier: Register, ids: [CompanyId]) -> Bool {
+  (every id in ids {
+    @last_listed.row((id, @version)) == earlier.listed_in(id, earlier.version)
+  })
+    and every key: (Text, Int) {
+      @last_listed.row(key) == earlier.last_listed.row(key)
+        or (key.1 == @version and ids.any(id => id == key.0))
+    }
 }
 
 spec fn Register.adds_companies(self, earlier: Register, added: [Company]) -> Bool {
@@ -113,17 +128,23 @@ spec fn Register.adds_returns(self, earlier: Register, added: [SalesReturn]) -> 
 spec fn Register.is_edit_of(self, earlier: Register) -> Bool {
   @companies.has_same_origin(earlier.companies)
     and @sales_returns.has_same_origin(earlier.sales_returns)
+    and @last_listed.has_same_origin(earlier.last_listed)
 }
 
-// Each row is under its own ids, and in a version that has been made.
+// Each row is under its own ids, and in a version that has been made. `last_listed` is right.
 pub spec fn Register.is_valid(self) -> Bool {
   @version >= 0
     and (every key: (Text, Int) {
       if @companies.row(key) is some(company) { company.id == key.0 and 1 <= key.1 <= @version }
     })
-    and every key: (Text, Text, Int) {
+    and (every key: (Text, Text, Int) {
       if @sales_returns.row(key) is some(filed) {
         filed.market == key.0 and filed.seller == key.1 and 1 <= key.2 <= @version
+      }
+    })
+    and every key: (Text, Int) {
+      if @last_listed.row(key) is some(listed_in) {
+        key.1 <= @version and @is_last_listing(key.0, listed_in, key.1)
       }
     }
 }
@@ -199,7 +220,8 @@ fn Register.company_after(self, done: Text) -> Text? {
   id
 }
 
-// Returns the latest version up to `version` that listed the company, and what it says.
+// Returns the latest version up to `version` that listed the company or transferred its votes, and
+// how that left it.
 fn Register.find_company(self, id: Text, version: Int) -> (Int, Company)? {
   claim if @is_valid() { result?.1 == @company_at(id, version) }
   claim if result is some((filed_in, company)) {
@@ -387,6 +409,10 @@ pub fn Register.keeps_history_of(self, earlier: Register) -> Bool {
       earlier.sales_returns,
       (key, _, _) => earlier.version < key.2 <= @version,
     )
+    and @last_listed.all_changes(
+      earlier.last_listed,
+      (key, _, _) => earlier.version < key.1 <= @version,
+    )
 }
 
 // Whether this is `earlier` with one more version, which has exactly the filing's rows.
@@ -395,6 +421,8 @@ pub fn Register.adds_just(self, earlier: Register, filing: Filing) -> Bool {
 
   companies = earlier.companies_after(filing, earlier.version) catch _ { return false }
   ids = Set.of(companies.map(company => Text(company.id)))
+  transferred = filing.only_transferred()
+  unlisted = Set.of(transferred.map(id => Text(id)))
   reported = Set.of(filing.sales_returns.map(filed => (Text(filed.market), Text(filed.seller))))
   @version == earlier.version + 1
     and companies.all(company => @companies.get((company.id, @version)) == company)
@@ -408,5 +436,12 @@ pub fn Register.adds_just(self, earlier: Register, filing: Filing) -> Bool {
     and @sales_returns.all_changes(
       earlier.sales_returns,
       (key, _, _) => key.2 == @version and reported.has((key.0, key.1)),
+    )
+    and transferred.all(
+      id => @last_listed.get((id, @version)) == earlier.listed_in(id, earlier.version)
+    )
+    and @last_listed.all_changes(
+      earlier.last_listed,
+      (key, _, _) => key.1 == @version and unlisted.has(key.0),
     )
 }

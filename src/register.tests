@@ -1,6 +1,7 @@
 import random
 import ./fixtures { companies_with, sold, tangled_filing }
 import ./model { ModelRegister }
+import ./transfer { Transfer }
 
 pub fn filing_with(votes: Int) -> Filing {
   companies = companies_with([("a", votes, "b")]).values()
@@ -26,6 +27,7 @@ pub type Tampering =
   | add_return
   | edit_return
   | remove_return
+  | unlist_company
 
 // The version has to have come from `filing_with`.
 pub fn tamper(edit register: Register, tampering: Tampering, version: Int) {
@@ -37,6 +39,7 @@ pub fn tamper(edit register: Register, tampering: Tampering, version: Int) {
     :add_return => register.sales_returns.insert(("cement", "a", version), sold("a", 5))
     :edit_return => register.sales_returns.put(("cement", "b", version), sold("b", 5))
     :remove_return => register.sales_returns.remove(("cement", "b", version))
+    :unlist_company => register.last_listed.insert(("b", version), 0)
   }
 }
 
@@ -53,6 +56,23 @@ test "history is kept by a commit, and by no edit of an earlier version" {
 
   tamper(edit later, each(Tampering.all), 1)
   expect not later.keeps_history_of(earlier)
+}
+
+test "a commit records exactly when each company that it only transfers was last listed" {
+  var earlier = Register {}
+  for votes in [10, 20] { earlier.commit(filing_with(votes)) }
+  filing = Filing { title: "A deal", transfers: [Transfer { company: "b", to: "a", votes: 1 }] }
+  var later = copy earlier
+  later.commit(filing)
+  expect later.adds_just(earlier, filing)
+
+  if each(false, true) {
+    later.last_listed.put(("b", 3), 1)
+  } else {
+    later.last_listed.remove(("b", 3))
+  }
+
+  expect not later.adds_just(earlier, filing)
 }
 
 test "entries that have been replaced no longer count" {
