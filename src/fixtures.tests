@@ -96,19 +96,24 @@ pub fn tangled_transfers(edit rng: random.Rng, companies: Companies) -> List<Tra
 const markets: List<MarketId> = ["timber", "cement", "slate"]
 
 // A filing that could be staged once the `registered` companies are in the register. It leaves
-// some of them as they are, and some markets too.
-pub fn tangled_filing(edit rng: random.Rng, registered: [CompanyId]) -> Filing {
+// some of them as they are, and some markets too. Half have transfers, which may fall short.
+pub fn tangled_filing(edit rng: random.Rng, registered: Companies) -> Filing {
   var companies = tangled_companies(edit rng).values()
   companies.retain(company => not registered.has(company.id) or rng.below(2) == 0)
   for edit company in companies { company.name = "Name {rng.below(100)}" }
   rng.shuffle(edit companies)
 
-  ids = Set.of(registered).union(Set.of(companies.map(company => company.id))).keys()
+  var known = copy registered
+  for company in companies { known[company.id] = company }
+
   var sales_returns = List<SalesReturn>()
   for market in markets {
-    if rng.below(2) == 0 { sales_returns.append(tangled_returns(edit rng, market, ids)) }
+    if rng.below(2) == 0 {
+      sales_returns.append(tangled_returns(edit rng, market, known.keys()))
+    }
   }
 
   rng.shuffle(edit sales_returns)
-  Filing { title: "A tangle", companies, sales_returns }
+  transfers = if rng.below(2) == 0 { some(tangled_transfers(edit rng, known)) } else { none }
+  Filing { title: "A tangle", companies, sales_returns, transfers }
 }

@@ -484,7 +484,9 @@ fn expect_previews(client: TestClient, sent: ModelFiling, versions: [ModelRegist
     ("scenario", sent.kept),
   ] {
     reply = client.get("{sent.path}/{route}")
-    if version is some(number) {
+    if version is some(number) and versions[number].shortfall(sent.filing) is some(short) {
+      expect_short(reply, sent.path, short.transfer, short.available)
+    } else if version is some(number) {
       preview = json.decode<Preview>(reply.body)
       expect_preview(preview, versions[number], versions[number].after(sent.filing))
       expect (preview.overtaken_companies, preview.overtaken_returns)
@@ -505,15 +507,22 @@ test "every version, preview and scenario that the server shows is the model's" 
     sue = hire("sue", :senior)
     var rng = random.new(seed), filings = List<ModelFiling>()
     var versions: List<ModelRegister> = [ModelRegister {}]
-    for _ in 0..8 {
+    for _ in 0..10 {
       latest = copy versions[versions.size - 1]
-      filing = tangled_filing(edit rng, latest.companies.keys())
+      filing = tangled_filing(edit rng, latest.companies)
       path = stage(sue, json.encode(filing))
       filings.push(ModelFiling { path, filing, staged_on: latest.version })
 
       edit chosen = filings[rng.below(filings.size)]
       keeps = rng.below(3) == 0
       is_open = chosen.committed is none and not (keeps and chosen.kept is not none)
+      if is_open and latest.shortfall(chosen.filing) is some(short) {
+        step = if keeps { "scenario" } else { "commit" }
+        refusal = sue.post("{chosen.path}/{step}", reviewed(latest.version))
+        expect_short(refusal, chosen.path, short.transfer, short.available)
+        continue
+      }
+
       is_overtaken = latest.overtaken(chosen.filing, chosen.staged_on) is not ([], [])
       if is_open and is_overtaken {
         expect_conflict(sue.post("{chosen.path}/commit", reviewed(latest.version)), "overtaken")

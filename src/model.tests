@@ -126,6 +126,11 @@ pub fn ModelRegister.after(self, filing: Filing) -> ModelRegister {
   }
 }
 
+pub fn ModelRegister.shortfall(self, filing: Filing) -> Shortfall? {
+  _ = @after(filing) catch short { return short }
+  none
+}
+
 pub fn ModelRegister.markets(self) -> List<MarketId> {
   Set.of(@sales_returns.map(filed => filed.market)).keys().sorted()
 }

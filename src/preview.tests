@@ -1,6 +1,6 @@
 import random
 import ./company { Votes }
-import ./fixtures { companies_with, sold, tangled_filing }
+import ./fixtures { companies_with, sold, tangled_filing, transfer_of_d }
 import ./model { ModelRegister, expect_preview, heads_in_model }
 import ./sales { SalesReturn }
 
@@ -65,13 +65,18 @@ test "a new company and a new market have nothing before" {
 }
 
 test "a preview is the model's, and a commit makes just the changes that it showed" {
-  var rng = random.new(3), previews = List<Preview>()
+  var rng = random.new(3), previews = List<Preview>(), relisted = 0, added_up = 0
   for number in 0..300 {
     var register = Register(), before = ModelRegister {}
-    for version in 0..3 {
-      filing = tangled_filing(edit rng, before.companies.keys())
-      after = before.after(filing)
+    while before.version < 6 {
+      (filing, version) = (tangled_filing(edit rng, before.companies), before.version)
       staged_on = number % (version + 1)
+      if before.shortfall(filing) is some(short) {
+        expect Preview(filing, register, staged_on, version) fails short
+        continue
+      }
+
+      after = before.after(filing)
       preview = Preview(filing, register, staged_on, version)
       expect_preview(preview, before, after)
       expect (preview.overtaken_companies, preview.overtaken_returns)
@@ -88,6 +93,15 @@ test "a preview is the model's, and a commit makes just the changes that it show
       for market, figures in committed.markets { expect after.figures(market) == figures }
       expect Preview(filing, register, staged_on, version) == preview
 
+      for id in filing.only_transferred() {
+        is_overtaken = preview.overtaken_companies.any(it => it.company == id)
+        if is_overtaken {
+          relisted += 1
+        } else if before.commits[staged_on..].any(it => it.only_transferred().has(id)) {
+          added_up += 1
+        }
+      }
+
       previews.push(preview)
       before = after
     }
@@ -98,6 +112,7 @@ test "a preview is the model's, and a commit makes just the changes that it show
   expect previews.count(it => it.markets.count(change => change.hhi_change is not none) > 1) >= 10
   expect previews.count(it => it.overtaken_companies.size > 1 and it.overtaken_returns.size > 1)
     >= 10
+  expect relisted >= 10 and added_up >= 10
 }
 
 // This takes about a second. If each preview passed over the rows that have been replaced, or those
@@ -114,5 +129,20 @@ test "a preview's work doesn't grow with the history before its version, or afte
     expect preview.overtaken_returns[0].filed_in == version
     expect preview.regrouped is [Regrouping { company: "b", .. }]
     expect preview.markets[0].before?.outside_sales == version
+  }
+}
+
+test "finding what last listed a company doesn't pass over the transfers since then" {
+  deal = Filing {
+    title: "A deal",
+    transfers: [transfer_of_d(1, "a", "b"), transfer_of_d(1, "b", "a")],
+  }
+
+  var register = Register()
+  register.commit(holding([("a", 50, "d"), ("b", 1, "d")]))
+  for version in 1..20_000 {
+    expect Preview(deal, register, 0, version).overtaken_companies[0].filed_in == version
+    expect Preview(deal, register, 1, version).overtaken_companies == []
+    register.commit(deal)
   }
 }

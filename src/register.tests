@@ -96,7 +96,12 @@ test "the quota counts the latest version's entries, and the register knows just
   for _ in 0..100 {
     var register = Register {}, expected = ModelRegister {}
     for _ in 0..5 {
-      filing = tangled_filing(edit rng, expected.companies.keys())
+      filing = tangled_filing(edit rng, expected.companies)
+      if expected.shortfall(filing) is some(short) {
+        expect register.commit(filing) fails short
+        continue
+      }
+
       register.commit(filing)
       expected = expected.after(filing)
 
