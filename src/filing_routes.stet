@@ -8,7 +8,7 @@ import server/verbs { Verbs }
 import ./access
 import ./docket { Decision, Docket, Signature, Status }
 import ./filing { Filing, Problem }
-import ./preview { Preview }
+import ./preview { Comparison, Preview }
 import ./register_routes { heavy_work }
 import ./state { State, database, signature }
 import ./transfer { Shortfall }
@@ -25,6 +25,7 @@ pub fn add_routes(edit router: http.Router<Text>) {
   router.write("DELETE /filings/:id", withdraw)
   router.with(heavy_work, group => {
     group.read("GET /filings/:id/preview", show_preview)
+    group.read("GET /previews", preview_together)
     group.read("GET /filings/:id/scenario", show_scenario)
     group.write("POST /filings/:id/scenario", keep_as_scenario)
     group.write("POST /filings/:id/commit", commit)
@@ -139,6 +140,38 @@ fn open_docket(state: State, id: Str) -> Docket {
   }
 
   docket
+}
+
+data Together is http.Query { filings: Text }
+
+fn Together.ids(self) -> List<Text> {
+  ids = @filings.split(',').map(id => Text(id))
+  if not 2 <= ids.size <= 10 or Set.of(ids).size < ids.size {
+    fail error.bad_request("Name 2 to 10 different filings.")
+  }
+
+  ids
+}
+
+// This commits the filings to a copy of the data, so it can't differ from what their commits do.
+fn preview_together(_: SignedIn<Text>, request: Request, together: Together) -> Response {
+  ids = together.ids()
+  database.read(request, state => {
+    // An unknown id is refused first, wherever it is in the list.
+    for id in ids { _ = error.found(state.dockets.get(id)) }
+    for id in ids { _ = open_docket(state, id) }
+
+    var trial = copy state
+    for id in ids {
+      filing = state.filing(id)
+
+      // allow(lost-edit): a preview saves nothing.
+      trial.register.commit(filing) catch short { return short_of_votes(id, short) }
+      trial.check_register_quota()
+    }
+
+    http.json_of(200, Comparison(state.register, trial.register))
+  })
 }
 
 fn withdraw(caller: SignedIn<Text>, request: Request, id: Str) -> Response {

@@ -11,7 +11,7 @@ import ./fixtures { sold, tangled_filing, transfer_of_d }
 import ./model { ModelRegister, expect_evidence, expect_preview, heads_in_model }
 import ./filing { Filing }
 import ./holding_changes { HoldingChange }
-import ./preview { Preview }
+import ./preview { Comparison, Preview }
 import ./register { OvertakenCompany }
 import ./sales { Amount, MarketId, SalesReturn }
 import ./transfer { Transfer }
@@ -406,7 +406,8 @@ fn set_up_office(name: Str) -> Customer {
     expect senior.post("{stage(analyst, filing)}/{step}", reviewed(version)).status() == 200
   }
 
-  _ = stage(analyst, filing)
+  paths = List.filled_by(2, _ => stage(analyst, filing))
+  expect together(analyst, paths).status() == 200
   expect analyst.get("/companies/alder").status() == 200
   expect analyst.get("/markets/cement").status() == 200
   Customer {
@@ -488,7 +489,11 @@ fn expect_previews(client: TestClient, sent: ModelFiling, versions: [ModelRegist
       expect_short(reply, sent.path, short.transfer, short.available)
     } else if version is some(number) {
       preview = json.decode<Preview>(reply.body)
-      expect_preview(preview, versions[number], versions[number].after(sent.filing))
+      expect_preview(
+        preview.comparison.value,
+        versions[number],
+        versions[number].after(sent.filing),
+      )
       expect (preview.overtaken_companies, preview.overtaken_returns)
         == versions[number].overtaken(sent.filing, sent.staged_on)
     } else {
@@ -499,6 +504,29 @@ fn expect_previews(client: TestClient, sent: ModelFiling, versions: [ModelRegist
 
 fn expect_conflict(reply: Reply, code: Str) {
   expect reply.status() == 409 and reply.text_at("error") == code
+}
+
+// Previews some of the filings that haven't been committed, in any order.
+fn expect_together(
+  client: TestClient,
+  edit rng: random.Rng,
+  filings: [ModelFiling],
+  latest: ModelRegister,
+) {
+  var open = filings.filter(sent => sent.committed is none)
+  if open.size < 2 { return }
+  rng.shuffle(edit open)
+  open.truncate(2 + rng.below(3))
+
+  reply = together(client, open.map(sent => sent.path))
+  var after = copy latest
+  for sent in open {
+    after = after.after(sent.filing) catch short {
+      return expect_short(reply, sent.path, short.transfer, short.available)
+    }
+  }
+
+  expect_preview(json.decode_strict<Comparison>(reply.body), latest, after)
 }
 
 // Filings are decided out of order, so some land on versions that came after they were staged.
@@ -512,6 +540,7 @@ test "every version, preview and scenario that the server shows is the model's" 
       filing = tangled_filing(edit rng, latest.companies)
       path = stage(sue, json.encode(filing))
       filings.push(ModelFiling { path, filing, staged_on: latest.version })
+      expect_together(sue, edit rng, filings, latest)
 
       edit chosen = filings[rng.below(filings.size)]
       keeps = rng.below(3) == 0
@@ -814,6 +843,8 @@ test "a filing that's short of votes is staged, but not previewed, kept or commi
     expect ann.get(r).text_at("status") == "staged"
 
     expect sue.post("{q}/scenario", reviewed(3)).status() == 200
+    expect_short(together(ann, [p, q]), q, 0, 0)
+    expect_short(together(ann, [q, p]), p, 0, 15)
     commit(sue, p, 3)
     start([])
     expect holders_in(ann.get("/companies/d?version=4")) == "a 55, c 20"
@@ -934,5 +965,75 @@ test "whatever fails, a deal's transfers are saved together and once" {
     power_loss()
     start([])
     expect holders_of_c_and_d(ann) == "b 5; a 40, b 20"
+  })
+}
+
+fn together(client: TestClient, paths: [Text]) -> Reply {
+  client.get("/previews?filings={paths.map(path => id_of(path)).join(",")}")
+}
+
+test "two deals that are previewed together show the control that neither gives alone" {
+  with_server(() => {
+    (ann, sue) = open_market()
+    x = stage_deal(ann, [transfer_of_d(15, none, "a")])
+    y = stage_deal(ann, [transfer_of_d(10, "b", "a")])
+    l = stage_rows(ann, [d_held(30, 25)])
+    groups = ann.get("/groups")
+
+    both = together(ann, [x, y])
+    expect both.int_at("version") == 1 and changes_in(both) == "a 30→55, b 30→20"
+    expect both.json_at("regrouped")
+      == `[{"company":"d","name":"A company","before":"d","after":"a"}]`
+    expect both.json_at("control_after.0.controls.0.holdings") == `[{"holder":"a","votes":55}]`
+    expect ["before.hhi", "after.hhi", "hhi_change"].map(field => both.json_at("markets.0.{field}"))
+      == ["3000.00", "4600.00", "1600.00"]
+    expect not both.contains("overtaken")
+
+    expect changes_in(together(ann, [x, l])) == "b 30→25"
+    expect changes_in(together(ann, [l, x])) == "a 30→45, b 30→25"
+    expect ann.get("/groups").body == groups.body
+
+    for version, path in [x, y] { commit(sue, path, 1 + version) }
+    start([])
+    expect ann.get("/markets/m").json_at("figures") == both.json_at("markets.0.after")
+    expect_conflict(together(ann, [l, x]), "already_committed")
+  })
+}
+
+test "filings together are refused for their number, then an unknown id, and then a commit" {
+  with_server(() => {
+    (ann, sue) = open_market()
+    paths = List.filled_by(11, _ => stage_deal(ann, [transfer_of_d(1, none, "a")]))
+    (x, unknown) = (paths[0], "/filings/{"z".repeat(each(1, 20_000))}")
+    short = stage_deal(ann, [transfer_of_d(1, "c", "a")])
+    expect changes_in(together(ann, paths[..10])) == "a 30→40"
+    expect ann.get("/previews").status() == 400
+    for wrong in [paths[..0], paths[..1], paths[..]] { expect together(ann, wrong).status() == 400 }
+    expect together(ann, [x, x]).status() == 400
+    expect together(ann, [x, unknown, x]).status() == 400
+    expect together(ann, [x, unknown]).status() == 404
+
+    commit(sue, x, 1)
+    expect together(ann, [x, unknown]).status() == 404
+    expect_conflict(together(ann, [short, x]), "already_committed")
+  })
+}
+
+test "a preview of filings together that races a commit shows one version, and saves nothing" {
+  with_server(() => {
+    (ann, sue) = open_market()
+    paths = List.filled_by(3, _ => stage_deal(ann, [transfer_of_d(10, none, "a")]))
+    replies = simulate(only: [], () => tasks.map_index(3, i => {
+      if i == 1 { sue.post("{paths[2]}/commit", reviewed(1)) } else { together(ann, paths[..2]) }
+    }))
+
+    for reply in [replies[0], replies[2]] {
+      expect (reply.int_at("version"), changes_in(reply)) is (1, "a 30→50") | (2, "a 40→60")
+    }
+
+    power_loss()
+    start([])
+    d = ann.get("/companies/d")
+    expect d.int_at("version") == 2 and holders_in(d) == "a 40, b 30"
   })
 }

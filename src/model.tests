@@ -5,7 +5,7 @@ import ./control { Companies, Finding }
 import ./filing { Filing }
 import ./holding_changes { HoldingChange }
 import ./market { Figure, Figures, Share }
-import ./preview { Control, MarketChange, Preview, Regrouping }
+import ./preview { Control, Comparison, MarketChange, Regrouping }
 import ./register { OvertakenCompany, OvertakenReturn }
 import ./sales { MarketId, SalesReturn }
 import ./transfer { Shortfall, Transfer }
@@ -223,7 +223,7 @@ fn changed_holdings(before: ModelRegister, after: ModelRegister) -> List<Holding
   changes
 }
 
-pub fn expect_preview(preview: Preview, before: ModelRegister, after: ModelRegister) {
+pub fn expect_preview(preview: Comparison, before: ModelRegister, after: ModelRegister) {
   expect preview.version == before.version
   expect preview.holdings_changed == changed_holdings(before, after)
 

@@ -1,4 +1,5 @@
 // What a filing would change, for a senior analyst to review.
+import format
 import json { Json }
 import ./company { CompanyId }
 import ./control { Finding, Ownership }
@@ -9,15 +10,22 @@ import ./market { Figure, Figures }
 import ./register { OvertakenCompany, OvertakenReturn, Register, Snapshot }
 import ./sales { MarketId }
 
-pub data Preview {
+// How the register would differ from `version`, after one filing or several.
+pub data Comparison {
   version: Int,
   regrouped: List<Regrouping>,
   control_before: List<Control>,  // The evidence for each group that a company leaves,
   control_after: List<Control>,   // and for each that one joins.
   markets: List<MarketChange>,
   holdings_changed: List<HoldingChange>,
-  overtaken_companies: List<OvertakenCompany> = [],
-  overtaken_returns: List<OvertakenReturn> = [],
+}
+
+pub Comparison is Json
+
+pub data Preview {
+  comparison: format.Flat<Comparison>,
+  overtaken_companies: List<OvertakenCompany>,
+  overtaken_returns: List<OvertakenReturn>,
 }
 
 pub Preview is Json
@@ -48,13 +56,18 @@ pub fn Preview.new(filing: Filing, register: Register, staged_on: Int, version: 
   before = Analysis(snapshot)
   snapshot.apply(companies, filing.sales_returns)
   Preview {
-    ..compare(before, Analysis(snapshot), version),
+    comparison: format.Flat(compare(before, Analysis(snapshot), version)),
     overtaken_companies: register.overtaken_companies(filing, staged_on, version),
     overtaken_returns: register.overtaken_returns(filing, staged_on, version),
   }
 }
 
-fn compare(before: Analysis, after: Analysis, version: Int) -> Preview {
+// Compares the latest versions of two registers.
+pub fn Comparison.new(before: Register, after: Register) -> Comparison {
+  compare(Analysis(before.at(before.version)), Analysis(after.at(after.version)), before.version)
+}
+
+fn compare(before: Analysis, after: Analysis, version: Int) -> Comparison {
   claim are_regroupings(result.regrouped, before, after)
   claim are_market_changes(result.markets, before, after)
   claim are_holding_changes(
@@ -68,7 +81,7 @@ fn compare(before: Analysis, after: Analysis, version: Int) -> Preview {
   }
 
   regrouped = regroupings(before, after)
-  Preview {
+  Comparison {
     version,
     control_before: before.control_by(regrouped.filter_map(moved => moved.before)),
     control_after: after.control_by(regrouped.map(moved => moved.after)),

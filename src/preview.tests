@@ -24,8 +24,12 @@ fn before_the_deal() -> Register {
   register
 }
 
+fn effect_of(filing: Filing) -> Comparison {
+  Preview(filing, before_the_deal(), 1, 1).comparison.value
+}
+
 test "one more vote regroups a company with its subsidiary, and makes their trade internal" {
-  preview = Preview(holding([("a", 51, "b")]), before_the_deal(), 1, 1)
+  preview = effect_of(holding([("a", 51, "b")]))
   expect preview.regrouped == [
     Regrouping { company: "b", name: "A company", before: "b", after: "a" },
     Regrouping { company: "c", name: "A company", before: "b", after: "a" },
@@ -42,13 +46,13 @@ test "one more vote regroups a company with its subsidiary, and makes their trad
 }
 
 test "a stake that gives no control changes nothing" {
-  preview = Preview(holding([("a", 50, "d")]), before_the_deal(), 1, 1)
+  preview = effect_of(holding([("a", 50, "d")]))
   expect preview.regrouped == [] and preview.control_after == [] and preview.markets == []
 }
 
 test "a preview lists the holdings that come, go or change, and not those that only move" {
   filing = holding([("c", 7, "d"), ("a", 1, "d"), ("d", 5, "b"), ("b", 99, "c")])
-  expect Preview(filing, before_the_deal(), 1, 1).holdings_changed == [
+  expect effect_of(filing).holdings_changed == [
     HoldingChange { company: "b", holder: "a", before: 50, after: 0 },
     HoldingChange { company: "b", holder: "d", before: 0, after: 5 },
     HoldingChange { company: "c", holder: "b", before: 100, after: 99 },
@@ -59,7 +63,7 @@ test "a preview lists the holdings that come, go or change, and not those that o
 test "a new company and a new market have nothing before" {
   slate = SalesReturn { ..sold("e", 1), market: "slate" }
   filing = Filing { ..holding([("a", 60, "e")]), sales_returns: [slate] }
-  preview = Preview(filing, before_the_deal(), 1, 1)
+  preview = effect_of(filing)
   expect preview.regrouped is [Regrouping { company: "e", before: none, after: "a", .. }]
   expect preview.markets is [MarketChange { market: "slate", before: none, hhi_change: none, .. }]
 }
@@ -78,7 +82,7 @@ test "a preview is the model's, and a commit makes just the changes that it show
 
       after = before.after(filing)
       preview = Preview(filing, register, staged_on, version)
-      expect_preview(preview, before, after)
+      expect_preview(preview.comparison.value, before, after)
       expect (preview.overtaken_companies, preview.overtaken_returns)
         == before.overtaken(filing, staged_on)
 
@@ -108,8 +112,9 @@ test "a preview is the model's, and a commit makes just the changes that it show
   }
 
   // The filings have to be varied enough to fill each part of a preview.
-  expect previews.count(it => it.control_before.size > 1 and it.control_after.size > 1) >= 10
-  expect previews.count(it => it.markets.count(change => change.hhi_change is not none) > 1) >= 10
+  shown = previews.map(preview => preview.comparison.value)
+  expect shown.count(it => it.control_before.size > 1 and it.control_after.size > 1) >= 10
+  expect shown.count(it => it.markets.count(change => change.hhi_change is not none) > 1) >= 10
   expect previews.count(it => it.overtaken_companies.size > 1 and it.overtaken_returns.size > 1)
     >= 10
   expect relisted >= 10 and added_up >= 10
@@ -127,8 +132,8 @@ test "a preview's work doesn't grow with the history before its version, or afte
   for version in 1..filings.size {
     preview = Preview(filings[version], register, 0, version)
     expect preview.overtaken_returns[0].filed_in == version
-    expect preview.regrouped is [Regrouping { company: "b", .. }]
-    expect preview.markets[0].before?.outside_sales == version
+    expect preview.comparison.value.regrouped is [Regrouping { company: "b", .. }]
+    expect preview.comparison.value.markets[0].before?.outside_sales == version
   }
 }
 
