@@ -28,6 +28,7 @@ pub spec fn votes_of(holder: CompanyId, holdings: [Holding]) -> Int {
 // The holders are in the order that they're listed in.
 pub fn votes_by_holder(holdings: [Holding]) -> Map<CompanyId, Int> {
   claim every holder: CompanyId { (result.get(holder) else 0) == votes_of(holder, holdings) }
+  claim result.values().sum() == holdings.sum(holding => holding.votes)
 
   var votes = Map<CompanyId, Int>()
   for holding in holdings { votes.get_or_insert(holding.holder, 0) += holding.votes }

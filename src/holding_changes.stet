@@ -35,6 +35,14 @@ pub fn holding_changes(before: Companies, after: Companies) -> List<HoldingChang
 
   var changes = List<HoldingChange>()
   for id, company in after {
+    invariant every done, _ in after {
+      every holder: CompanyId {
+        _rest.has(done)
+          or votes_in(before, done, holder) == votes_in(after, done, holder)
+          or changes.any(change => change.company == done and change.holder == holder)
+      }
+    }
+
     was: [Holding] = if before.get(id) is some(earlier) { earlier.holdings } else { [] }
     if was != company.holdings { changes.append(changes_in(id, was, company.holdings)) }
   }
@@ -44,10 +52,36 @@ pub fn holding_changes(before: Companies, after: Companies) -> List<HoldingChang
 }
 
 fn changes_in(company: CompanyId, was: [Holding], now: [Holding]) -> List<HoldingChange> {
+  claim every change in result {
+    change.company == company
+      and change.before == votes_of(change.holder, was)
+      and change.after == votes_of(change.holder, now)
+      and change.before != change.after
+  }
+
+  claim every holder: CompanyId {
+    votes_of(holder, was) == votes_of(holder, now) or result.any(change => change.holder == holder)
+  }
+
   (old_votes, new_votes) = (votes_by_holder(was), votes_by_holder(now))
-  holders = Set.of(old_votes.keys()).union(Set.of(new_votes.keys()))
-  holders.keys().filter_map(holder => {
+  holders = Set.of(old_votes.keys() + new_votes.keys())
+  prove every holder: CompanyId {
+    holders.has(holder) or votes_of(holder, was) == votes_of(holder, now)
+  }
+
+  var changes = List<HoldingChange>()
+  for holder in holders {
+    invariant every done in holders {
+      _rest.has(done)
+        or votes_of(done, was) == votes_of(done, now)
+        or changes.any(change => change.holder == done)
+    }
+
     (before, after) = (old_votes.get(holder) else 0, new_votes.get(holder) else 0)
-    if before == after { none } else { HoldingChange { company, holder, before, after } }
-  })
+    if before != after {
+      changes.push(HoldingChange { company, holder, before, after })
+    }
+  }
+
+  changes
 }

@@ -32,9 +32,33 @@ spec fn Register.is_last_listing(self, id: Text, listed_in: Int, version: Int) -
 // The latest version up to `version` that listed the company, or 0 if none did.
 fn Register.listed_in(self, id: Text, version: Int) -> Int {
   claim if @is_valid() and version >= 0 { @is_last_listing(id, result, version) }
+  claim if @is_valid() and version < 0 { result == 0 }
 
   (filed_in, _) = @find_company(id, version) else return 0
   @last_listed.get((id, filed_in)) else filed_in
+}
+
+// What committing the filing now adds to `last_listed`.
+fn Register.last_listings(self, filing: Filing) -> Map<CompanyId, Int> {
+  claim every id: CompanyId { result.has(id) == filing.only_transferred().has(id) }
+  claim if @is_valid() {
+    every id, listed_in in result { @is_last_listing(id, listed_in, @version) }
+  }
+
+  Map.of(filing.only_transferred(), id => (id, @listed_in(id, @version)))
+}
+
+// The companies that the filing only transfers, and that a version since its staging has listed.
+fn Register.relisted(self, filing: Filing, staged_on: Int, version: Int) -> List<CompanyId> {
+  claim if filing.transfers is none or (@is_valid() and staged_on >= 0) {
+    every id: CompanyId {
+      result.has(id)
+        == (filing.only_transferred().has(id)
+          and any v: Int { staged_on < v <= version and @lists(id, v) })
+    }
+  }
+
+  filing.only_transferred().filter(id => @listed_in(id, version) > staged_on)
 }
 
 // Whether version `v` overtakes the filing in this company, if it came after the staging.
@@ -45,7 +69,7 @@ spec fn Register.overtakes(self, v: Int, filing: Filing, id: CompanyId) -> Bool 
 
 // Whether anything in the filing has been overtaken by now.
 pub fn Register.has_overtaken(self, filing: Filing, staged_on: Int) -> Bool {
-  claim if @is_valid() and staged_on >= 0 {
+  claim if filing.transfers is none or (@is_valid() and staged_on >= 0) {
     result == any v: Int {
       staged_on < v <= @version
         and ((any id: CompanyId { @overtakes(v, filing, id) })
@@ -75,16 +99,25 @@ pub fn Register.overtaken_companies(
   }
 
   // They're just those that are overtaken.
-  claim if @is_valid() and staged_on >= 0 {
+  claim if filing.transfers is none or (@is_valid() and staged_on >= 0) {
     every id: CompanyId {
       result.any(shown => shown.company == id)
         == any v: Int { staged_on < v <= version and @overtakes(v, filing, id) }
     }
   }
 
-  relisted = filing.only_transferred().filter(id => @listed_in(id, version) > staged_on)
+  ids = filing.companies.map(company => company.id) + @relisted(filing, staged_on, version)
   var overtaken = List<OvertakenCompany>()
-  for id in filing.companies.map(company => company.id) + relisted {
+  for at, id in ids {
+    invariant every shown in overtaken { ids.has(shown.company) }
+    invariant every done in ids[..at] {
+      every v: Int {
+        if staged_on < v <= version and @companies.row((done, v)) is not none {
+          overtaken.any(shown => shown.company == done)
+        }
+      }
+    }
+
     if @find_company(id, version) is some((filed_in, registered)) and filed_in > staged_on {
       overtaken.push(OvertakenCompany { company: id, filed_in, registered })
     }

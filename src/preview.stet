@@ -40,6 +40,8 @@ pub data MarketChange { market: MarketId, hhi_change: Figure?, before: Figures?,
 pub MarketChange is Json { writes_null = true }
 
 pub fn Preview.new(filing: Filing, register: Register, staged_on: Int, version: Int) -> Preview {
+  claim succeeds == (register.companies_after(filing, version) succeeds)
+
   // A commit asks for the choice to overwrite exactly when the latest preview lists something.
   claim if succeeds and version == register.version {
     register.has_overtaken(filing, staged_on)

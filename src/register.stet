@@ -10,7 +10,7 @@ import ./filing { Filing }
 import ./groups { Groups }
 import ./market { Figures, measure }
 import ./sales { MarketId, SalesReturn }
-import ./transfer { Shortfall, make_transfers }
+import ./transfer { Shortfall, are_covered, are_made, make_transfers }
 
 // What the register says at one version.
 pub data Snapshot {
@@ -44,16 +44,58 @@ pub fn Register.has_company(self, id: Str) -> Bool {
 }
 
 // The companies that a filing lists or transfers votes of, as its commit on `version` leaves them.
-pub fn Register.companies_after(self, filing: Filing, version: Int) -> List<Company> {
+pub fn Register.companies_after(self, filing: Filing, version: Int) -> Companies {
+  spec before = @companies_before_transfers(filing, version)
+  claim succeeds == are_covered(filing.all_transfers(), before)
+  claim if succeeds { are_made(filing.all_transfers(), before, result) }
+  claim if fails Shortfall(short) { short.is_first_in(filing.all_transfers(), before) }
+  claim if succeeds and @is_valid() {
+    every id, company in result { company.id == id }
+  }
+
   var companies = @companies_before_transfers(filing, version)
   make_transfers(edit companies, filing.all_transfers())
-  companies.values()
+  companies
 }
 
 fn Register.companies_before_transfers(self, filing: Filing, version: Int) -> Companies {
+  claim if @is_valid() {
+    every id: CompanyId {
+      result.get(id)
+        == if filing.only_transferred().has(id) {
+          @company_at(id, version)
+        } else {
+          filed_company(filing.companies, id)
+        }
+    }
+  }
+
+  claim if @is_valid() {
+    every id, company in result { company.id == id }
+  }
+
   var companies = Companies()
-  for company in filing.companies { companies[company.id] = company }
-  for id in filing.only_transferred() {
+  for at, company in filing.companies {
+    invariant every id: CompanyId {
+      companies.get(id) == filed_company(filing.companies[..at], id)
+    }
+
+    companies[company.id] = company
+  }
+
+  transferred = filing.only_transferred()
+  for at, id in transferred {
+    invariant if @is_valid() {
+      every other: CompanyId {
+        companies.get(other)
+          == if transferred[..at].has(other) {
+            @company_at(other, version)
+          } else {
+            filed_company(filing.companies, other)
+          }
+      }
+    }
+
     (_, registered) = @find_company(id, version) else panic("staging checked the company")
     companies[id] = registered
   }
@@ -64,17 +106,37 @@ fn Register.companies_before_transfers(self, filing: Filing, version: Int) -> Co
 pub fn Register.commit(edit self, filing: Filing) {
   claim if succeeds { @follows(old self, filing) and @is_edit_of(old self) }
   claim if fails { identical(self, old self) }
+  claim succeeds == ((old self).companies_after(filing, old @version) succeeds)
 
   companies = @companies_after(filing, @version)
-  listings = filing.only_transferred().map(id => (id, @listed_in(id, @version)))
+  listings = @last_listings(filing)
   @version += 1
-  for (id, listed_in) in listings { @last_listed.insert((id, @version), listed_in) }
-  for at, company in companies {
-    invariant @adds_companies(old self, companies[..at]) and @is_edit_of(old self)
+  for id, company in companies {
+    invariant @is_edit_of(old self) and every key: (Text, Int) {
+      @companies.row(key) == (old @companies).row(key)
+        or (key.1 == @version and any other, _ in companies { other == key.0 })
+    }
 
-    replaced = @companies.all().under(company.id).reversed().limit(1).values()
+    invariant every done, filed in companies {
+      _rest.has(done) or @companies.row((done, @version)) == filed
+    }
+
+    replaced = @companies.all().under(id).reversed().limit(1).values()
     @entries += 1 + company.holdings.size - replaced.sum(it => 1 + it.holdings.size)
-    @companies.insert((company.id, @version), company)
+    @companies.insert((id, @version), company)
+  }
+
+  for id, listed_in in listings {
+    invariant @is_edit_of(old self) and every key: (Text, Int) {
+      @last_listed.row(key) == (old @last_listed).row(key)
+        or (key.1 == @version and any other, _ in listings { other == key.0 })
+    }
+
+    invariant every done, listed in listings {
+      _rest.has(done) or @last_listed.row((done, @version)) == listed
+    }
+
+    @last_listed.insert((id, @version), listed_in)
   }
 
   for at, filed in filing.sales_returns {
@@ -92,24 +154,22 @@ spec fn Register.follows(self, earlier: Register, filing: Filing) -> Bool {
     and earlier.companies_after(filing, earlier.version) returns companies
     and @adds_companies(earlier, companies)
     and @adds_returns(earlier, filing.sales_returns)
-    and @adds_listings(earlier, filing.only_transferred())
+    and @adds_listings(earlier, earlier.last_listings(filing))
 }
 
-spec fn Register.adds_listings(self, earlier: Register, ids: [CompanyId]) -> Bool {
-  (every id in ids {
-    @last_listed.row((id, @version)) == earlier.listed_in(id, earlier.version)
-  })
+spec fn Register.adds_listings(self, earlier: Register, added: Map<CompanyId, Int>) -> Bool {
+  (every id, listed_in in added { @last_listed.row((id, @version)) == listed_in })
     and every key: (Text, Int) {
       @last_listed.row(key) == earlier.last_listed.row(key)
-        or (key.1 == @version and ids.any(id => id == key.0))
+        or (key.1 == @version and any id, _ in added { id == key.0 })
     }
 }
 
-spec fn Register.adds_companies(self, earlier: Register, added: [Company]) -> Bool {
-  (every company in added { @companies.row((company.id, @version)) == company })
+spec fn Register.adds_companies(self, earlier: Register, added: Companies) -> Bool {
+  (every id, company in added { @companies.row((id, @version)) == company })
     and every key: (Text, Int) {
       @companies.row(key) == earlier.companies.row(key)
-        or (key.1 == @version and added.any(company => company.id == key.0))
+        or (key.1 == @version and any id, _ in added { id == key.0 })
     }
 }
 
@@ -336,7 +396,7 @@ pub proof fn commit_reads_as_filed(before: Register, after: Register, filing: Fi
 
   claim every id: CompanyId {
     after.company_at(id, after.version)
-      == (filed_company(before.companies_after(filing, before.version), id)
+      == (before.companies_after(filing, before.version).get(id)
         else before.company_at(id, before.version))
   }
 
@@ -383,9 +443,9 @@ pub fn Snapshot.markets(self, groups: Groups) -> Map<MarketId, Figures> {
 }
 
 // Makes the snapshot read as if these had been committed.
-pub fn Snapshot.apply(edit self, companies: [Company], sales_returns: [SalesReturn]) {
+pub fn Snapshot.apply(edit self, companies: Companies, sales_returns: [SalesReturn]) {
   claim every id: CompanyId {
-    @companies.get(id) == (filed_company(companies, id) else (old @companies).get(id))
+    @companies.get(id) == (companies.get(id) else (old @companies).get(id))
   }
 
   claim every market: MarketId, seller: CompanyId {
@@ -394,7 +454,7 @@ pub fn Snapshot.apply(edit self, companies: [Company], sales_returns: [SalesRetu
         else (old @sales_returns).get((market, seller)))
   }
 
-  for company in companies { @companies[company.id] = company }
+  for id, company in companies { @companies[id] = company }
   for filed in sales_returns { @sales_returns[(filed.market, filed.seller)] = filed }
 }
 
@@ -420,12 +480,12 @@ pub fn Register.adds_just(self, earlier: Register, filing: Filing) -> Bool {
   claim if @is_edit_of(earlier) { result == @follows(earlier, filing) }
 
   companies = earlier.companies_after(filing, earlier.version) catch _ { return false }
-  ids = Set.of(companies.map(company => Text(company.id)))
-  transferred = filing.only_transferred()
-  unlisted = Set.of(transferred.map(id => Text(id)))
+  ids = Set.of(companies.keys().map(id => Text(id)))
+  listings = earlier.last_listings(filing)
+  unlisted = Set.of(listings.keys().map(id => Text(id)))
   reported = Set.of(filing.sales_returns.map(filed => (Text(filed.market), Text(filed.seller))))
   @version == earlier.version + 1
-    and companies.all(company => @companies.get((company.id, @version)) == company)
+    and companies.all((id, company) => @companies.get((id, @version)) == company)
     and filing.sales_returns.all(
       filed => @sales_returns.get((filed.market, filed.seller, @version)) == filed
     )
@@ -437,9 +497,7 @@ pub fn Register.adds_just(self, earlier: Register, filing: Filing) -> Bool {
       earlier.sales_returns,
       (key, _, _) => key.2 == @version and reported.has((key.0, key.1)),
     )
-    and transferred.all(
-      id => @last_listed.get((id, @version)) == earlier.listed_in(id, earlier.version)
-    )
+    and listings.all((id, listed_in) => @last_listed.get((id, @version)) == listed_in)
     and @last_listed.all_changes(
       earlier.last_listed,
       (key, _, _) => key.1 == @version and unlisted.has(key.0),
