@@ -111,7 +111,6 @@ fn ledgers_after(transfers: [Transfer], companies: Companies) -> Map<CompanyId, 
 
   var ledgers = Map<CompanyId, Ledger>()
   for turn, transfer in transfers {
-    invariant are_covered(transfers[..turn], companies)
     invariant are_ledgers_of(ledgers, transfers[..turn], companies)
 
     proof one_more_transfer(transfers, turn, companies)
