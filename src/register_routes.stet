@@ -11,7 +11,7 @@ import ./register { Register }
 import ./sales { MarketId }
 import ./state { database }
 
-// Limits for the routes whose work grows with the register. test/largest.py tries them.
+// Limits for the routes whose work grows with the register. The scripts in test/ try them.
 pub const heavy_work = http.Options { cpu: 30s, memory: 1 << 30 }
 
 pub fn add_routes(edit router: http.Router<Text>) {

@@ -1,75 +1,6 @@
 #!/usr/bin/env python3
 """Fills the built server's register to its quota in the costliest shapes, and reads it back."""
-import json
-import os
-import subprocess
-import time
-import urllib.error
-import urllib.request
-
-MAX_BODY = 4 << 20
-MAX_ROWS = 10_000
-MAX_AMOUNT = 10**13
-MAX_VOTES = 10**15
-LOGIN = {"name": "root", "password": "a long password"}
-
-
-class Server:
-    def __init__(self, folder):
-        self.folder, self.version, self.headers = folder, 0, {"content-type": "application/json"}
-
-    def start(self):
-        settings = {"DATA": self.folder, "ADMIN_NAME": "root", "ADMIN_PASSWORD": LOGIN["password"]}
-        self.process = subprocess.Popen(
-            [os.environ["PROGRAM"]], env=os.environ | settings, stdout=subprocess.PIPE
-        )
-        assert self.process.stdout.readline(), "the server didn't start"
-        self.headers["authorization"] = "Bearer " + self.call("/login", LOGIN)["token"]
-
-    def kill(self):
-        self.process.kill()
-        self.process.wait()
-
-    def call(self, path, body=None, status=200):
-        data = None if body is None else json.dumps(body).encode()
-        started = time.monotonic()
-        try:
-            reply = urllib.request.urlopen(
-                urllib.request.Request(os.environ["URL"] + path, data, self.headers), timeout=60
-            )
-        except urllib.error.HTTPError as refusal:
-            reply = refusal
-        text = reply.read()
-        print(f"{self.folder} {path}: {len(text)} bytes in {time.monotonic() - started:.2f} s")
-        assert reply.status == status, (path, reply.status, text[:300])
-        return json.loads(text)
-
-    def stage(self, **rows):
-        return "/filings/" + self.call("/filings", {"title": "Large", **rows}, 201)["id"]
-
-    def decide(self, path, status=200, **choices):
-        return self.call(path, {"reviewed_version": self.version, **choices}, status)
-
-    def together(self, paths, status=200):
-        ids = ",".join(path.removeprefix("/filings/") for path in paths)
-        return self.call("/previews?filings=" + ids, status=status)
-
-    def load(self, kind, rows):
-        """Commits the rows in filings that are as large as the limits allow."""
-        longest = max(len(json.dumps(row)) + 2 for row in rows)
-        step = min(MAX_ROWS, (MAX_BODY - 100) // longest)
-        for at in range(0, len(rows), step):
-            self.decide(self.stage(**{kind: rows[at : at + step]}) + "/commit")
-            self.version += 1
-
-
-def long_id(number):
-    return f"{number:064}"
-
-
-def company(number, holders):
-    holdings = [{"holder": long_id(it), "votes": MAX_VOTES // len(holders)} for it in holders]
-    return {"id": long_id(number), "name": "n" * 400, "total_votes": MAX_VOTES, "holdings": holdings}
+from harness import MAX_AMOUNT, MAX_ROWS, company, long_id, run
 
 
 def sales_return(seller, market):
@@ -154,68 +85,4 @@ def overtaken(server):
     assert server.call(path + "/preview") == preview
 
 
-def transfer(number, giver, receiver, votes):
-    sides = {"from": giver, "to": receiver}
-    named = {side: long_id(it) for side, it in sides.items() if it is not None}
-    return {"company": long_id(number), "votes": votes, **named}
-
-
-def buyout(server):
-    """A company with 50,000 holders, 10,000 of whom sell out to another in each filing."""
-    count, stake = 50_000, MAX_VOTES // 50_000
-    server.load("companies", [company(n, []) | {"name": "A holder"} for n in range(count + 1)])
-    batches = [range(at, at + MAX_ROWS) for at in range(0, count, MAX_ROWS)]
-    for batch in batches:
-        server.load("transfers", [transfer(count, None, n, stake) for n in batch])
-
-    last = count - 1
-    sales = [[transfer(count, n, last, stake) for n in batch] for batch in batches[:3]]
-    paths = [server.stage(transfers=it) for it in sales]
-    assert server.together(paths)["regrouped"][0]["after"] == long_id(last)
-
-    started = time.monotonic()
-    assert len(server.call(paths[0] + "/preview")["holdings_changed"]) == MAX_ROWS + 1
-    server.decide(paths[0] + "/commit")
-    assert time.monotonic() - started < 10
-
-    holdings = server.call("/companies/" + long_id(count))["company"]["holdings"]
-    assert [it["holder"] for it in holdings] == [long_id(n) for n in range(MAX_ROWS, count)]
-    assert holdings[-1]["votes"] == (MAX_ROWS + 1) * stake
-
-
-def deals(server):
-    """Ten filings, each of which transfers votes in nearly every company of a full register."""
-    holders, held = range(19), range(19, MAX_ROWS + 18)
-    server.load("companies", [company(n, []) for n in range(20)])
-    server.load("companies", [company(n, holders) for n in held])
-
-    # There's room for one more holding, and not for two, even if a later filing would free it.
-    sides = [(None, 20), (None, 21), (20, None), (22, None)]
-    small = [transfer(19, giver, receiver, 1) for giver, receiver in sides]
-    grow, grow_more, shrink, short = [server.stage(transfers=[it]) for it in small]
-    both = server.stage(transfers=small[:2])
-    assert len(server.together([grow, shrink, grow_more])["holdings_changed"]) == 1
-    refusal = server.decide(both + "/commit", 409)
-    assert refusal["error"] == "conflict"
-    assert server.together([grow, grow_more, shrink, short], 409) == refusal
-    assert server.together([short, both], 409)["error"] == "short_of_votes"
-
-    stake = MAX_VOTES // len(holders)
-    paths = [server.stage(transfers=[transfer(n, it, 18, stake) for n in held]) for it in range(10)]
-    preview = server.together(paths)
-    assert len(preview["regrouped"]) == len(held)
-    assert len(preview["holdings_changed"]) == 11 * len(held)
-
-    server.load("companies", [company(n, holders) for n in held])
-    assert len(server.call(paths[0] + "/preview")["overtaken_companies"]) == len(held)
-    server.decide(paths[0] + "/scenario")
-    server.decide(paths[0] + "/commit", overwrite=True)
-
-
-for shape in (ring, crowd, fan, overtaken, buyout, deals):
-    server = Server(shape.__name__)
-    try:
-        server.start()
-        shape(server)
-    finally:
-        server.kill()
+run(ring, crowd, fan, overtaken)
