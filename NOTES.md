@@ -30,7 +30,7 @@ None.
 - A company may give or receive its own votes, like any other holder.
 - Transfers that cancel out still overtake a filing that lists their company, though they change no holding.
 - A filing's contents have `transfers` only if it was sent with that list.
-- A filing that's past the register's quota can be previewed by itself and kept, but not previewed with others.
+- The register's quota doesn't stop a filing from being previewed by itself, or kept.
 - A commit that's both overtaken and past the register's quota is refused for the quota.
 - To clear a company's holders or a seller's sales, file an empty list.
 - Votes that no holding accounts for belong to small shareholders, who control nothing.

@@ -42,11 +42,11 @@ Start the server on the same `DATA`, with an `ADMIN_NAME` that no member has eve
 
 ### Limits
 
-- A filing has at most 4 MiB, and 10,000 companies and returns together.
+- A filing has at most 4 MiB, and 10,000 companies, returns and transfers together.
 - The register's latest version has at most 200,000 companies, holdings, returns and sales together, and a commit past that gets 409. Nothing is retired, and even a cleared return counts, so a market for each year fills it in the end.
 - A member has at most 100 staged filings, which can take 1.1 GB. There's no quota in bytes, and none on scenarios or history. Once memory is full, uploads and commits get 507.
 
-All of the data is held in memory, including earlier versions and staged filings, so keep it under half of `STET_MEMORY` (the machine's memory, unless you set it). A staged filing takes up to 11 MB, and about twice that once it's committed. On a full register, the costliest preview that's been tried takes about 7 s and 500 MB more. Reads that find no room or time get 503, 504 or 507.
+All of the data is held in memory, including earlier versions and staged filings, so keep it under half of `STET_MEMORY` (the machine's memory, unless you set it). A staged filing takes up to 11 MB, and about twice that once it's committed. A commit also stores the whole list of holders of each company whose votes it transfers, so even one transfer in a company with 50,000 holders takes about 5 MB. On a full register, the costliest preview that's been tried, of ten filings together, takes about 8 s and 700 MB more. Reads that find no room or time get 503, 504 or 507.
 
 ## Routes
 
@@ -56,7 +56,8 @@ All of the data is held in memory, including earlier versions and staged filings
 | `GET /filings` | analyst | Lists filings, newest first. It takes `status` (`staged`, `scenario` or `committed`), `limit`, and `from`, which is the last page's `next` |
 | `GET /filings/:id` | analyst | Its status, and who did what with it |
 | `GET /filings/:id/contents` | analyst | What was uploaded |
-| `GET /filings/:id/preview` | analyst | The regrouped companies, the evidence for their old and new groups, the changed markets, what's overtaken, and the `version` that it compares with |
+| `GET /filings/:id/preview` | analyst | The regrouped companies, the evidence for their old and new groups, the changed markets and holdings, what's overtaken, and the `version` that it compares with |
+| `GET /previews?filings=X,Y` | analyst | Previews 2 to 10 filings together, in that order |
 | `POST /filings/:id/commit` | senior | Commits it. Send the preview's version as `reviewed_version`. If the register has changed since, it's refused with 409 `stale_review`. If anything is overtaken, it's refused with 409 `overtaken`, unless you also send `"overwrite": true` |
 | `POST /filings/:id/scenario` | senior | Keeps it as a scenario, with the same `reviewed_version`, even if it's overtaken. It can still be committed later |
 | `GET /filings/:id/scenario` | analyst | The preview as it was when the scenario was kept |
@@ -73,13 +74,38 @@ The roles are `analyst`, `senior` and `admin`, and each includes those before it
 
 A company in a filing replaces that company's whole list of holders, and a sales return replaces the one for its seller and market. A sale with no `buyer` went to customers outside the register. A wrong total or a value out of range gets 400 with its field. Repeats and unknown companies get 422, with a list of them all.
 
+A preview's `holdings_changed` has `{company, holder, before, after}` for each holding whose votes end up different, with 0 for none, in order of company and then holder.
+
+### Transfers
+
+A filing's `transfers` is a list of `{company, from, to, votes}`, each of which moves that many of the company's votes between two holders. Leave out `from` or `to` to mean the small shareholders, who have the votes that no holding accounts for. Naming one holder twice, or none, gets 400, and a transfer may be repeated.
+
+```json
+{"title": "Alder buys into Cedar", "transfers": [
+  {"company": "cedar", "from": "birch", "to": "alder", "votes": 10},
+  {"company": "cedar", "to": "alder", "votes": 15}
+]}
+```
+
+They apply to the version that's previewed or committed on, after the filing's own `companies`, in the order listed. A holding that falls to zero goes, a new holder goes last, and others keep their places.
+
+A transfer *falls short* if its giver has too few votes at its turn. The filing can still be staged, since it may depend on another deal. But previewing, keeping or committing it gets 409 `short_of_votes`, even with `overwrite`. The reply has `filing` (its id), `transfer` (the first that falls short, counted from 0) and `available` (the giver's votes then). That refusal comes before those for the quota and `overtaken`, and after the others.
+
+### Filings together
+
+`GET /previews?filings=X,Y` compares the latest version with the result of committing those filings in that order, with `overwrite`. They may be staged or kept. The reply has a preview's fields, without the two overtaken lists. Filings are still kept and committed one at a time.
+
+Its refusals, in order, are 400 for a repeat or a wrong count, 404 for an unknown id, 409 `already_committed`, and then the first refusal for too few votes or the quota that those commits would get.
+
 ### Overtaken filings
 
-A company or return in a filing is *overtaken* if another filing, committed after this one was staged, also listed it, whatever it said. A preview has two lists, both as of its `version`:
+A company or return that a filing lists is *overtaken* if another filing, committed after this one was staged, also listed it, whatever it said, or transferred the company's votes. A company whose votes the filing only transfers is overtaken just by a later filing that listed it, since that list may already include the deal. With `overwrite`, the transfers apply on top.
+
+A preview has two lists, both as of its `version`:
 - `overtaken_companies` has `{company, filed_in, registered}`, in order of id.
 - `overtaken_returns` has `{market, seller, filed_in, registered}`, in order of market and then seller.
 
-`filed_in` is the latest version that listed it, and `registered` is what that version says, in a filing's own form.
+`filed_in` is the latest version that listed it or transferred its votes, and `registered` is how that version left it, in a filing's own form.
 
 Earlier releases didn't record which version a filing was staged on. For their filings, **a commit counts as later than the staging unless every record puts it earlier.** So one in the same millisecond counts, and once one does, all that follow it do too. The records are the two times, the order of the two uploads, the version of the filing's scenario, and whether an earlier release made the commit. They can all be wrong only if the clock was set back between the staging and an earlier release's commit of an older upload. Those releases won't start on data that has this one's records.
 
@@ -94,39 +120,47 @@ The proofs cover every call that returns. They don't rule out a request that pan
 
 **Groups are proved.**
 - A company in the register is in the same group as each company that it controls, and a group's head controls all of its other members. If several could be the head, it's the one with the first id.
-- A holder outside the register would join no group. A filing passes its check exactly when it repeats no company, holder or return, and each holder, seller and buyer is in that filing or in the register. No route can stage one that fails.
+- A holder outside the register would join no group. A filing passes its check exactly when it repeats no company, holder or return, and each holder, seller, buyer and company that a transfer names is in that filing or in the register. No route can stage one that fails.
 
 **Market figures are proved.**
 - Each market is measured from just its own returns, by groups that follow control among the same version's companies.
 - Each group is credited with exactly what it sold outside itself. Those sales and the excluded ones add up to the returns' totals.
 - Percentages, HHI and CR4 are the exact figures, rounded half up to two places, and none is above a monopoly's. The largest share comes first, and ties go by id.
 
-**What a preview picks out is proved,** given the groups and figures before and after.
+**Transfers are proved.**
+- They start from the filing's own list of a company's holders, or else from the version that they apply to.
+- Each holder, and the small shareholders, end with what they had, plus what they were given, less what they gave up. No company's name or total changes, and a company with no transfer is left as it was.
+- A preview or a commit falls short exactly when some giver has too few votes at its turn. What's found is the first such transfer and the giver's votes then, and such a commit changes nothing. The order of the resulting holders is only tested.
+
+**What a preview picks out is proved,** given the companies, groups and figures before and after.
+- It lists just the holdings whose votes differ, each with its two numbers.
 - It lists just the companies that are new or have another head, and just the markets whose figures differ. `hhi_change` is the difference of the two HHIs.
 - For each group that a company leaves or joins, it has the evidence for all that the group's head controls.
 
 **What's overtaken is proved,** given the version that the filing was staged on.
-- A preview lists just those of the filing's companies and returns that a later version listed, up to its own. Each comes with the latest such version, and what that says.
+- A preview lists just those of the filing's companies and returns that a later version, up to its own, has overtaken. Each comes with the latest version that listed it or transferred its votes, and how that left it.
+- For transfers, this relies on the register's record of when each company was last listed. Every change is proved to keep that right, but nothing checks it in the files.
 
 **The stored data is proved** for every route, including any that's added later. These rules are checked on each change as well.
 - Only a senior analyst or an admin commits, or keeps or drops a scenario. An analyst withdraws only their own staged filings.
 - A filing's record has the id of the member who took each step, and the time. Nothing in it is rewritten, and a scenario stays on the version that was the latest when it was kept.
 - Each version comes from one commit, of a filing that was staged earlier. The commit is final, and the version that it records as reviewed is the one that it follows.
-- A new version holds exactly that filing's companies and returns, and is otherwise as before.
+- A new version holds exactly that filing's companies and returns, with all of its transfers made once, and is otherwise as before.
 - No earlier version is rewritten, and a filing stays as it was sent until it's withdrawn.
 - A new filing's record has the version that it was staged on. A commit is recorded as an overwrite exactly when something in it is overtaken.
 - A withdrawal retires the filing's id for good. That no new filing gets a retired id is only checked on each change, though today's route is proved to take a fresh id from the store.
 
-**Reading a version is proved** to give each company and return as it was last filed by then. Laying a filing over the latest version, as a preview does, is proved to give the companies and returns that committing it would. Reading relies on each row being stored under its own ids and version. Every change is proved to keep that true, but nothing checks it in the files. That the store skips no sales return as it seeks the next is checked on every read.
+**Reading a version is proved** to give each company and return as the commits up to it left them. Laying a filing over the latest version, as a preview does, is proved to give the companies and returns that committing it would. Reading relies on each row being stored under its own ids and version. Every change is proved to keep that true, but nothing checks it in the files. That the store skips no sales return as it seeks the next is checked on every read.
 
 **The proofs stop before the replies.** These are only tested:
 - Which version and filing a route uses, and what it sends back. Generated filings are staged, kept and committed through the server, and each version, preview and scenario is compared with a slow model, src/model.tests.
+- Previewing filings together, which commits them to a copy of the data, in a route that can't save. That's compared with the same model. That a filing can't be kept if it falls short is tested there too.
 - That a preview compares the register with and without its filing, the order of its lists, and that they have no repeats or needless evidence. That's compared with the same model, as are traces, groups and figures.
-- That the commit route overwrites only when it's sent `overwrite`, and the order of its refusals.
+- That the commit route overwrites only when it's sent `overwrite`, and the order of each route's refusals.
 - Which version an earlier release's filing counts as staged on.
 - That the route accepts a sound filing, which fields a refusal names, and how entries are counted toward the register's quota.
 - Signing in, who may demote or remove whom, and the members' names in a filing's record.
-- That reads stay quick, however a chain of control is laid out and however long the history is.
+- That reads stay quick, however a chain of control is laid out and however long the history is, and that transfers do, however many holders a company has.
 - Races between decisions or between admins, crashes and disk faults during a commit, and a full register.
 
 **Checked at run time,** and not proved:
