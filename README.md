@@ -120,7 +120,7 @@ The proofs cover every call that returns. They don't rule out a request that pan
 
 **Groups are proved.**
 - A company in the register is in the same group as each company that it controls, and a group's head controls all of its other members. If several could be the head, it's the one with the first id.
-- A holder outside the register would join no group. A filing passes its check exactly when it repeats no company, holder or return, and each holder, seller, buyer and company that a transfer names is in that filing or in the register. No route can stage one that fails.
+- A holder outside the register would join no group. A filing passes its check exactly when it repeats no company, holder or return, and each holder, seller and buyer, and each company that a transfer names, is in that filing or in the register. No route can stage one that fails.
 
 **Market figures are proved.**
 - Each market is measured from just its own returns, by groups that follow control among the same version's companies.
