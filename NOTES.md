@@ -1,7 +1,7 @@
 # Notes
 
 ## Open questions
-None.
+- **Is it acceptable that deciding on a corrected filing takes one more field?** The ticket on corrections doesn't say what happens if one arrives between a senior analyst's preview and their decision. The register's version doesn't show that, so they would commit contents that they never saw, against rule 7. So a corrected filing's preview has `corrections`, their number, and its commit or scenario has to send that back as `reviewed_corrections`, or gets 409 `stale_review`. A client that only sends `reviewed_version` can't decide on a corrected filing.
 
 ## Rules that must always hold
 1. The holdings in a company never add up to more than its total votes.
@@ -9,22 +9,25 @@ None.
 3. Every finding of control lists the holdings that establish it.
 4. A company is in the same group as each company that it controls, and a group's head controls all of its other members.
 5. Each outside sale counts toward exactly one group, and a sale within a group counts toward none.
-6. Only a senior analyst's commit changes the register. Staging, previewing and keeping a scenario never do.
-7. What's committed is what was reviewed: the whole filing and nothing else, once, on the version of the register that the preview used.
+6. Only a senior analyst's commit changes the register. Staging, correcting, previewing and keeping a scenario never do.
+7. What's committed is what was reviewed: the whole filing and nothing else, once, with just the corrections that the preview showed, on the version of the register that it used. The same goes for what's kept as a scenario.
 8. What has been committed is never lost or rewritten.
-9. A filing's record says who staged, kept and committed it, and when, and is never rewritten. An analyst withdraws only their own staged filings.
+9. A filing's record says who staged, corrected, kept and committed it, and when. It's never rewritten, except that a correction replaces its title. An analyst corrects or withdraws only their own staged filings.
 10. A commit never replaces something committed since its filing was staged, or transfers votes on top of a list of holders committed since then, unless the preview listed it and the senior analyst chose to overwrite.
 11. At least one admin always remains, even if two try to remove or demote each other at once.
 12. A filing's id never comes to mean another filing.
 13. A transfer moves exactly its votes, and nobody gives up votes that they don't have. It changes no other holding, and no company's total.
 14. A filing's transfers take effect all together and once, or not at all.
 15. Previewing filings together changes nothing, and shows the holdings, groups and figures that committing them in that order gives.
+16. A correction replaces the whole filing or changes nothing. A filing changes in no other way, and never once it's kept or committed.
 
 ## Other rules
 - A company's holdings in itself stay in its total, so they make it harder to control.
 - Top companies that control each other form one group, which is named after the one with the first id in byte order.
 - Sales have no period or currency. Amounts are whole numbers of one unit, and a period can go in a market's id, as in `cement-2026`.
 - Senior analysts may commit their own uploads.
+- A correction is checked against the latest register, so it may name companies that were committed after the staging.
+- A correction that sends the same contents still calls for a new review.
 - Filings may be previewed together, but each is kept and committed by itself.
 - A holder whose votes fall to zero, and who then gets some back, is a new holder and goes last, even within one filing.
 - A company may give or receive its own votes, like any other holder.
