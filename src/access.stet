@@ -32,6 +32,14 @@ pub fn may_withdraw(tx: Tx, docket: Docket) -> Bool {
   may_decide(tx) or (docket.status() is :staged and docket.staged.member == tx.user_id)
 }
 
+pub fn may_correct(tx: Tx, docket: Docket) -> Bool {
+  // Nobody changes what has been decided on, and an analyst can't change a colleague's work.
+  claim if result { docket.kept is none and docket.committed is none }
+  claim if result and not may_decide(tx) { docket.staged.member == tx.user_id }
+
+  docket.status() is :staged and (may_decide(tx) or docket.staged.member == tx.user_id)
+}
+
 // The permission to remove a member or change their role. `members.as_staff` leaves out admins.
 pub fn permission_over(tx: Tx, member: Str) -> members.Permission {
   // The role is read again, as another admin may have lowered it since the request began.

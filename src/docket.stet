@@ -2,6 +2,8 @@
 import json { Json }
 import ./company { Name }
 
+pub const max_corrections = 50
+
 // The name is kept here, since the member's account may be removed.
 pub data Signature is Json { member: Text, name: Text, at: Moment }
 
@@ -14,7 +16,8 @@ pub data Docket {
   staged_on: Int? = none,  // The register's version at the time. Read it with `State.staged_on`.
   kept: Decision? = none,  // Kept as a scenario, which may still be committed later.
   committed: Decision? = none,
-  overwrote: Bool? = none,  // Whether its committer chose to replace what had overtaken it.
+  overwrote: Bool? = none,          // Whether its committer chose to replace what had overtaken it.
+  corrected: List<Signature> = [],  // Oldest first.
 } where committed is not none or overwrote is none
 
 pub type Status = staged | scenario | committed
@@ -24,10 +27,11 @@ pub fn Docket.status(self) -> Status {
   if @committed is not none { :committed } else if @kept is not none { :scenario } else { :staged }
 }
 
-// Whether this says all that `earlier` did.
+// Whether this says all that `earlier` did, apart from a title that has been corrected.
 pub fn Docket.adds_to(self, earlier: Docket) -> Bool {
-  Docket { title, staged, staged_on, kept, committed, overwrote } = earlier
-  @title == title
+  Docket { title, staged, staged_on, kept, committed, overwrote, corrected } = earlier
+  (@title == title or @corrected.size > corrected.size)
+    and @corrected.first_items(corrected.size) == corrected
     and @staged == staged
     and @staged_on == staged_on
     and (kept is none or @kept == kept)

@@ -3,7 +3,7 @@ import error
 import server/saved_state { Tx }
 import server/store
 import ./access { Role }
-import ./docket { Docket, Signature }
+import ./docket { Docket, Signature, Status, max_corrections }
 import ./filing { Filing }
 import ./register { Register }
 
@@ -73,6 +73,17 @@ fn is_genuine(was: Signature?, now: Signature?, tx: Tx) -> Bool {
   was == now or (by.member == tx.user_id and by.at == tx.now)
 }
 
+fn corrections_on(docket: Docket?) -> Int { docket?.corrected.size else 0 }
+
+fn is_corrected(was: Docket?, now: Docket?) -> Bool { corrections_on(now) > corrections_on(was) }
+
+// A change adds at most one correction to a docket, and it has to be its caller's.
+fn is_genuine_correction(was: Docket?, now: Docket?, tx: Tx) -> Bool {
+  not is_corrected(was, now)
+    or (corrections_on(now) == corrections_on(was) + 1
+      and is_genuine(none, now?.corrected.last(), tx))
+}
+
 pub State is saved_state.Stored {
   keeps_members = true
 
@@ -80,9 +91,40 @@ pub State is saved_state.Stored {
     // A new table won't compile until it's listed here.
     State { filings, dockets, register, highest_withdrawn_id } = after
 
-    as_sent = filings.all_changes(before.filings, (_, was, now) => was is none or now is none)
-    kept_as_sent = tx.keeps_rule("a filing stays as it was sent until it's withdrawn", as_sent)
+    as_sent = filings.all_changes(before.filings, (id, was, now) => {
+      was is none or now is none or is_corrected(before.dockets.get(id), dockets.get(id))
+    })
+
+    kept_as_sent = tx.keeps_rule("a filing changes only by a correction on its docket", as_sent)
     proved require kept_as_sent
+
+    // One that's decided on as it's corrected wouldn't be what was reviewed.
+    corrected_by_right = dockets.all_changes(before.dockets, (_, was, now) => {
+      not is_corrected(was, now)
+        or (was is some(docket)
+          and access.may_correct(tx, docket)
+          and now?.status() == Status.staged)
+    })
+
+    kept_corrections = tx.keeps_rule(
+      "only its author or a senior analyst corrects a filing, while it's staged",
+      corrected_by_right,
+    )
+    proved require kept_corrections
+
+    corrected_whole = dockets.all_changes(before.dockets, (id, was, now) => {
+      not is_corrected(was, now) or now?.title == filings.get(id)?.title
+    })
+
+    kept_titles = tx.keeps_rule("a corrected docket has its filing's title", corrected_whole)
+    proved require kept_titles
+
+    within_limit = dockets.all_changes(before.dockets, (_, was, now) => {
+      not is_corrected(was, now) or corrections_on(now) <= max_corrections
+    })
+
+    kept_limit = tx.keeps_rule("a filing stays within its limit of corrections", within_limit)
+    proved require kept_limit
 
     paired = filings.all_changes(before.filings, (id, _, _) => filings.has(id) == dockets.has(id))
       and dockets.all_changes(before.dockets, (id, was, now) => {
@@ -191,6 +233,7 @@ pub State is saved_state.Stored {
 
     signed_by_caller = dockets.all_changes(before.dockets, (_, was, now) => {
       is_genuine(was?.staged, now?.staged, tx)
+        and is_genuine_correction(was, now, tx)
         and is_genuine(was?.kept?.by, now?.kept?.by, tx)
         and is_genuine(was?.committed?.by, now?.committed?.by, tx)
     })
@@ -210,9 +253,9 @@ pub State is saved_state.Stored {
     if not tx.skips_proof {
       proved require if before.register.is_valid() { register.is_valid() }
 
-      // No route stages a filing that fails its check. That's too much work to repeat at run time.
+      // No route stores a filing that fails its check. That's too much work to repeat at run time.
       proved require every id: Text {
-        if before.filings.row(id) is none and filings.row(id) is some(filing) {
+        if filings.row(id) is some(filing) and before.filings.row(id) != filing {
           filing.is_sound(company => before.register.has_rows_of(company))
         }
       }

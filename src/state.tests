@@ -2,7 +2,7 @@
 // notice if one were weakened.
 import random
 import server/members
-import ./docket { Decision, Status }
+import ./docket { Decision }
 import ./fixtures { sold }
 import ./register { Tampering, filing_with, tamper }
 import ./transfer { Shortfall, Transfer }
@@ -288,6 +288,85 @@ test "nobody misstates or changes the version that a filing was staged on" {
   })
 
   expect is_staged == (staged_on == 2) and is_edited == (staged_on == 1)
+}
+
+fn correct(edit state: State, id: Str, by: Signature = signed) {
+  state.filings.put(id, Filing { ..filing_with(70), title: "Corrected" })
+  _ = state.dockets.update(id, docket => {
+    docket.title = "Corrected"
+    docket.corrected.push(by)
+  })
+}
+
+test "only a staged filing is corrected, and by an analyst only if it's their own" {
+  (role, id) = (each(Role.all), each("new", "bo's", "kept", "old"))
+  expect is_allowed(role, state => correct(edit state, id))
+    == (id == "new" or (id == "bo's" and role is not :analyst))
+}
+
+test "a filing isn't corrected in the change that stages, keeps or commits it" {
+  step = each(Status.all)
+  broken = broken_rule(:senior, state => {
+    match step {
+      :staged => stage(edit state, "next", filing_with(60))
+      :scenario => keep(edit state, "new", 2)
+      :committed => commit(edit state, "new", 2)
+    }
+
+    correct(edit state, if step is :staged { "next" } else { "new" })
+  })
+
+  expect broken == "only its author or a senior analyst corrects a filing, while it's staged"
+}
+
+test "a correction doesn't leave the old title, or change the register" {
+  expect not is_allowed(:senior, state => {
+    correct(edit state, "new")
+    _ = state.dockets.update("new", docket => { docket.title = "A stake" })
+  })
+
+  expect not is_allowed(:senior, state => {
+    correct(edit state, "new")
+    state.register.commit(filing_with(70))
+  })
+}
+
+// "new" is Ann's, and Bo has corrected it this many times.
+fn state_with_corrections(count: Int) -> State {
+  var state = State {}
+  stage(edit state, "new", filing_with(10))
+  for _ in 0..count { correct(edit state, "new", signed_by_bo) }
+  state
+}
+
+test "a correction adds just its caller's signature, after those that were there" {
+  late = Signature { ..signed, at: signed.at + 1s }
+  lists: List<List<Signature>> = [
+    [signed_by_bo, signed],
+    [],
+    [signed],
+    [signed_by_bo],
+    [signed, signed],
+    [signed, signed_by_bo],
+    [signed_by_bo, late],
+    [signed_by_bo, signed_by_bo],
+    [signed_by_bo, signed_by_bo, signed],
+  ]
+
+  at = each(0..lists.size)
+  broken = broken_rule_from(state_with_corrections(1), :analyst, state => {
+    state.filings.put("new", Filing { title: "Corrected" })
+    _ = state.dockets.update("new", docket => { docket.corrected = lists[at] })
+  })
+
+  expect (broken is none) == (at == 0)
+}
+
+test "a filing has at most 50 corrections" {
+  count = each(49, 50)
+  broken =
+    broken_rule_from(state_with_corrections(count), :analyst, state => correct(edit state, "new"))
+  expect (broken is none) == (count == 49)
 }
 
 test "the last admin isn't demoted or removed" {
