@@ -118,7 +118,11 @@ fn short_of_votes(id: Str, short: Shortfall) -> Response {
 }
 
 fn preview_of(state: State, id: Str, docket: Docket, version: Int) -> Preview {
-  Preview(state.filing(id), state.register, state.staged_on(id, docket), version)
+  claim if succeeds { (result.corrections else 0) == docket.corrected.size }
+
+  var preview = Preview(state.filing(id), state.register, state.staged_on(id, docket), version)
+  preview.corrections = if docket.corrected.is_empty() { none } else { docket.corrected.size }
+  preview
 }
 
 // A committed filing goes on showing the preview that it was committed on.
@@ -188,13 +192,17 @@ fn withdraw(caller: SignedIn<Text>, request: Request, id: Str) -> Response {
   })
 }
 
-data Review is Json { reviewed_version: Size }
+data Review is Json { reviewed_version: Size, reviewed_corrections: Size = 0 }
 
-// Filings never change, so the register's version says exactly what the reviewer saw.
-fn decision_after(review: Review, state: State, tx: Tx) -> Decision {
+// A filing changes only by a correction, so the number of those and the register's version say
+// exactly what the reviewer saw.
+fn decision_after(review: Review, docket: Docket, state: State, tx: Tx) -> Decision {
   // The rules only see the version that's recorded, so it has to be the one that the reviewer sent.
   claim if succeeds { result.reviewed_version == review.reviewed_version }
-  claim succeeds == (access.may_decide(tx) and review.reviewed_version == state.register.version)
+  claim succeeds
+    == (access.may_decide(tx)
+      and review.reviewed_version == state.register.version
+      and review.reviewed_corrections == docket.corrected.size)
 
   if not access.may_decide(tx) {
     fail error.forbidden("Only a senior analyst decides on a filing.")
@@ -208,10 +216,21 @@ fn decision_after(review: Review, state: State, tx: Tx) -> Decision {
     )
   }
 
+  if review.reviewed_corrections != docket.corrected.size {
+    fail error.conflict(
+      "Review the filing as it is now, and send its preview's corrections as reviewed_corrections.",
+      code: "stale_review",
+    )
+  }
+
   Decision { by: signature(tx), reviewed_version: version }
 }
 
-data Approval is Json { reviewed_version: Size, overwrite: Bool = false }
+data Approval is Json {
+  reviewed_version: Size,
+  reviewed_corrections: Size = 0,
+  overwrite: Bool = false,
+}
 
 // Returns whether the commit replaces anything that was committed after the filing was staged.
 fn Approval.overwrites(self, is_overtaken: Bool) -> Bool {
@@ -229,11 +248,12 @@ fn Approval.overwrites(self, is_overtaken: Bool) -> Bool {
   is_overtaken
 }
 
-// The filing was checked as it was staged. That still holds, as no company leaves the register.
+// The filing was checked as it was sent. That still holds, as no company leaves the register.
 fn commit(caller: SignedIn<Text>, request: Request, id: Str, sent: Approval) -> Response {
   database.write(request, caller, (state, tx) => {
     var docket = open_docket(state, id)
-    decision = decision_after(Review { reviewed_version: sent.reviewed_version }, state, tx)
+    Approval { reviewed_version, reviewed_corrections, .. } = sent
+    decision = decision_after(Review { reviewed_version, reviewed_corrections }, docket, state, tx)
     filing = state.filing(id)
     is_overtaken = state.register.has_overtaken(filing, state.staged_on(id, docket))
     state.register.commit(filing) catch short { return short_of_votes(id, short) }
@@ -250,7 +270,7 @@ fn commit(caller: SignedIn<Text>, request: Request, id: Str, sent: Approval) -> 
 fn keep_as_scenario(caller: SignedIn<Text>, request: Request, id: Str, review: Review) -> Response {
   database.write(request, caller, (state, tx) => {
     var docket = open_docket(state, id)
-    decision = decision_after(review, state, tx)
+    decision = decision_after(review, docket, state, tx)
     if docket.status() is :scenario {
       fail error.conflict("This filing is already a scenario.", code: "already_kept")
     }

@@ -16,3 +16,17 @@ test "a filing that an earlier release stored is overtaken by a commit at the sa
   state.dockets.insert("2", docket)
   expect preview_of(state, "2", docket, 1).overtaken_returns.is_empty() == (staged_at > 2s)
 }
+
+test "a preview counts its filing's corrections, if it has any" {
+  count = each(0..3)
+  var state = State {}
+  state.filings.insert("1", filing_with(10))
+  docket = Docket {
+    title: "A stake",
+    staged: signed_at(0s),
+    corrected: List.filled(count, signed_at(1s)),
+  }
+
+  expect preview_of(state, "1", docket, 0).corrections
+    == if count == 0 { none } else { some(count) }
+}

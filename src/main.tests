@@ -234,10 +234,15 @@ test "a staged filing is withdrawn by its author or a senior analyst" {
   })
 }
 
-fn reviewed(version: Int) -> Text { json.object().put("reviewed_version", version).finish() }
+fn review_of(version: Int, corrections: Int) -> json.Writer {
+  review = json.object().put("reviewed_version", version)
+  if corrections == 0 { review } else { review.put("reviewed_corrections", corrections) }
+}
 
-fn overwriting(version: Int, overwrite: Bool = true) -> Text {
-  json.object().put("reviewed_version", version).put("overwrite", overwrite).finish()
+fn reviewed(version: Int, corrections: Int = 0) -> Text { review_of(version, corrections).finish() }
+
+fn overwriting(version: Int, overwrite: Bool = true, corrections: Int = 0) -> Text {
+  review_of(version, corrections).put("overwrite", overwrite).finish()
 }
 
 // Birch buys enough of Alder's stake to take Cedar over.
@@ -1035,5 +1040,18 @@ test "a preview of filings together that races a commit shows one version, and s
     start([])
     d = ann.get("/companies/d")
     expect d.int_at("version") == 2 and holders_in(d) == "a 40, b 30"
+  })
+}
+
+test "a filing that was never corrected is reviewed and decided on without a count of corrections" {
+  with_server(() => {
+    (ann, sue) = open_market()
+    path = stage_deal(ann, [transfer_of_d(10, "b", "a")])
+    for step in ["scenario", "commit"] {
+      expect not sue.get("{path}/preview").contains("correct")
+      expect_conflict(sue.post("{path}/{step}", reviewed(1, corrections: 1)), "stale_review")
+      decided = sue.post("{path}/{step}", reviewed(1))
+      expect decided.status() == 200 and not decided.contains("correct")
+    }
   })
 }

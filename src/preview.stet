@@ -26,6 +26,7 @@ pub data Preview {
   comparison: format.Flat<Comparison>,
   overtaken_companies: List<OvertakenCompany>,
   overtaken_returns: List<OvertakenReturn>,
+  corrections: Int? = none,  // How many the filing has had, if any. A decision has to send it back.
 }
 
 pub Preview is Json
