@@ -6,7 +6,7 @@ import server/saved_state { Tx }
 import server/store
 import server/verbs { Verbs }
 import ./access
-import ./docket { Decision, Docket, Signature, Status }
+import ./docket { Decision, Docket, Signature, Status, max_corrections }
 import ./filing { Filing, Problem }
 import ./preview { Comparison, Preview }
 import ./register_routes { heavy_work }
@@ -17,6 +17,9 @@ pub fn add_routes(edit router: http.Router<Text>) {
   router.with(http.Options { max_body: 4 << 20, cpu: 2s }, group => {
     // allow(mass-assignment): a Filing is exactly what the analyst sent.
     group.write("POST /filings", stage)
+
+    // allow(mass-assignment): so is a correction.
+    group.write("PUT /filings/:id", correct)
   })
 
   router.read("GET /filings", list)
@@ -37,16 +40,23 @@ data DocketView is Json {
   title: Text,
   status: Status,
   staged: Signature,
+  corrected: List<Signature>?,  // Left out if there are none.
   kept: Decision?,
   committed: Decision?,
 }
 
 fn view_of(id: Str, docket: Docket) -> DocketView {
   Docket { title, staged, kept, committed, .. } = docket
-  DocketView { id, title, status: docket.status(), staged, kept, committed }
+  corrected = if docket.corrected.is_empty() { none } else { some(docket.corrected) }
+  DocketView { id, title, status: docket.status(), staged, corrected, kept, committed }
 }
 
 data Rejection is Json { error: Text, message: Text, problems: List<Problem> }
+
+fn invalid_filing(problems: List<Problem>) -> Response {
+  message = "The filing has {problems.size.with_noun("problem", "problems")}."
+  http.json(422, json.encode(Rejection { error: "invalid_filing", message, problems }))
+}
 
 fn stage(caller: SignedIn<Text>, request: Request, filing: Filing) -> Response {
   database.write(request, caller, (state, tx) => {
@@ -54,10 +64,7 @@ fn stage(caller: SignedIn<Text>, request: Request, filing: Filing) -> Response {
     claim before store.Table<Text, Filing>.insert(_, key, _) { Tx.new_id returned key }
 
     problems = filing.problems(company => state.register.has_company(company))
-    if not problems.is_empty() {
-      message = "The filing has {problems.size.with_noun("problem", "problems")}."
-      return http.json(422, json.encode(Rejection { error: "invalid_filing", message, problems }))
-    }
+    if not problems.is_empty() { return invalid_filing(problems) }
 
     id = tx.new_id()
     state.filings.insert(id, filing)
@@ -146,6 +153,10 @@ fn open_docket(state: State, id: Str) -> Docket {
   docket
 }
 
+fn already_kept() -> error.Error {
+  error.conflict("This filing is already a scenario.", code: "already_kept")
+}
+
 data Together is http.Query { filings: Text }
 
 fn Together.ids(self) -> List<Text> {
@@ -175,6 +186,32 @@ fn preview_together(_: SignedIn<Text>, request: Request, together: Together) -> 
     }
 
     http.json_of(200, Comparison(state.register, trial.register))
+  })
+}
+
+fn correct(caller: SignedIn<Text>, request: Request, id: Str, filing: Filing) -> Response {
+  database.write(request, caller, (state, tx) => {
+    var docket = open_docket(state, id)
+    if docket.status() is :scenario { fail already_kept() }
+    if not access.may_correct(tx, docket) {
+      fail error.forbidden("Ask its author or a senior analyst to correct this filing.")
+    }
+
+    if docket.corrected.size >= max_corrections {
+      fail error.conflict(
+        "A filing can be corrected {max_corrections} times. Withdraw it, and upload it again.",
+        code: "too_many_corrections",
+      )
+    }
+
+    problems = filing.problems(company => state.register.has_company(company))
+    if not problems.is_empty() { return invalid_filing(problems) }
+
+    state.filings.put(id, filing)
+    docket.title = filing.title
+    docket.corrected.push(signature(tx))
+    state.dockets.put(id, docket)
+    http.json_of(200, view_of(id, docket))
   })
 }
 
@@ -271,9 +308,7 @@ fn keep_as_scenario(caller: SignedIn<Text>, request: Request, id: Str, review: R
   database.write(request, caller, (state, tx) => {
     var docket = open_docket(state, id)
     decision = decision_after(review, docket, state, tx)
-    if docket.status() is :scenario {
-      fail error.conflict("This filing is already a scenario.", code: "already_kept")
-    }
+    if docket.status() is :scenario { fail already_kept() }
 
     _ = state.register.companies_after(
       state.filing(id),

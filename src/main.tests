@@ -4,9 +4,12 @@ import random
 import tasks
 import server/access_test { Customer }
 import server/request_search
-import server/scenarios { Reply, TestClient, anonymous, as_user, move_clock, power_loss, start }
-import ./company { Company, CompanyId, Holding, Votes }
+import server/scenarios {
+  Reply, TestClient, anonymous, as_user, move_clock, power_loss, start, wait,
+}
+import ./company { Company, CompanyId, Holding, Name, Votes }
 import ./control { Finding }
+import ./docket { Signature }
 import ./fixtures { sold, tangled_filing, transfer_of_d }
 import ./model { ModelRegister, expect_evidence, expect_preview, heads_in_model }
 import ./filing { Filing }
@@ -1053,5 +1056,190 @@ test "a filing that was never corrected is reviewed and decided on without a cou
       decided = sue.post("{path}/{step}", reviewed(1))
       expect decided.status() == 200 and not decided.contains("correct")
     }
+  })
+}
+
+fn titled_deal(title: Name, votes: Votes, from: CompanyId?, to: CompanyId) -> Text {
+  json.encode(Filing { title, transfers: [transfer_of_d(votes, from, to)] })
+}
+
+fn a_takes_d() -> Text { titled_deal("A takes D", 21, "b", "a") }
+
+fn correctors_in(record: Reply) -> List<Text> {
+  json.decode_strict<List<Signature>>(record.json_at("corrected")).map(by => by.name)
+}
+
+fn hhi_in(preview: Reply) -> Text {
+  "{preview.json_at("markets.0.before.hhi")}→{preview.json_at("markets.0.after.hhi")}"
+}
+
+// Stages a deal of 12 votes, and corrects it to `a_takes_d`.
+fn stage_and_correct(client: TestClient) -> Text {
+  path = stage(client, titled_deal("A buys in", 12, "b", "a"))
+  expect client.put(path, a_takes_d()).status() == 200
+  path
+}
+
+test "a corrected filing keeps its id, its staging and its place, and leaves the register alone" {
+  with_server(() => {
+    (ann, _) = open_market()
+    x = stage(ann, titled_deal("A buys in", 12, "b", "a"))
+    y = stage_deal(ann, [transfer_of_d(5, none, "c")])
+    (uncorrected, d) = (ann.get(x), ann.get("/companies/d"))
+    wait(1h)
+
+    record = ann.put(x, a_takes_d())
+    expect record.status() == 200 and record.body == ann.get(x).body
+    for field in ["id", "status", "staged"] {
+      expect record.json_at(field) == uncorrected.json_at(field)
+    }
+
+    staged = json.decode<Signature>(record.json_at("staged"))
+    correction = json.decode<Signature>(record.json_at("corrected.0"))
+    expect correctors_in(record) == ["ann"] and correction.member == staged.member
+    expect 1h <= correction.at - staged.at < 61m
+    expect ann.get("{x}/contents").body == a_takes_d()
+
+    preview = ann.get("{x}/preview")
+    expect changes_in(preview) == "a 30→51, b 30→9" and hhi_in(preview) == "3000.00→4600.00"
+    expect preview.json_at("regrouped")
+      == `[{"company":"d","name":"A company","before":"d","after":"a"}]`
+
+    expect ann.get("/filings?status=staged").json_at("filings")
+      == "[{ann.get(y).body},{record.body}]"
+    expect record.text_at("title") == "A takes D"
+    expect ann.get("/companies/d").body == d.body and d.int_at("version") == 1
+  })
+}
+
+test "a correction is refused for its form, its id, its sender and then its companies" {
+  with_server(() => {
+    ((ann, _), bob) = (open_market(), hire("bob", :analyst))
+    (x, withdrawn) = (stage_and_correct(ann), stage(ann, a_takes_d()))
+    expect ann.delete(withdrawn).status() == 204
+    record = ann.get(x)
+
+    for client in [ann, bob] {
+      for path in [x, withdrawn] {
+        expect client.put(path, a_takes_d().replace("21", "0")).status() == 400
+      }
+    }
+
+    to_z = titled_deal("Z takes D", 21, "b", "z")
+    unknown = ann.put(x, to_z)
+    expect unknown.status() == 422 and unknown.body == ann.post("/filings", to_z).body
+    expect unknown.json_at("problems") == `[{"field":"transfers[0].to","fault":"unknown_company"}]`
+
+    for filing in [titled_deal("C takes D", 21, "b", "c"), to_z] {
+      expect bob.put(x, filing).status() == 403
+      for path in ["/filings/unknown", withdrawn] { expect ann.put(path, filing).status() == 404 }
+    }
+
+    expect ann.get(x).body == record.body and ann.get("{x}/contents").body == a_takes_d()
+  })
+}
+
+test "a correction replaces all of the contents, and the record names everyone who made one" {
+  with_server(() => {
+    (ann, sue) = open_market()
+    (x, y) = (stage_and_correct(ann), stage_deal(ann, [transfer_of_d(5, none, "c")]))
+    sales = SalesReturn { ..sold("c", 600), market: "m" }
+    filing = json.encode(Filing { title: "C's sales", sales_returns: [sales] })
+    expect sue.put(y, filing).text_at("staged.name") == "ann"
+    expect not ann.get("{y}/contents").contains("transfers")
+
+    record = ann.put(y, filing)
+    expect correctors_in(record) == ["sue", "ann"]
+    expect log_in("root").delete(member_path(log_in("root"), "sue")).status() == 204
+    power_loss()
+    start([])
+    expect ann.get(y).body == record.body and ann.get("{y}/contents").body == filing
+    expect changes_in(ann.get("{y}/preview")) == ""
+    expect hhi_in(together(ann, [x, y])) == "3000.00→3600.00"
+  })
+}
+
+test "a filing that's short of votes can be corrected, and a scenario can't" {
+  with_server(() => {
+    ((ann, sue), bob) = (open_market(), hire("bob", :analyst))
+    z = stage_deal(bob, [transfer_of_d(31, "b", "c")])
+    expect_short(bob.get("{z}/preview"), z, 0, 30)
+    expect bob.put(z, titled_deal("Still short", 32, "b", "c")).status() == 200
+    expect bob.put(z, titled_deal("C buys in", 13, "b", "c")).status() == 200
+    expect changes_in(bob.get("{z}/preview")) == "b 30→17, c 0→13"
+
+    preview = sue.get("{z}/preview")
+    expect sue.post("{z}/scenario", review_from(preview)).status() == 200
+    for client in [bob, ann, sue] { expect_conflict(client.put(z, a_takes_d()), "already_kept") }
+    expect sue.get("{z}/scenario").body == preview.body
+  })
+}
+
+// What a senior analyst sends to decide on a corrected filing's preview.
+fn review_from(preview: Reply) -> Text {
+  reviewed(preview.int_at("version"), preview.int_at("corrections"))
+}
+
+test "a committed filing can't be corrected, and a corrected one is overtaken from its staging" {
+  with_server(() => {
+    ((ann, sue), bob) = (open_market(), hire("bob", :analyst))
+    (x, l) = (stage_and_correct(ann), stage_rows(bob, [d_held(30, 25)]))
+    expect sue.post("{x}/commit", review_from(sue.get("{x}/preview"))).status() == 200
+    expect holders_in(ann.get("/companies/d?version=2")) == "a 51, b 9"
+    expect correctors_in(ann.get(x)) == ["ann"]
+    for client in [ann, bob, sue] {
+      expect_conflict(client.put(x, a_takes_d()), "already_committed")
+    }
+
+    filing = Filing { title: "D's holders", companies: [d_held(51, 4)] }
+    expect bob.put(l, json.encode(filing)).status() == 200
+    preview = bob.get("{l}/preview")
+    expect changes_in(preview) == "b 9→4"
+    expect json.decode<Preview>(preview.body).overtaken_companies
+      is [OvertakenCompany { company: "d", filed_in: 2, .. }]
+    expect_conflict(sue.post("{l}/commit", review_from(preview)), "overtaken")
+  })
+}
+
+test "a filing is corrected up to 50 times, and stays in just its author's quota" {
+  with_server(() => {
+    ((ann, sue), bob) = (open_market(), hire("bob", :analyst))
+    paths = List.filled_by(100, _ => stage(bob, a_takes_d()))
+    for votes in 1..=50 {
+      expect bob.put(paths[0], titled_deal("A deal", votes, none, "a")).status() == 200
+    }
+
+    for filing in [a_takes_d(), titled_deal("Z takes D", 21, "b", "z")] {
+      for client in [bob, sue] {
+        expect_conflict(client.put(paths[0], filing), "too_many_corrections")
+      }
+
+      expect ann.put(paths[0], filing).status() == 403
+    }
+
+    expect bob.get(paths[0]).int_at("corrected.size") == 50
+    expect bob.get("{paths[0]}/contents").body == titled_deal("A deal", 50, none, "a")
+
+    for _ in 0..100 { _ = stage(sue, a_takes_d()) }
+    expect sue.put(paths[1], a_takes_d()).status() == 200
+    expect bob.post("/filings", a_takes_d()).status() == 409
+  })
+}
+
+test "a filing that's corrected after its review isn't kept or committed without another" {
+  (step, earlier) = (each("commit", "scenario"), each(0, 1))
+  with_server(() => {
+    (ann, sue) = open_market()
+    harmless = titled_deal("A buys in", 12, "b", "a")
+    x = stage(ann, harmless)
+    for _ in 0..earlier { expect ann.put(x, harmless).status() == 200 }
+    expect sue.get("{x}/preview").json_at("regrouped") == "[]"
+    expect ann.put(x, a_takes_d()).status() == 200
+    start([])
+
+    expect_conflict(sue.post("{x}/{step}", reviewed(1, earlier)), "stale_review")
+    expect_conflict(sue.post("{x}/commit", overwriting(1, true, earlier)), "stale_review")
+    expect ann.get(x).text_at("status") == "staged" and ann.get("/groups").int_at("version") == 1
+    expect sue.post("{x}/{step}", review_from(sue.get("{x}/preview"))).status() == 200
   })
 }
