@@ -415,6 +415,7 @@ fn set_up_office(name: Str) -> Customer {
   }
 
   paths = List.filled_by(2, _ => stage(analyst, filing))
+  expect analyst.put(paths[0], filing).status() == 200
   expect together(analyst, paths).status() == 200
   expect analyst.get("/companies/alder").status() == 200
   expect analyst.get("/markets/cement").status() == 200
@@ -483,6 +484,7 @@ data ModelFiling {
   path: Text,
   filing: Filing,
   staged_on: Int,
+  corrections: Int = 0,
   kept: Int? = none,
   committed: Int? = none,
 }
@@ -497,6 +499,7 @@ fn expect_previews(client: TestClient, sent: ModelFiling, versions: [ModelRegist
       expect_short(reply, sent.path, short.transfer, short.available)
     } else if version is some(number) {
       preview = json.decode<Preview>(reply.body)
+      expect (preview.corrections else 0) == sent.corrections
       expect_preview(
         preview.comparison.value,
         versions[number],
@@ -537,7 +540,26 @@ fn expect_together(
   expect_preview(json.decode_strict<Comparison>(reply.body), latest, after)
 }
 
-// Filings are decided out of order, so some land on versions that came after they were staged.
+// Sends new contents for one of the filings, whatever its status.
+fn try_correction(
+  client: TestClient,
+  edit rng: random.Rng,
+  edit filings: List<ModelFiling>,
+  latest: ModelRegister,
+) {
+  edit chosen = filings[rng.below(filings.size)]
+  filing = tangled_filing(edit rng, latest.companies)
+  reply = client.put(chosen.path, json.encode(filing))
+  if chosen.committed is not none { return expect_conflict(reply, "already_committed") }
+  if chosen.kept is not none { return expect_conflict(reply, "already_kept") }
+
+  chosen.filing = filing
+  chosen.corrections += 1
+  expect reply.int_at("corrected.size") == chosen.corrections
+}
+
+// Filings are corrected and decided out of order, so some land on versions that came after they
+// were staged.
 test "every version, preview and scenario that the server shows is the model's" (seed: u32) {
   with_server(() => {
     sue = hire("sue", :senior)
@@ -548,28 +570,30 @@ test "every version, preview and scenario that the server shows is the model's" 
       filing = tangled_filing(edit rng, latest.companies)
       path = stage(sue, json.encode(filing))
       filings.push(ModelFiling { path, filing, staged_on: latest.version })
+      if rng.below(2) == 0 { try_correction(sue, edit rng, edit filings, latest) }
       expect_together(sue, edit rng, filings, latest)
 
       edit chosen = filings[rng.below(filings.size)]
+      review = reviewed(latest.version, chosen.corrections)
       keeps = rng.below(3) == 0
       is_open = chosen.committed is none and not (keeps and chosen.kept is not none)
       if is_open and latest.shortfall(chosen.filing) is some(short) {
         step = if keeps { "scenario" } else { "commit" }
-        refusal = sue.post("{chosen.path}/{step}", reviewed(latest.version))
+        refusal = sue.post("{chosen.path}/{step}", review)
         expect_short(refusal, chosen.path, short.transfer, short.available)
         continue
       }
 
       is_overtaken = latest.overtaken(chosen.filing, chosen.staged_on) is not ([], [])
       if is_open and is_overtaken {
-        expect_conflict(sue.post("{chosen.path}/commit", reviewed(latest.version)), "overtaken")
+        expect_conflict(sue.post("{chosen.path}/commit", review), "overtaken")
       }
 
       overwrite = is_overtaken or rng.below(2) == 0
       reply = if keeps {
-        sue.post("{chosen.path}/scenario", reviewed(latest.version))
+        sue.post("{chosen.path}/scenario", review)
       } else {
-        sue.post("{chosen.path}/commit", overwriting(latest.version, overwrite))
+        sue.post("{chosen.path}/commit", overwriting(latest.version, overwrite, chosen.corrections))
       }
 
       expect reply.status() == if is_open { 200 } else { 409 }
@@ -588,7 +612,10 @@ test "every version, preview and scenario that the server shows is the model's" 
       expect_markets(sue, register)
     }
 
-    for sent in filings { expect_previews(sue, sent, versions) }
+    for sent in filings {
+      expect sue.get("{sent.path}/contents").body == json.encode(sent.filing)
+      expect_previews(sue, sent, versions)
+    }
   })
 }
 
@@ -1241,5 +1268,66 @@ test "a filing that's corrected after its review isn't kept or committed without
     expect_conflict(sue.post("{x}/commit", overwriting(1, true, earlier)), "stale_review")
     expect ann.get(x).text_at("status") == "staged" and ann.get("/groups").int_at("version") == 1
     expect sue.post("{x}/{step}", review_from(sue.get("{x}/preview"))).status() == 200
+  })
+}
+
+test "of a correction and a decision at once, only one gets through" {
+  step = each("commit", "scenario")
+  with_server(() => {
+    (ann, sue) = open_market()
+    x = stage(ann, titled_deal("A buys in", 12, "b", "a"))
+    replies = simulate(only: [], () => tasks.map_index(2, i => {
+      if i == 0 { sue.post("{x}/{step}", reviewed(1)) } else { ann.put(x, a_takes_d()) }
+    }))
+
+    is_decided = replies[0].status() == 200
+    expect replies.map(reply => reply.status()) == if is_decided { [200, 409] } else { [409, 200] }
+    expect changes_in(ann.get("{x}/preview"))
+      == if is_decided { "a 30→42, b 30→18" } else { "a 30→51, b 30→9" }
+    expect holders_in(ann.get("/companies/d"))
+      == if is_decided and step == "commit" { "a 42, b 18" } else { "a 30, b 30" }
+  })
+}
+
+test "corrections at once are all recorded, and a preview counts just those that it shows" {
+  with_server(() => {
+    (ann, sue) = open_market()
+    x = stage(ann, titled_deal("Typed", 1, none, "a"))
+    replies = simulate(only: [], () => tasks.map_index(3, i => match i {
+      0 => ann.put(x, titled_deal("ann", 2, none, "a"))
+      1 => sue.put(x, titled_deal("sue", 3, none, "a"))
+      else => sue.get("{x}/preview")
+    }))
+
+    record = ann.get(x)
+    names = correctors_in(record)
+    expect names.sorted() == ["ann", "sue"] and record.text_at("title") == names[1]
+
+    changes = ["a 30→31"] + names.map(name => if name == "ann" { "a 30→32" } else { "a 30→33" })
+    shown = json.decode<Preview>(replies[2].body).corrections else 0
+    expect changes_in(replies[2]) == changes[shown]
+    expect changes_in(ann.get("{x}/preview")) == changes[2]
+  })
+}
+
+test "whatever fails, a correction is saved whole and with its record, or not at all" {
+  with_server(() => {
+    (ann, _) = open_market()
+    typed = titled_deal("A buys in", 12, "b", "a")
+    x = stage(ann, typed)
+    uncorrected = ann.get(x)
+    retrying = ann.with_header("idempotency-key", "once")
+    reply = simulate(() => retrying.put(x, a_takes_d()))
+
+    is_saved = ann.get(x).body != uncorrected.body
+    expect is_saved or reply.end is not :status(200)
+    expect ann.get("{x}/contents").body == if is_saved { a_takes_d() } else { typed }
+
+    expect retrying.put(x, a_takes_d()).status() == 200
+    power_loss()
+    start([])
+    record = ann.get(x)
+    expect correctors_in(record) == ["ann"] and record.text_at("title") == "A takes D"
+    expect ann.get("{x}/contents").body == a_takes_d()
   })
 }
