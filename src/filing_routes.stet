@@ -189,8 +189,18 @@ fn preview_together(_: SignedIn<Text>, request: Request, together: Together) -> 
   })
 }
 
+spec fn corrections_of(state: State, id: Str) -> Int {
+  state.dockets.row(id)?.corrected.size else 0
+}
+
 fn correct(caller: SignedIn<Text>, request: Request, id: Str, filing: Filing) -> Response {
   database.write(request, caller, (state, tx) => {
+    // It stores just what was sent, with one more correction on its record, or changes nothing.
+    claim identical(state, old state)
+      or (state.filings.row(id) == filing
+        and corrections_of(state, id) == corrections_of(old state, id) + 1)
+    claim identical(state.register, (old state).register)
+
     var docket = open_docket(state, id)
     if docket.status() is :scenario { fail already_kept() }
     if not access.may_correct(tx, docket) {
@@ -288,6 +298,8 @@ fn Approval.overwrites(self, is_overtaken: Bool) -> Bool {
 // The filing was checked as it was sent. That still holds, as no company leaves the register.
 fn commit(caller: SignedIn<Text>, request: Request, id: Str, sent: Approval) -> Response {
   database.write(request, caller, (state, tx) => {
+    claim identical(state, old state) or sent.reviewed_corrections == corrections_of(old state, id)
+
     var docket = open_docket(state, id)
     Approval { reviewed_version, reviewed_corrections, .. } = sent
     decision = decision_after(Review { reviewed_version, reviewed_corrections }, docket, state, tx)
@@ -306,6 +318,9 @@ fn commit(caller: SignedIn<Text>, request: Request, id: Str, sent: Approval) -> 
 
 fn keep_as_scenario(caller: SignedIn<Text>, request: Request, id: Str, review: Review) -> Response {
   database.write(request, caller, (state, tx) => {
+    claim identical(state, old state)
+      or review.reviewed_corrections == corrections_of(old state, id)
+
     var docket = open_docket(state, id)
     decision = decision_after(review, docket, state, tx)
     if docket.status() is :scenario { fail already_kept() }
