@@ -29,13 +29,12 @@ class Server:
         self.process.kill()
         self.process.wait()
 
-    def call(self, path, body=None, status=200):
+    def call(self, path, body=None, status=200, method=None):
         data = None if body is None else json.dumps(body).encode()
         started = time.monotonic()
+        request = urllib.request.Request(os.environ["URL"] + path, data, self.headers, method=method)
         try:
-            reply = urllib.request.urlopen(
-                urllib.request.Request(os.environ["URL"] + path, data, self.headers), timeout=60
-            )
+            reply = urllib.request.urlopen(request, timeout=60)
         except urllib.error.HTTPError as refusal:
             reply = refusal
         text = reply.read()
@@ -45,6 +44,9 @@ class Server:
 
     def stage(self, **rows):
         return "/filings/" + self.call("/filings", {"title": "Large", **rows}, 201)["id"]
+
+    def correct(self, path, status=200, **rows):
+        return self.call(path, {"title": "Corrected", **rows}, status, "PUT")
 
     def decide(self, path, status=200, **choices):
         return self.call(path, {"reviewed_version": self.version, **choices}, status)
