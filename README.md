@@ -2,7 +2,7 @@
 
 An HTTP service that stages company ownership filings, works out who controls whom, and previews how a market's concentration would change.
 
-Analysts upload *filings*. A senior analyst reviews a filing's preview, and then commits it to the *register* or keeps it as a *scenario*. Each commit makes a new version of the register.
+Analysts upload *filings*, and may correct them while they're staged. A senior analyst reviews a filing's preview, and then commits it to the *register* or keeps it as a *scenario*. Each commit makes a new version of the register.
 
 ## Running it
 
@@ -42,7 +42,7 @@ Start the server on the same `DATA`, with an `ADMIN_NAME` that no member has eve
 
 ### Limits
 
-- A filing has at most 4 MiB, and 10,000 companies, returns and transfers together.
+- A filing has at most 4 MiB, and 10,000 companies, returns and transfers together. It may be corrected 50 times.
 - The register's latest version has at most 200,000 companies, holdings, returns and sales together, and a commit past that gets 409. Nothing is retired, and even a cleared return counts, so a market for each year fills it in the end.
 - A member has at most 100 staged filings, which can take 1.1 GB. There's no quota in bytes, and none on scenarios or history. Once memory is full, uploads and commits get 507.
 
@@ -53,13 +53,14 @@ All of the data is held in memory, including earlier versions and staged filings
 | Route | Who | What it does |
 |-|-|-|
 | `POST /filings` | analyst | Checks and stages a filing |
+| `PUT /filings/:id` | senior, or its author | Corrects a filing that's still staged |
 | `GET /filings` | analyst | Lists filings, newest first. It takes `status` (`staged`, `scenario` or `committed`), `limit`, and `from`, which is the last page's `next` |
 | `GET /filings/:id` | analyst | Its status, and who did what with it |
-| `GET /filings/:id/contents` | analyst | What was uploaded |
+| `GET /filings/:id/contents` | analyst | What was uploaded, or the latest correction |
 | `GET /filings/:id/preview` | analyst | The regrouped companies, the evidence for their old and new groups, the changed markets and holdings, what's overtaken, and the `version` that it compares with |
 | `GET /previews?filings=X,Y` | analyst | Previews 2 to 10 filings together, in that order |
-| `POST /filings/:id/commit` | senior | Commits it. Send the preview's version as `reviewed_version`. If the register has changed since, it's refused with 409 `stale_review`. If anything is overtaken, it's refused with 409 `overtaken`, unless you also send `"overwrite": true` |
-| `POST /filings/:id/scenario` | senior | Keeps it as a scenario, with the same `reviewed_version`, even if it's overtaken. It can still be committed later |
+| `POST /filings/:id/commit` | senior | Commits it. Send the preview's version as `reviewed_version`, and its `corrections`, if it has that, as `reviewed_corrections`. If the register or the filing has changed since, it's refused with 409 `stale_review`. If anything is overtaken, it's refused with 409 `overtaken`, unless you also send `"overwrite": true` |
+| `POST /filings/:id/scenario` | senior | Keeps it as a scenario, with the same `reviewed_version` and `reviewed_corrections`, even if it's overtaken. It can still be committed later |
 | `GET /filings/:id/scenario` | analyst | The preview as it was when the scenario was kept |
 | `DELETE /filings/:id` | senior, or its author while it's staged | Withdraws a filing that hasn't been committed |
 | `GET /companies/:id` | analyst | Its holders, its group, and each company that it controls, with the holdings that establish that |
@@ -75,6 +76,16 @@ The roles are `analyst`, `senior` and `admin`, and each includes those before it
 A company in a filing replaces that company's whole list of holders, and a sales return replaces the one for its seller and market. A sale with no `buyer` went to customers outside the register. A wrong total or a value out of range gets 400 with its field. Repeats and unknown companies get 422, with a list of them all.
 
 A preview's `holdings_changed` has `{company, holder, before, after}` for each holding whose votes end up different, with 0 for none, in order of company and then holder.
+
+### Corrections
+
+`PUT /filings/:id` takes a whole filing, as an upload does, and replaces the title and all of the contents. The earlier ones aren't kept. The filing keeps its id, its `staged` entry, its place in the list and in its author's quota, and the version from which it can be overtaken. The reply is its record, which gains `corrected`, a list of `{member, name, at}`, oldest first.
+
+The refusals, in order, are 400 as for an upload, 404, 409 `already_committed` or `already_kept`, 403 for another analyst's filing, 409 `too_many_corrections`, and 422 as for an upload.
+
+**A correction calls for a new review.** A corrected filing's preview has `corrections`, the number made so far. To commit or keep it, send that back, as in `{"reviewed_version": 1, "reviewed_corrections": 2}`. With any other number, or none, it gets 409 `stale_review`, even with `overwrite`. Take the number from the preview that was reviewed, since the record may be newer. A filing that was never corrected needs just `reviewed_version`.
+
+Earlier releases won't start on data that has a correction.
 
 ### Transfers
 
@@ -93,7 +104,7 @@ A transfer *falls short* if its giver has too few votes at its turn. The filing 
 
 ### Filings together
 
-`GET /previews?filings=X,Y` compares the latest version with the result of committing those filings in that order, with `overwrite`. They may be staged or kept. The reply has a preview's fields, without the two overtaken lists. Filings are still kept and committed one at a time.
+`GET /previews?filings=X,Y` compares the latest version with the result of committing those filings in that order, with `overwrite`. They may be staged or kept. The reply has a preview's fields, without the two overtaken lists and `corrections`. Filings are still kept and committed one at a time.
 
 Its refusals, in order, are 400 for a repeat or a wrong count, 404 for an unknown id, 409 `already_committed`, and then the first refusal for too few votes or the quota that those commits would get.
 
@@ -120,7 +131,7 @@ The proofs cover every call that returns. They don't rule out a request that pan
 
 **Groups are proved.**
 - A company in the register is in the same group as each company that it controls, and a group's head controls all of its other members. If several could be the head, it's the one with the first id.
-- A holder outside the register would join no group. A filing passes its check exactly when it repeats no company, holder or return, and each holder, seller and buyer, and each company that a transfer names, is in that filing or in the register. No route can stage one that fails.
+- A holder outside the register would join no group. A filing passes its check exactly when it repeats no company, holder or return, and each holder, seller and buyer, and each company that a transfer names, is in that filing or in the register. No route can store one that fails, as an upload or as a correction.
 
 **Market figures are proved.**
 - Each market is measured from just its own returns, by groups that follow control among the same version's companies.
@@ -141,12 +152,17 @@ The proofs cover every call that returns. They don't rule out a request that pan
 - A preview lists just those of the filing's companies and returns that a later version, up to its own, has overtaken. Each comes with the latest version that listed it or transferred its votes, and how that left it.
 - For transfers, this relies on the register's record of when each company was last listed. Every change is proved to keep that right, but nothing checks it in the files.
 
+**Corrections are proved.**
+- The route stores exactly the filing that was sent, with one more correction on its record, or changes nothing. It never changes the register.
+- The routes that commit and keep a filing change nothing unless they're sent the number of corrections that it has had. That a preview's number goes with the contents that it shows is only tested.
+
 **The stored data is proved** for every route, including any that's added later. These rules are checked on each change as well.
 - Only a senior analyst or an admin commits, or keeps or drops a scenario. An analyst withdraws only their own staged filings.
-- A filing's record has the id of the member who took each step, and the time. Nothing in it is rewritten, and a scenario stays on the version that was the latest when it was kept.
+- A filing is corrected only while it's staged, by its author, a senior analyst or an admin, and at most 50 times.
+- A filing's record has the id of the member who took each step or made each correction, and the time. Nothing in it is rewritten, except that a correction gives it the new title, and a scenario stays on the version that was the latest when it was kept.
 - Each version comes from one commit, of a filing that was staged earlier. The commit is final, and the version that it records as reviewed is the one that it follows.
 - A new version holds exactly that filing's companies and returns, with all of its transfers made once, and is otherwise as before.
-- No earlier version is rewritten, and a filing stays as it was sent until it's withdrawn.
+- No earlier version is rewritten, and a filing's contents change only by a correction that's on its record.
 - A new filing's record has the version that it was staged on. A commit is recorded as an overwrite exactly when something in it is overtaken.
 - A withdrawal retires the filing's id for good. That no new filing gets a retired id is only checked on each change, though today's route is proved to take a fresh id from the store.
 
@@ -158,10 +174,10 @@ The proofs cover every call that returns. They don't rule out a request that pan
 - That a preview compares the register with and without its filing, the order of its lists, and that they have no repeats or needless evidence. That's compared with the same model, as are traces, groups and figures.
 - That the commit route overwrites only when it's sent `overwrite`, and the order of each route's refusals.
 - Which version an earlier release's filing counts as staged on.
-- That the route accepts a sound filing, which fields a refusal names, and how entries are counted toward the register's quota.
+- That the routes accept a sound filing or correction, which fields a refusal names, and how entries are counted toward the register's quota.
 - Signing in, who may demote or remove whom, and the members' names in a filing's record.
 - That reads stay quick, however a chain of control is laid out and however long the history is, and that transfers do, however many holders a company has.
-- Races between decisions or between admins, crashes and disk faults during a commit, and a full register.
+- Races between decisions, corrections or admins, crashes and disk faults during a commit or a correction, and a full register.
 
 **Checked at run time,** and not proved:
 - On every company and return: holdings don't exceed the total votes, and sales add up to their total.
