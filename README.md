@@ -122,16 +122,19 @@ Earlier releases didn't record which version a filing was staged on. For their f
 
 ## What's proved, and what's tested
 
-The proofs cover every call that returns. They don't rule out a request that panics or runs out of time, and they take the store's word for how its tables work.
+The proofs cover every call that returns. They don't rule out a request that panics or runs out of time, and they take the store's word for how its tables work. They also assume that only this service has written its data. Every change is proved to keep the register's history consistent, but that isn't checked when the files are opened.
 
 **Control is proved,** against SPEC.md's definition, which is `controls` in src/control.stet.
-- A trace lists exactly the companies that are controlled, each of them once, and never the controller.
-- Each finding lists real holdings that add up to more than half of the votes. They're held by the controller or by companies earlier in the trace, so neither an exact half nor circular reasoning gives control.
+- A company's findings name exactly the companies that it controls, each of them once, and never itself.
+- Each finding lists real holdings that add up to more than half of the votes. They're held by the controller or by companies in its earlier findings, so neither an exact half nor circular reasoning gives control.
 - No company has rival controllers: of any two, one controls the other.
 
 **Groups are proved.**
 - A company in the register is in the same group as each company that it controls, and a group's head controls all of its other members. If several could be the head, it's the one with the first id.
-- A holder outside the register would join no group. A filing passes its check exactly when it repeats no company, holder or return, and each holder, seller and buyer, and each company that a transfer names, is in that filing or in the register. No route can store one that fails, as an upload or as a correction.
+
+**The check on a filing is proved.**
+- A filing passes exactly when it repeats no company, holder or return, and every company that it names is in its own `companies` or in the register.
+- No route can store one that fails, as an upload or as a correction.
 
 **Market figures are proved.**
 - Each market is measured from just its own returns, by groups that follow control among the same version's companies.
@@ -141,7 +144,8 @@ The proofs cover every call that returns. They don't rule out a request that pan
 **Transfers are proved.**
 - They start from the filing's own list of a company's holders, or else from the version that they apply to.
 - Each holder, and the small shareholders, end with what they had, plus what they were given, less what they gave up. No company's name or total changes, and a company with no transfer is left as it was.
-- A preview or a commit falls short exactly when some giver has too few votes at its turn. What's found is the first such transfer and the giver's votes then, and such a commit changes nothing. The order of the resulting holders is only tested.
+- A preview or a commit falls short exactly when some giver has too few votes at its turn. It finds the first such transfer, and the giver's votes then. A commit that falls short changes nothing.
+- The order of the resulting holders is only tested, and so is the refusal to keep a filing that falls short.
 
 **What a preview picks out is proved,** given the companies, groups and figures before and after.
 - It lists just the holdings whose votes differ, each with its two numbers.
@@ -150,28 +154,29 @@ The proofs cover every call that returns. They don't rule out a request that pan
 
 **What's overtaken is proved,** given the version that the filing was staged on.
 - A preview lists just those of the filing's companies and returns that a later version, up to its own, has overtaken. Each comes with the latest version that listed it or transferred its votes, and how that left it.
-- For transfers, this relies on the register's record of when each company was last listed. Every change is proved to keep that right, but nothing checks it in the files.
 
 **Corrections are proved.**
 - The route stores exactly the filing that was sent, with one more correction on its record, or changes nothing. It never changes the register.
 - The routes that commit and keep a filing change nothing unless they're sent the number of corrections that it has had. That a preview's number goes with the contents that it shows is only tested.
 
-**The stored data is proved** for every route, including any that's added later. These rules are checked on each change as well.
+**These rules on stored data are proved** for every route, including any that's added later. They're checked on each change as well.
 - Only a senior analyst or an admin commits, or keeps or drops a scenario. An analyst withdraws only their own staged filings.
-- A filing is corrected only while it's staged, by its author, a senior analyst or an admin, and at most 50 times.
-- A filing's record has the id of the member who took each step or made each correction, and the time. Nothing in it is rewritten, except that a correction gives it the new title, and a scenario stays on the version that was the latest when it was kept.
-- Each version comes from one commit, of a filing that was staged earlier. The commit is final, and the version that it records as reviewed is the one that it follows.
+- A filing is corrected only while it's staged, by its author, a senior analyst or an admin, and at most 50 times. That the limit is set to 50 is only tested.
+- A filing's record has the id of each member who staged, corrected, kept or committed it, and the time. Nothing in it is rewritten, except that a correction gives it the new title. Withdrawing a filing deletes its record.
+- Each version comes from one commit, of a filing that was staged earlier. The commit is final.
+- A filing is kept or committed on the latest version, which is recorded as the one reviewed. That the routes refuse a review of any other version is only tested.
 - A new version holds exactly that filing's companies and returns, with all of its transfers made once, and is otherwise as before.
 - No earlier version is rewritten, and a filing's contents change only by a correction that's on its record.
-- A new filing's record has the version that it was staged on. A commit is recorded as an overwrite exactly when something in it is overtaken.
-- A withdrawal retires the filing's id for good. That no new filing gets a retired id is only checked on each change, though today's route is proved to take a fresh id from the store.
+- A new filing is stored with the version that it was staged on. A commit is stored as an overwrite exactly when something in it is overtaken. No route shows either of those.
+- A withdrawn filing's id stays marked as retired. That no new filing gets a retired id is only checked at run time, though the upload route is proved to take a fresh id from the store.
 
-**Reading a version is proved** to give each company and return as the commits up to it left them. Laying a filing over the latest version, as a preview does, is proved to give the companies and returns that committing it would. Reading relies on each row being stored under its own ids and version. Every change is proved to keep that true, but nothing checks it in the files. That the store skips no sales return as it seeks the next is checked on every read.
+**Reading a version is proved** to give each company and return as the commits up to it left them. Laying a filing over the latest version, as a preview does, is proved to give the companies and returns that committing it would.
 
-**The proofs stop before the replies.** These are only tested:
-- Which version and filing a route uses, and what it sends back. Generated filings are staged, kept and committed through the server, and each version, preview and scenario is compared with a slow model, src/model.tests.
-- Previewing filings together, which commits them to a copy of the data, in a route that can't save. That's compared with the same model. That a filing can't be kept if it falls short is tested there too.
-- That a preview compares the register with and without its filing, the order of its lists, and that they have no repeats or needless evidence. That's compared with the same model, as are traces, groups and figures.
+**Only tested,** and not proved:
+- How requests are read, and that an upload stores just what was sent.
+- Which version and filing a route uses, and what it sends back. Generated filings are staged, corrected, kept and committed through the server, and each version, preview and scenario is compared with a slow model, src/model.tests.
+- Previewing filings together, which commits them to a copy of the data, in a route that can't save. That's compared with the same model.
+- That a preview compares the register with and without its filing, the order of its lists, and that they have no repeats or needless evidence. That's compared with the same model, as are findings, groups and figures.
 - That the commit route overwrites only when it's sent `overwrite`, and the order of each route's refusals.
 - Which version an earlier release's filing counts as staged on.
 - That the routes accept a sound filing or correction, which fields a refusal names, and how entries are counted toward the register's quota.
@@ -183,3 +188,4 @@ The proofs cover every call that returns. They don't rule out a request that pan
 - On every company and return: holdings don't exceed the total votes, and sales add up to their total.
 - On every change: the quotas on the register and on a member's staged filings, and that no filing gets a retired id. Earlier releases kept no trace of the ids that they withdrew.
 - On every change by an admin: an admin remains.
+- On every read of a version: the store skips no sales return.
