@@ -1331,3 +1331,44 @@ test "whatever fails, a correction is saved whole and with its record, or not at
     expect ann.get("{x}/contents").body == a_takes_d()
   })
 }
+
+// Gives a company its id in capitals as its name.
+fn lettered(company: Company) -> Company { Company { ..company, name: company.id.upper_ascii() } }
+
+fn companies_changed_in(preview: Reply) -> List<Text> {
+  count = preview.int_at("companies_changed.size")
+  List.filled_by(count, at => preview.text_at("companies_changed.{at}.company"))
+}
+
+test "previews and scenarios show each company that's new, or has another name or total" {
+  with_server(() => {
+    (ann, sue) = (hire("ann", :analyst), hire("sue", :senior))
+    d = lettered(d_held(30, 30))
+    first = stage_rows(ann, [d] + ["a", "b", "c"].map(id => lettered(company_of(id))))
+    commit(sue, first, 0)
+    founding = ann.get("{first}/preview")
+    expect companies_changed_in(founding) == ["a", "b", "c", "d"]
+    for at in 0..4 {
+      expect founding.json_at("companies_changed.{at}.before") == "null"
+    }
+
+    t = stage_rows(ann, [Company { ..d, total_votes: 1_000 }])
+    preview = ann.get("{t}/preview")
+    expect preview.json_at("companies_changed")
+      == `[{"company":"d","before":{"name":"D","total_votes":100},`
+        + `"after":{"name":"D","total_votes":1000}}]`
+    for list in ["regrouped", "control_before", "control_after", "markets", "holdings_changed"] {
+      expect preview.json_at(list) == "[]"
+    }
+
+    expect_nothing_overtaken(preview)
+
+    n = stage_rows(ann, [d, Company { ..company_of("c"), name: "Cedar" }])
+    expect companies_changed_in(ann.get("{n}/preview")) == ["c"]
+    expect companies_changed_in(together(ann, [t, n])) == ["c"]
+    expect companies_changed_in(together(ann, [n, t])) == ["c", "d"]
+
+    expect sue.post("{t}/scenario", reviewed(1)).status() == 200
+    expect ann.get("{t}/scenario").body == preview.body
+  })
+}
