@@ -1,6 +1,7 @@
 // A slow model, written from the words of SPEC.md and NOTES.md. It uses the service's types, and
 // has to call none of its functions, or one slip would change both.
 import ./company { Company, CompanyId, Holding }
+import ./company_changes { CompanyChange, Particulars }
 import ./control { Companies, Finding }
 import ./filing { Filing }
 import ./holding_changes { HoldingChange }
@@ -223,9 +224,23 @@ fn changed_holdings(before: ModelRegister, after: ModelRegister) -> List<Holding
   changes
 }
 
+fn changed_companies(before: ModelRegister, after: ModelRegister) -> List<CompanyChange> {
+  after.companies.keys().sorted().filter_map(company => {
+    Company { name, total_votes, .. } = after.companies[company]
+    was = before.companies.get(company)
+    if was?.name == name and was?.total_votes == total_votes { return none }
+    CompanyChange {
+      company,
+      before: was.map(it => Particulars { name: it.name, total_votes: it.total_votes }),
+      after: Particulars { name, total_votes },
+    }
+  })
+}
+
 pub fn expect_preview(preview: Comparison, before: ModelRegister, after: ModelRegister) {
   expect preview.version == before.version
   expect preview.holdings_changed == changed_holdings(before, after)
+  expect preview.companies_changed == changed_companies(before, after)
 
   (old_heads, new_heads) = (heads_in_model(before.companies), heads_in_model(after.companies))
   moved = new_heads.keys().sorted().filter(id => old_heads.get(id) != new_heads[id])

@@ -2,7 +2,8 @@
 import format
 import json { Json }
 import ./company { CompanyId }
-import ./control { Finding, Ownership }
+import ./company_changes { CompanyChange, are_company_changes }
+import ./control { Companies, Finding, Ownership }
 import ./filing { Filing }
 import ./groups { Groups }
 import ./holding_changes { HoldingChange, are_holding_changes, holding_changes }
@@ -18,9 +19,16 @@ pub data Comparison {
   control_after: List<Control>,   // and for each that one joins.
   markets: List<MarketChange>,
   holdings_changed: List<HoldingChange>,
+  companies_changed: List<CompanyChange>,
 }
 
 pub Comparison is Json
+
+// It has every change to a company's name, its total or a holder's votes, and no other.
+spec fn Comparison.shows_changes(self, before: Companies, after: Companies) -> Bool {
+  are_company_changes(@companies_changed, before, after)
+    and are_holding_changes(@holdings_changed, before, after)
+}
 
 pub data Preview {
   comparison: format.Flat<Comparison>,
@@ -42,6 +50,14 @@ pub MarketChange is Json { writes_null = true }
 
 pub fn Preview.new(filing: Filing, register: Register, staged_on: Int, version: Int) -> Preview {
   claim succeeds == (register.companies_after(filing, version) succeeds)
+
+  // A commit changes nothing in a company that its reviewer wasn't shown.
+  claim if succeeds {
+    result.comparison.value.shows_changes(
+      register.at(version).companies,
+      register.companies_after(filing, version),
+    )
+  }
 
   // A commit asks for the choice to overwrite exactly when the latest preview lists something.
   claim if succeeds and version == register.version {
@@ -67,15 +83,15 @@ pub fn Preview.new(filing: Filing, register: Register, staged_on: Int, version: 
 
 // Compares the latest versions of two registers.
 pub fn Comparison.new(before: Register, after: Register) -> Comparison {
+  claim result.shows_changes(before.at(before.version).companies, after.at(after.version).companies)
+
   compare(Analysis(before.at(before.version)), Analysis(after.at(after.version)), before.version)
 }
 
 fn compare(before: Analysis, after: Analysis, version: Int) -> Comparison {
   claim are_regroupings(result.regrouped, before, after)
   claim are_market_changes(result.markets, before, after)
-  claim are_holding_changes(
-    result.holdings_changed, before.ownership.companies, after.ownership.companies,
-  )
+  claim result.shows_changes(before.ownership.companies, after.ownership.companies)
 
   // No reviewer is told that a company left or joined a group without the evidence for that group.
   claim every moved in result.regrouped {
@@ -91,6 +107,7 @@ fn compare(before: Analysis, after: Analysis, version: Int) -> Comparison {
     regrouped,
     markets: market_changes(before, after),
     holdings_changed: holding_changes(before.ownership.companies, after.ownership.companies),
+    companies_changed: [],
   }
 }
 

@@ -117,6 +117,9 @@ test "a preview is the model's, and a commit makes just the changes that it show
   expect shown.count(it => it.markets.count(change => change.hhi_change is not none) > 1) >= 10
   expect previews.count(it => it.overtaken_companies.size > 1 and it.overtaken_returns.size > 1)
     >= 10
+  changes = shown.flat_map(it => it.companies_changed)
+  expect changes.count(it => it.before?.name == it.after.name) >= 10
+  expect changes.count(it => it.before?.total_votes == it.after.total_votes) >= 10
   expect relisted >= 10 and added_up >= 10
 }
 
