@@ -31,3 +31,23 @@ pub spec fn are_company_changes(
         or shown.any(change => change.company == id)
     }
 }
+
+fn particulars_of(company: Company) -> Particulars {
+  Particulars { name: company.name, total_votes: company.total_votes }
+}
+
+// A filing removes no company, so `after` has all of them.
+pub fn company_changes(before: Companies, after: Companies) -> List<CompanyChange> {
+  claim are_company_changes(result, before, after)
+
+  var changes = List<CompanyChange>()
+  for id, company in after {
+    (was, now) = (before.get(id).map(particulars_of), particulars_of(company))
+    if was != now {
+      changes.push(CompanyChange { company: id, before: was, after: now })
+    }
+  }
+
+  changes.sort_by(change => change.company[..])
+  changes
+}

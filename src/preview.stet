@@ -1,8 +1,10 @@
 // What a filing would change, for a senior analyst to review.
+part proofs/preview
+
 import format
 import json { Json }
 import ./company { CompanyId }
-import ./company_changes { CompanyChange, are_company_changes }
+import ./company_changes { CompanyChange, are_company_changes, company_changes }
 import ./control { Companies, Finding, Ownership }
 import ./filing { Filing }
 import ./groups { Groups }
@@ -74,8 +76,10 @@ pub fn Preview.new(filing: Filing, register: Register, staged_on: Int, version: 
   var snapshot = register.at(version)
   before = Analysis(snapshot)
   snapshot.apply(companies, filing.sales_returns)
+  comparison = compare(before, Analysis(snapshot), version)
+  proof changes_are_filed(comparison, before.ownership.companies, companies, snapshot.companies)
   Preview {
-    comparison: format.Flat(compare(before, Analysis(snapshot), version)),
+    comparison: format.Flat(comparison),
     overtaken_companies: register.overtaken_companies(filing, staged_on, version),
     overtaken_returns: register.overtaken_returns(filing, staged_on, version),
   }
@@ -107,7 +111,7 @@ fn compare(before: Analysis, after: Analysis, version: Int) -> Comparison {
     regrouped,
     markets: market_changes(before, after),
     holdings_changed: holding_changes(before.ownership.companies, after.ownership.companies),
-    companies_changed: [],
+    companies_changed: company_changes(before.ownership.companies, after.ownership.companies),
   }
 }
 
