@@ -815,9 +815,12 @@ fn changes_in(preview: Reply) -> Text {
   changes.map(it => "{it.holder} {it.before}→{it.after}").join(", ")
 }
 
-fn holders_in(reply: Reply, field: Str = "company") -> Text {
-  company = json.decode<Company>(reply.json_at(field))
+fn holders_of(company: Company) -> Text {
   company.holdings.map(it => "{it.holder} {it.votes}").join(", ")
+}
+
+fn holders_in(reply: Reply, field: Str = "company") -> Text {
+  holders_of(json.decode<Company>(reply.json_at(field)))
 }
 
 fn id_of(path: Str) -> Str { path.trim_prefix("/filings/") }
@@ -1370,5 +1373,57 @@ test "previews and scenarios show each company that's new, or has another name o
 
     expect sue.post("{t}/scenario", reviewed(1)).status() == 200
     expect ann.get("{t}/scenario").body == preview.body
+  })
+}
+
+fn overtaken_in(preview: Reply) -> Text {
+  overtaken = json.decode<Preview>(preview.body).overtaken_companies
+  overtaken.map(it => "{it.company} in {it.filed_in}: {holders_of(it.registered)}").join("; ")
+}
+
+test "a deal that's uploaded twice is made twice only by choice, or if it's staged after the first" {
+  with_server(() => {
+    (ann, sue) = open_market()
+    x = stage_deal(ann, [transfer_of_d(12, "b", "a")])
+    y = stage_deal(ann, [transfer_of_d(12, "b", "a")])
+    z = stage_deal(ann, [transfer_of_d(5, "b", "a")])
+    w = stage_deal(ann, [transfer_of_d(12, none, "a")])
+    expect companies_changed_in(ann.get("{x}/preview")) == []
+
+    commit(sue, x, 1)
+    on_two = ann.get("{y}/preview")
+    expect changes_in(on_two) == "a 42→54, b 18→6"
+    expect overtaken_in(on_two) == "d in 2: a 42, b 18"
+    expect_conflict(sue.post("{y}/commit", reviewed(2)), "overtaken")
+    expect sue.post("{y}/scenario", reviewed(2)).status() == 200
+    for path in [x, z, w] { expect_nothing_overtaken(ann.get("{path}/preview")) }
+    commit(sue, z, 2)
+
+    start([])
+    on_three = ann.get("{y}/preview")
+    expect overtaken_in(on_three) == "d in 3: a 47, b 13"
+    expect sue.post("{y}/commit", overwriting(3)).status() == 200
+    expect holders_in(ann.get("/companies/d?version=4")) == "a 59, b 1"
+    expect ann.get("{y}/preview").body == on_three.body
+    expect ann.get("{y}/scenario").body == on_two.body
+    expect_nothing_overtaken(ann.get("{x}/preview"))
+
+    commit(sue, w, 4)
+    late_copy = ann.get("{stage_deal(ann, [transfer_of_d(12, none, "a")])}/preview")
+    expect changes_in(late_copy) == "a 71→83"
+    expect_nothing_overtaken(late_copy)
+  })
+}
+
+test "an upload that's retried with its idempotency key is staged once, even after its commit" {
+  with_server(() => {
+    (ann, sue) = open_market()
+    retrying = ann.with_header("idempotency-key", "once")
+    path = stage(retrying, a_takes_d())
+    commit(sue, path, 1)
+    start([])
+    wait(23h)
+    expect stage(retrying, a_takes_d()) == path
+    expect ann.get("/filings?status=staged").json_at("filings") == "[]"
   })
 }
