@@ -1427,3 +1427,55 @@ test "an upload that's retried with its idempotency key is staged once, even aft
     expect ann.get("/filings?status=staged").json_at("filings") == "[]"
   })
 }
+
+// Each of the others differs from the first in one field, or is its reverse.
+const similar_transfers: List<Transfer> = [
+  Transfer { company: "d", to: "a", votes: 1 },
+  Transfer { company: "c", to: "a", votes: 1 },
+  Transfer { company: "d", from: "b", to: "a", votes: 1 },
+  Transfer { company: "d", to: "b", votes: 1 },
+  Transfer { company: "d", to: "a", votes: 2 },
+  Transfer { company: "d", from: "a", votes: 1 },
+]
+
+fn similar_deal(edit rng: random.Rng) -> Filing {
+  transfers =
+    List.filled_by(1 + rng.below(2), _ => similar_transfers[rng.below(similar_transfers.size)])
+  Filing { title: "A deal", transfers }
+}
+
+data PendingDeal { path: Text, filing: Filing, made_since: List<Transfer> = [] }
+
+test "no commit repeats a transfer made since its staging, unless it overwrites" (seed: u32) {
+  with_server(() => {
+    (ann, sue) = open_market()
+    var rng = random.new(seed), pending = List<PendingDeal>()
+    for version in 1..=8 {
+      for _ in 0..2 {
+        filing = similar_deal(edit rng)
+        pending.push(PendingDeal { path: stage(ann, json.encode(filing)), filing })
+      }
+
+      var deal = pending.remove(rng.below(pending.size))
+      corrections = rng.below(2)
+      if corrections > 0 {
+        deal.filing = similar_deal(edit rng)
+        expect ann.put(deal.path, json.encode(deal.filing)).status() == 200
+      }
+
+      repeats = deal.filing.all_transfers().filter(transfer => deal.made_since.has(transfer))
+      preview = json.decode<Preview>(sue.get("{deal.path}/preview").body)
+      expect preview.overtaken_companies.map(it => it.company)
+        == Set.of(repeats.map(it => it.company)).keys().sorted()
+
+      var reply = sue.post("{deal.path}/commit", reviewed(version, corrections))
+      if not repeats.is_empty() {
+        expect_conflict(reply, "overtaken")
+        reply = sue.post("{deal.path}/commit", overwriting(version, true, corrections))
+      }
+
+      expect reply.status() == 200
+      for edit other in pending { other.made_since.extend(deal.filing.all_transfers()) }
+    }
+  })
+}

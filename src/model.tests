@@ -147,6 +147,10 @@ fn transfers(filing: Filing, id: CompanyId) -> Bool {
   (filing.transfers else []).any(it => it.company == id)
 }
 
+fn repeats(filing: Filing, other: Filing, id: CompanyId) -> Bool {
+  (filing.transfers else []).any(it => it.company == id and (other.transfers else []).has(it))
+}
+
 // What has been overtaken by the filings that were committed after this one was staged.
 pub fn ModelRegister.overtaken(
   self,
@@ -159,7 +163,9 @@ pub fn ModelRegister.overtaken(
   for filed_in in staged_on + 1..=@version {
     other = @commits[filed_in - 1]
     for id, registered in @companies {
-      is_exposed = lists(filing, id) or (transfers(filing, id) and later.any(it => lists(it, id)))
+      is_exposed = lists(filing, id)
+        or (transfers(filing, id) and later.any(it => lists(it, id)))
+        or later.any(it => repeats(filing, it, id))
       if is_exposed and (lists(other, id) or transfers(other, id)) {
         companies[id] = OvertakenCompany { company: id, filed_in, registered }
       }
