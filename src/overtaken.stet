@@ -1,7 +1,7 @@
 // A filing's company or return is overtaken if another filing, committed after this one was staged,
 // also listed it, whatever it said, or transferred the company's votes. Transfers add up, so
-// they're only overtaken by a listing. `staged_on` is the version that was the latest at the
-// staging.
+// they're only overtaken by a listing or by an equal transfer. `staged_on` is the version that was
+// the latest at the staging.
 part of register
 
 // `filed_in` is the latest version that listed it or transferred its votes, and `registered` is how
@@ -61,10 +61,43 @@ fn Register.relisted(self, filing: Filing, staged_on: Int, version: Int) -> List
   filing.only_transferred().filter(id => @listed_in(id, version) > staged_on)
 }
 
+spec fn Register.made(self, transfer: Transfer, version: Int) -> Bool {
+  @transfers.row((transfer.key(), version)) is not none
+}
+
+fn Register.has_made(self, transfer: Transfer, staged_on: Int, version: Int) -> Bool {
+  claim result == any v: Int { staged_on < v <= version and @made(transfer, v) }
+
+  key = transfer.key()
+  bound: store.Prefix<(Text, Int)> = (key, version)
+  prove every v: Int { bound.follows((key, v)) == (v < version) }
+
+  latest = @transfers.all().under(key).through(bound).reversed().first() else return false
+  made_in = latest.key().1
+  prove latest.key() == (key, made_in)
+  prove made_in <= version
+  prove @made(transfer, made_in)
+  made_in > staged_on
+}
+
+// The companies in which a version since the filing's staging made one of its transfers.
+fn Register.repeated(self, filing: Filing, staged_on: Int, version: Int) -> List<CompanyId> {
+  claim every id: CompanyId {
+    result.has(id) == any v: Int { staged_on < v <= version and @repeats(v, filing, id) }
+  }
+
+  filing.all_transfers().filter(it => @has_made(it, staged_on, version)).map(it => it.company)
+}
+
+spec fn Register.repeats(self, v: Int, filing: Filing, id: CompanyId) -> Bool {
+  filing.all_transfers().any(transfer => transfer.company == id and @made(transfer, v))
+}
+
 // Whether version `v` overtakes the filing in this company, if it came after the staging.
 spec fn Register.overtakes(self, v: Int, filing: Filing, id: CompanyId) -> Bool {
   (filing.companies.any(company => company.id == id) and @companies.row((id, v)) is not none)
     or (filing.all_transfers().any(transfer => transfer.company == id) and @lists(id, v))
+    or @repeats(v, filing, id)
 }
 
 // Whether anything in the filing has been overtaken by now.
@@ -106,7 +139,10 @@ pub fn Register.overtaken_companies(
     }
   }
 
-  ids = filing.companies.map(company => company.id) + @relisted(filing, staged_on, version)
+  exposed = filing.companies.map(company => company.id)
+    + @relisted(filing, staged_on, version)
+    + @repeated(filing, staged_on, version)
+  ids = Set.of(exposed).keys()
   var overtaken = List<OvertakenCompany>()
   for at, id in ids {
     invariant every shown in overtaken { ids.has(shown.company) }

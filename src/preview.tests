@@ -3,6 +3,7 @@ import ./company { Votes }
 import ./fixtures { companies_with, sold, tangled_filing, transfer_of_d }
 import ./model { ModelRegister, expect_preview, heads_in_model }
 import ./sales { SalesReturn }
+import ./transfer { Transfer }
 
 fn holding(rows: [(CompanyId, Votes, CompanyId)]) -> Filing {
   Filing { title: "Holdings", companies: companies_with(rows).values() }
@@ -68,12 +69,23 @@ test "a new company and a new market have nothing before" {
   expect preview.markets is [MarketChange { market: "slate", before: none, hhi_change: none, .. }]
 }
 
+// Some filings only undo an earlier one's transfer, and make it again.
+fn next_filing(edit rng: random.Rng, register: ModelRegister) -> Filing {
+  if register.commits.get(rng.below(10)) is some(earlier)
+      and earlier.all_transfers().last() is some(made) {
+    undoing = Transfer { ..made, from: made.to, to: made.from }
+    return Filing { title: "Again", transfers: [undoing, made] }
+  }
+
+  tangled_filing(edit rng, register.companies)
+}
+
 test "a preview is the model's, and a commit makes just the changes that it showed" {
-  var rng = random.new(3), previews = List<Preview>(), relisted = 0, added_up = 0
+  var rng = random.new(3), previews = List<Preview>(), relisted = 0, repeated = 0, added_up = 0
   for number in 0..300 {
     var register = Register(), before = ModelRegister {}
     while before.version < 6 {
-      (filing, version) = (tangled_filing(edit rng, before.companies), before.version)
+      (filing, version) = (next_filing(edit rng, before), before.version)
       staged_on = number % (version + 1)
       if before.shortfall(filing) is some(short) {
         expect Preview(filing, register, staged_on, version) fails short
@@ -99,9 +111,12 @@ test "a preview is the model's, and a commit makes just the changes that it show
 
       for id in filing.only_transferred() {
         is_overtaken = preview.overtaken_companies.any(it => it.company == id)
-        if is_overtaken {
+        later = before.commits[staged_on..]
+        if is_overtaken and later.any(other => other.companies.any(it => it.id == id)) {
           relisted += 1
-        } else if before.commits[staged_on..].any(it => it.only_transferred().has(id)) {
+        } else if is_overtaken {
+          repeated += 1
+        } else if later.any(it => it.only_transferred().has(id)) {
           added_up += 1
         }
       }
@@ -120,7 +135,7 @@ test "a preview is the model's, and a commit makes just the changes that it show
   changes = shown.flat_map(it => it.companies_changed)
   expect changes.count(it => it.before?.name == it.after.name) >= 10
   expect changes.count(it => it.before?.total_votes == it.after.total_votes) >= 10
-  expect relisted >= 10 and added_up >= 10
+  expect relisted >= 10 and repeated >= 10 and added_up >= 10
 }
 
 // This takes about a second. If each preview passed over the rows that have been replaced, or those
@@ -140,17 +155,20 @@ test "a preview's work doesn't grow with the history before its version, or afte
   }
 }
 
-test "finding what last listed a company doesn't pass over the transfers since then" {
+test "finding what last listed a company, or made a transfer, doesn't pass over those since" {
   deal = Filing {
     title: "A deal",
     transfers: [transfer_of_d(1, "a", "b"), transfer_of_d(1, "b", "a")],
   }
 
+  other_deal = Filing { title: "Another deal", transfers: [transfer_of_d(2, "a", "b")] }
   var register = Register()
   register.commit(holding([("a", 50, "d"), ("b", 1, "d")]))
   for version in 1..20_000 {
-    expect Preview(deal, register, 0, version).overtaken_companies[0].filed_in == version
-    expect Preview(deal, register, 1, version).overtaken_companies == []
+    expect Preview(other_deal, register, 0, version).overtaken_companies[0].filed_in == version
+    expect Preview(other_deal, register, 1, version).overtaken_companies == []
+    expect register.has_overtaken(deal, 1) == (version > 1)
+    expect not register.has_overtaken(deal, version)
     register.commit(deal)
   }
 }

@@ -10,7 +10,7 @@ import ./filing { Filing }
 import ./groups { Groups }
 import ./market { Figures, measure }
 import ./sales { MarketId, SalesReturn }
-import ./transfer { Shortfall, are_covered, are_made, make_transfers }
+import ./transfer { Shortfall, Transfer, are_covered, are_made, make_transfers }
 
 // What the register says at one version.
 pub data Snapshot {
@@ -27,6 +27,9 @@ pub type Register {
 
   // For each row of `companies` that came only from transfers, the last version that listed it.
   last_listed: store.Table<(Text, Int), Int> = store.Table(),
+
+  // The transfers that each version made, so that finding a repeat doesn't pass over the history.
+  transfers: store.Table<(Text, Int), ()> = store.Table(),
 }
 
 pub Register is store.Tables
@@ -146,6 +149,13 @@ pub fn Register.commit(edit self, filing: Filing) {
     @entries += 1 + filed.sales.size - replaced.sum(it => 1 + it.sales.size)
     @sales_returns.insert((filed.market, filed.seller, @version), filed)
   }
+
+  transfers = filing.all_transfers()
+  for at, transfer in transfers {
+    invariant @adds_transfers(old self, transfers[..at]) and @is_edit_of(old self)
+
+    @transfers.put((transfer.key(), @version), ())
+  }
 }
 
 // This is `earlier` with one more version, which has exactly the filing's rows.
@@ -155,6 +165,14 @@ spec fn Register.follows(self, earlier: Register, filing: Filing) -> Bool {
     and @adds_companies(earlier, companies)
     and @adds_returns(earlier, filing.sales_returns)
     and @adds_listings(earlier, earlier.last_listings(filing))
+    and @adds_transfers(earlier, filing.all_transfers())
+}
+
+spec fn Register.adds_transfers(self, earlier: Register, added: [Transfer]) -> Bool {
+  (every transfer in added { @made(transfer, @version) }) and every key: (Text, Int) {
+    @transfers.row(key) == earlier.transfers.row(key)
+      or (key.1 == @version and added.any(transfer => transfer.key() == key.0))
+  }
 }
 
 spec fn Register.adds_listings(self, earlier: Register, added: Map<CompanyId, Int>) -> Bool {
@@ -189,9 +207,11 @@ spec fn Register.is_edit_of(self, earlier: Register) -> Bool {
   @companies.has_same_origin(earlier.companies)
     and @sales_returns.has_same_origin(earlier.sales_returns)
     and @last_listed.has_same_origin(earlier.last_listed)
+    and @transfers.has_same_origin(earlier.transfers)
 }
 
-// Each row is under its own ids, and in a version that has been made. `last_listed` is right.
+// Each row is under its own ids, and in a version that has been made. `last_listed` is right, and a
+// version that made a transfer has a row of its company.
 pub spec fn Register.is_valid(self) -> Bool {
   @version >= 0
     and (every key: (Text, Int) {
@@ -201,6 +221,9 @@ pub spec fn Register.is_valid(self) -> Bool {
       if @sales_returns.row(key) is some(filed) {
         filed.market == key.0 and filed.seller == key.1 and 1 <= key.2 <= @version
       }
+    })
+    and (every transfer: Transfer, v: Int {
+      if @made(transfer, v) { @companies.row((transfer.company, v)) is not none }
     })
     and every key: (Text, Int) {
       if @last_listed.row(key) is some(listed_in) {
@@ -473,6 +496,10 @@ pub fn Register.keeps_history_of(self, earlier: Register) -> Bool {
       earlier.last_listed,
       (key, _, _) => earlier.version < key.1 <= @version,
     )
+    and @transfers.all_changes(
+      earlier.transfers,
+      (key, _, _) => earlier.version < key.1 <= @version,
+    )
 }
 
 // Whether this is `earlier` with one more version, which has exactly the filing's rows.
@@ -484,6 +511,7 @@ pub fn Register.adds_just(self, earlier: Register, filing: Filing) -> Bool {
   listings = earlier.last_listings(filing)
   unlisted = Set.of(listings.keys().map(id => Text(id)))
   reported = Set.of(filing.sales_returns.map(filed => (Text(filed.market), Text(filed.seller))))
+  made = Set.of(filing.all_transfers().map(transfer => transfer.key()))
   @version == earlier.version + 1
     and companies.all((id, company) => @companies.get((id, @version)) == company)
     and filing.sales_returns.all(
@@ -501,5 +529,10 @@ pub fn Register.adds_just(self, earlier: Register, filing: Filing) -> Bool {
     and @last_listed.all_changes(
       earlier.last_listed,
       (key, _, _) => key.1 == @version and unlisted.has(key.0),
+    )
+    and filing.all_transfers().all(transfer => @transfers.has((transfer.key(), @version)))
+    and @transfers.all_changes(
+      earlier.transfers,
+      (key, _, _) => key.1 == @version and made.has(key.0),
     )
 }

@@ -28,6 +28,7 @@ pub type Tampering =
   | edit_return
   | remove_return
   | unlist_company
+  | add_transfer
 
 // The version has to have come from `filing_with`.
 pub fn tamper(edit register: Register, tampering: Tampering, version: Int) {
@@ -40,6 +41,7 @@ pub fn tamper(edit register: Register, tampering: Tampering, version: Int) {
     :edit_return => register.sales_returns.put(("cement", "b", version), sold("b", 5))
     :remove_return => register.sales_returns.remove(("cement", "b", version))
     :unlist_company => register.last_listed.insert(("b", version), 0)
+    :add_transfer => register.transfers.insert(("b/a//1", version), ())
   }
 }
 
@@ -72,6 +74,17 @@ test "a commit records exactly when each company that it only transfers was last
     later.last_listed.remove(("b", 3))
   }
 
+  expect not later.adds_just(earlier, filing)
+}
+
+test "a commit has to record each of its transfers" {
+  var earlier = Register {}
+  earlier.commit(filing_with(10))
+  transfers = [1, 2].map(votes => Transfer { company: "b", to: "a", votes })
+  filing = Filing { title: "A deal", transfers }
+  var later = copy earlier
+  later.commit(filing)
+  later.transfers.remove((transfers[each(0, 1)].key(), 2))
   expect not later.adds_just(earlier, filing)
 }
 

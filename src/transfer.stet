@@ -15,6 +15,18 @@ pub data Transfer {
 
 pub Transfer is Json
 
+// A text that only equal transfers share, since no id is empty or has a slash. The register stores
+// these, so their form can't change.
+pub fn Transfer.key(self) -> Text { "{@company}/{side_key(@from)}/{side_key(@to)}/{@votes}" }
+
+fn side_key(holder: CompanyId?) -> Text {
+  if holder is some(id) { Text(id) } else { "" }
+}
+
+pub proof fn only_equal_transfers_share_a_key(one: Transfer, other: Transfer) {
+  claim (one.key() == other.key()) == (one == other)
+}
+
 // The first transfer that falls short, counted from 0, and the votes that its giver had by then.
 pub data Shortfall { transfer: Int, available: Int }
 
