@@ -127,7 +127,9 @@ fn short_of_votes(id: Str, short: Shortfall) -> Response {
 fn preview_of(state: State, id: Str, docket: Docket, version: Int) -> Preview {
   claim if succeeds { (result.corrections else 0) == docket.corrected.size }
 
-  var preview = Preview(state.filing(id), state.register, state.staged_on(id, docket), version)
+  (filing, staged_on) = (state.filing(id), state.staged_on(id, docket))
+  older_repeats = state.older_repeats(filing, staged_on, version)
+  var preview = Preview(filing, state.register, staged_on, version, older_repeats)
   preview.corrections = if docket.corrected.is_empty() { none } else { docket.corrected.size }
   preview
 }
@@ -304,7 +306,7 @@ fn commit(caller: SignedIn<Text>, request: Request, id: Str, sent: Approval) -> 
     Approval { reviewed_version, reviewed_corrections, .. } = sent
     decision = decision_after(Review { reviewed_version, reviewed_corrections }, docket, state, tx)
     filing = state.filing(id)
-    is_overtaken = state.register.has_overtaken(filing, state.staged_on(id, docket))
+    is_overtaken = state.has_overtaken(filing, state.staged_on(id, docket))
     state.register.commit(filing) catch short { return short_of_votes(id, short) }
 
     // The quota comes first, so that nobody is asked to overwrite with a filing that can't fit.

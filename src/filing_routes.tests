@@ -1,4 +1,7 @@
-import ./register { filing_with }
+import random
+import ./fixtures { companies_with, similar_deal }
+import ./model { ModelRegister }
+import ./register { filing_with, forget_transfers }
 
 fn signed_at(time: Duration) -> Signature {
   Signature { member: "ann", name: "Ann", at: Moment.epoch() + time }
@@ -15,6 +18,53 @@ test "a filing that an earlier release stored is overtaken by a commit at the sa
   state.filings.insert("2", filing_with(20))
   state.dockets.insert("2", docket)
   expect preview_of(state, "2", docket, 1).overtaken_returns.is_empty() == (staged_at > 2s)
+}
+
+// Returns the new filing's id.
+fn stage_in(edit state: State, filing: Filing) -> Text {
+  id = state.filings.size().zero_pad(2)
+  state.filings.insert(id, filing)
+  state.dockets.insert(id, Docket {
+    title: filing.title,
+    staged: signed_at(0s),
+    staged_on: state.register.version,
+  })
+
+  id
+}
+
+fn commit_in(edit state: State, id: Str) {
+  decision = Decision { by: signed_at(0s), reviewed_version: state.register.version }
+  _ = state.dockets.update(id, docket => { docket.committed = decision })
+  state.register.commit(state.filing(id))
+}
+
+test "a repeated transfer is overtaken at each version, whichever release made it" (seed: u32) {
+  var rng = random.new(seed), state = State {}, open = List<Text>()
+  companies = companies_with([("a", 30, "d"), ("b", 30, "d"), ("b", 1, "c")]).values()
+  first = Filing { title: "Holders", companies }
+  commit_in(edit state, stage_in(edit state, first))
+  var versions: List<ModelRegister> = [ModelRegister {}, ModelRegister {}.after(first)]
+
+  upgraded_on = 1 + rng.below(6)
+  for version in 1..=6 {
+    for _ in 0..2 { open.push(stage_in(edit state, similar_deal(edit rng))) }
+    id = open.remove(rng.below(open.size))
+    commit_in(edit state, id)
+    versions.push(versions[version].after(state.filing(id)))
+    if version == upgraded_on { forget_transfers(edit state.register) }
+  }
+
+  for (id, docket) in state.dockets.all().to_list() {
+    (filing, staged_on) = (state.filing(id), state.staged_on(id, docket))
+    for register in versions[staged_on..] {
+      (expected, _) = register.overtaken(filing, staged_on)
+      expect preview_of(state, id, docket, register.version).overtaken_companies == expected
+      if register.version == state.register.version {
+        expect state.has_overtaken(filing, staged_on) == not expected.is_empty()
+      }
+    }
+  }
 }
 
 test "a preview counts its filing's corrections, if it has any" {

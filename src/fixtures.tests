@@ -117,3 +117,19 @@ pub fn tangled_filing(edit rng: random.Rng, registered: Companies) -> Filing {
   transfers = if rng.below(2) == 0 { some(tangled_transfers(edit rng, known)) } else { none }
   Filing { title: "A tangle", companies, sales_returns, transfers }
 }
+
+// Each of the others differs from the first in one field, or is its reverse.
+const similar_transfers: List<Transfer> = [
+  Transfer { company: "d", to: "a", votes: 1 },
+  Transfer { company: "c", to: "a", votes: 1 },
+  Transfer { company: "d", from: "b", to: "a", votes: 1 },
+  Transfer { company: "d", to: "b", votes: 1 },
+  Transfer { company: "d", to: "a", votes: 2 },
+  Transfer { company: "d", from: "a", votes: 1 },
+]
+
+pub fn similar_deal(edit rng: random.Rng) -> Filing {
+  transfers =
+    List.filled_by(1 + rng.below(2), _ => similar_transfers[rng.below(similar_transfers.size)])
+  Filing { title: "A deal", transfers }
+}

@@ -10,7 +10,7 @@ import server/scenarios {
 import ./company { Company, CompanyId, Holding, Name, Votes }
 import ./control { Finding }
 import ./docket { Signature }
-import ./fixtures { sold, tangled_filing, transfer_of_d }
+import ./fixtures { similar_deal, sold, tangled_filing, transfer_of_d }
 import ./model { ModelRegister, expect_evidence, expect_preview, heads_in_model }
 import ./filing { Filing }
 import ./holding_changes { HoldingChange }
@@ -1426,22 +1426,6 @@ test "an upload that's retried with its idempotency key is staged once, even aft
     expect stage(retrying, a_takes_d()) == path
     expect ann.get("/filings?status=staged").json_at("filings") == "[]"
   })
-}
-
-// Each of the others differs from the first in one field, or is its reverse.
-const similar_transfers: List<Transfer> = [
-  Transfer { company: "d", to: "a", votes: 1 },
-  Transfer { company: "c", to: "a", votes: 1 },
-  Transfer { company: "d", from: "b", to: "a", votes: 1 },
-  Transfer { company: "d", to: "b", votes: 1 },
-  Transfer { company: "d", to: "a", votes: 2 },
-  Transfer { company: "d", from: "a", votes: 1 },
-]
-
-fn similar_deal(edit rng: random.Rng) -> Filing {
-  transfers =
-    List.filled_by(1 + rng.below(2), _ => similar_transfers[rng.below(similar_transfers.size)])
-  Filing { title: "A deal", transfers }
 }
 
 data PendingDeal { path: Text, filing: Filing, made_since: List<Transfer> = [] }

@@ -1,7 +1,8 @@
 // A filing's company or return is overtaken if another filing, committed after this one was staged,
 // also listed it, whatever it said, or transferred the company's votes. Transfers add up, so
 // they're only overtaken by a listing or by an equal transfer. `staged_on` is the version that was
-// the latest at the staging.
+// the latest at the staging. The register doesn't know which transfers earlier releases made, so
+// `older_repeats` has the companies in which the filing repeats one (see `State.older_repeats`).
 part of register
 
 // `filed_in` is the latest version that listed it or transferred its votes, and `registered` is how
@@ -94,25 +95,37 @@ spec fn Register.repeats(self, v: Int, filing: Filing, id: CompanyId) -> Bool {
 }
 
 // Whether version `v` overtakes the filing in this company, if it came after the staging.
-spec fn Register.overtakes(self, v: Int, filing: Filing, id: CompanyId) -> Bool {
+spec fn Register.overtakes(
+  self,
+  v: Int,
+  filing: Filing,
+  id: CompanyId,
+  older_repeats: [CompanyId],
+) -> Bool {
   (filing.companies.any(company => company.id == id) and @companies.row((id, v)) is not none)
     or (filing.all_transfers().any(transfer => transfer.company == id) and @lists(id, v))
     or @repeats(v, filing, id)
+    or (older_repeats.has(id) and @companies.row((id, v)) is not none)
 }
 
 // Whether anything in the filing has been overtaken by now.
-pub fn Register.has_overtaken(self, filing: Filing, staged_on: Int) -> Bool {
+pub fn Register.has_overtaken(
+  self,
+  filing: Filing,
+  staged_on: Int,
+  older_repeats: [CompanyId],
+) -> Bool {
   claim if filing.transfers is none or (@is_valid() and staged_on >= 0) {
     result == any v: Int {
       staged_on < v <= @version
-        and ((any id: CompanyId { @overtakes(v, filing, id) })
+        and ((any id: CompanyId { @overtakes(v, filing, id, older_repeats) })
           or any filed in filing.sales_returns {
             @sales_returns.row((filed.market, filed.seller, v)) is not none
           })
     }
   }
 
-  not @overtaken_companies(filing, staged_on, @version).is_empty()
+  not @overtaken_companies(filing, staged_on, @version, older_repeats).is_empty()
     or not @overtaken_returns(filing, staged_on, @version).is_empty()
 }
 
@@ -121,6 +134,7 @@ pub fn Register.overtaken_companies(
   filing: Filing,
   staged_on: Int,
   version: Int,
+  older_repeats: [CompanyId],
 ) -> List<OvertakenCompany> {
   // Each was registered as it's shown, after the staging, and no later version has changed it.
   claim every shown in result {
@@ -134,15 +148,26 @@ pub fn Register.overtaken_companies(
   // They're just those that are overtaken.
   claim if filing.transfers is none or (@is_valid() and staged_on >= 0) {
     every id: CompanyId {
-      result.any(shown => shown.company == id)
-        == any v: Int { staged_on < v <= version and @overtakes(v, filing, id) }
+      result.any(shown => shown.company == id) == any v: Int {
+        staged_on < v <= version and @overtakes(v, filing, id, older_repeats)
+      }
     }
   }
 
   exposed = filing.companies.map(company => company.id)
     + @relisted(filing, staged_on, version)
     + @repeated(filing, staged_on, version)
+    + older_repeats
   ids = Set.of(exposed).keys()
+  prove every id: CompanyId { ids.has(id) == exposed.has(id) }
+  prove if filing.transfers is none or (@is_valid() and staged_on >= 0) {
+    every id: CompanyId, v: Int {
+      if staged_on < v <= version and @overtakes(v, filing, id, older_repeats) {
+        exposed.has(id) and @companies.row((id, v)) is not none
+      }
+    }
+  }
+
   var overtaken = List<OvertakenCompany>()
   for at, id in ids {
     invariant every shown in overtaken { ids.has(shown.company) }

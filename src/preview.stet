@@ -50,7 +50,13 @@ pub data Control is Json { head: CompanyId, controls: List<Finding> }
 pub data MarketChange { market: MarketId, hhi_change: Figure?, before: Figures?, after: Figures }
 pub MarketChange is Json { writes_null = true }
 
-pub fn Preview.new(filing: Filing, register: Register, staged_on: Int, version: Int) -> Preview {
+pub fn Preview.new(
+  filing: Filing,
+  register: Register,
+  staged_on: Int,
+  version: Int,
+  older_repeats: [CompanyId],
+) -> Preview {
   claim succeeds == (register.companies_after(filing, version) succeeds)
 
   // A commit changes nothing in a company that its reviewer wasn't shown.
@@ -63,12 +69,13 @@ pub fn Preview.new(filing: Filing, register: Register, staged_on: Int, version: 
 
   // A commit asks for the choice to overwrite exactly when the latest preview lists something.
   claim if succeeds and version == register.version {
-    register.has_overtaken(filing, staged_on)
+    register.has_overtaken(filing, staged_on, older_repeats)
       == (result.overtaken_companies.size + result.overtaken_returns.size > 0)
   }
 
   claim if succeeds {
-    result.overtaken_companies == register.overtaken_companies(filing, staged_on, version)
+    result.overtaken_companies
+        == register.overtaken_companies(filing, staged_on, version, older_repeats)
       and result.overtaken_returns == register.overtaken_returns(filing, staged_on, version)
   }
 
@@ -80,7 +87,7 @@ pub fn Preview.new(filing: Filing, register: Register, staged_on: Int, version: 
   proof changes_are_filed(comparison, before.ownership.companies, companies, snapshot.companies)
   Preview {
     comparison: format.Flat(comparison),
-    overtaken_companies: register.overtaken_companies(filing, staged_on, version),
+    overtaken_companies: register.overtaken_companies(filing, staged_on, version, older_repeats),
     overtaken_returns: register.overtaken_returns(filing, staged_on, version),
   }
 }

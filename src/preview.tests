@@ -26,7 +26,7 @@ fn before_the_deal() -> Register {
 }
 
 fn effect_of(filing: Filing) -> Comparison {
-  Preview(filing, before_the_deal(), 1, 1).comparison.value
+  Preview(filing, before_the_deal(), 1, 1, []).comparison.value
 }
 
 test "one more vote regroups a company with its subsidiary, and makes their trade internal" {
@@ -88,12 +88,12 @@ test "a preview is the model's, and a commit makes just the changes that it show
       (filing, version) = (next_filing(edit rng, before), before.version)
       staged_on = number % (version + 1)
       if before.shortfall(filing) is some(short) {
-        expect Preview(filing, register, staged_on, version) fails short
+        expect Preview(filing, register, staged_on, version, []) fails short
         continue
       }
 
       after = before.after(filing)
-      preview = Preview(filing, register, staged_on, version)
+      preview = Preview(filing, register, staged_on, version, [])
       expect_preview(preview.comparison.value, before, after)
       expect (preview.overtaken_companies, preview.overtaken_returns)
         == before.overtaken(filing, staged_on)
@@ -107,7 +107,7 @@ test "a preview is the model's, and a commit makes just the changes that it show
 
       expect committed.markets.keys().sorted() == after.markets()
       for market, figures in committed.markets { expect after.figures(market) == figures }
-      expect Preview(filing, register, staged_on, version) == preview
+      expect Preview(filing, register, staged_on, version, []) == preview
 
       for id in filing.only_transferred() {
         is_overtaken = preview.overtaken_companies.any(it => it.company == id)
@@ -148,7 +148,7 @@ test "a preview's work doesn't grow with the history before its version, or afte
   var register = Register()
   for filing in filings { register.commit(filing) }
   for version in 1..filings.size {
-    preview = Preview(filings[version], register, 0, version)
+    preview = Preview(filings[version], register, 0, version, [])
     expect preview.overtaken_returns[0].filed_in == version
     expect preview.comparison.value.regrouped is [Regrouping { company: "b", .. }]
     expect preview.comparison.value.markets[0].before?.outside_sales == version
@@ -165,10 +165,10 @@ test "finding what last listed a company, or made a transfer, doesn't pass over 
   var register = Register()
   register.commit(holding([("a", 50, "d"), ("b", 1, "d")]))
   for version in 1..20_000 {
-    expect Preview(other_deal, register, 0, version).overtaken_companies[0].filed_in == version
-    expect Preview(other_deal, register, 1, version).overtaken_companies == []
-    expect register.has_overtaken(deal, 1) == (version > 1)
-    expect not register.has_overtaken(deal, version)
+    expect Preview(other_deal, register, 0, version, []).overtaken_companies[0].filed_in == version
+    expect Preview(other_deal, register, 1, version, []).overtaken_companies == []
+    expect register.has_overtaken(deal, 1, []) == (version > 1)
+    expect not register.has_overtaken(deal, version, [])
     register.commit(deal)
   }
 }

@@ -29,12 +29,17 @@ pub type Register {
   last_listed: store.Table<(Text, Int), Int> = store.Table(),
 
   // The transfers that each version made, so that finding a repeat doesn't pass over the history.
+  // Earlier releases recorded none, so it only covers the last `recorded_versions` versions.
   transfers: store.Table<(Text, Int), ()> = store.Table(),
+  recorded_versions: Int = 0,
 }
 
 pub Register is store.Tables
 
 pub fn Register.new() -> Register { Register {} }
+
+// The last version that an earlier release made, or 0 if there's none.
+pub fn Register.last_unrecorded(self) -> Int { @version - @recorded_versions }
 
 pub spec fn Register.has_rows_of(self, id: Str) -> Bool {
   any key: (Text, Int) { key.0 == id and @companies.row(key) is not none }
@@ -109,11 +114,13 @@ fn Register.companies_before_transfers(self, filing: Filing, version: Int) -> Co
 pub fn Register.commit(edit self, filing: Filing) {
   claim if succeeds { @follows(old self, filing) and @is_edit_of(old self) }
   claim if fails { identical(self, old self) }
+  claim if (old self).is_valid() { @is_valid() }
   claim succeeds == ((old self).companies_after(filing, old @version) succeeds)
 
   companies = @companies_after(filing, @version)
   listings = @last_listings(filing)
   @version += 1
+  @recorded_versions += 1
   for id, company in companies {
     invariant @is_edit_of(old self) and every key: (Text, Int) {
       @companies.row(key) == (old @companies).row(key)
@@ -156,11 +163,14 @@ pub fn Register.commit(edit self, filing: Filing) {
 
     @transfers.put((transfer.key(), @version), ())
   }
+
+  proof commit_keeps_validity(old self, self, filing)
 }
 
 // This is `earlier` with one more version, which has exactly the filing's rows.
 spec fn Register.follows(self, earlier: Register, filing: Filing) -> Bool {
   @version == earlier.version + 1
+    and @recorded_versions == earlier.recorded_versions + 1
     and earlier.companies_after(filing, earlier.version) returns companies
     and @adds_companies(earlier, companies)
     and @adds_returns(earlier, filing.sales_returns)
@@ -484,6 +494,7 @@ pub fn Snapshot.apply(edit self, companies: Companies, sales_returns: [SalesRetu
 // Whether every version that `earlier` had still reads the same.
 pub fn Register.keeps_history_of(self, earlier: Register) -> Bool {
   @version >= earlier.version
+    and @recorded_versions - earlier.recorded_versions == @version - earlier.version
     and @companies.all_changes(
       earlier.companies,
       (key, _, _) => earlier.version < key.1 <= @version,
@@ -513,6 +524,7 @@ pub fn Register.adds_just(self, earlier: Register, filing: Filing) -> Bool {
   reported = Set.of(filing.sales_returns.map(filed => (Text(filed.market), Text(filed.seller))))
   made = Set.of(filing.all_transfers().map(transfer => transfer.key()))
   @version == earlier.version + 1
+    and @recorded_versions == earlier.recorded_versions + 1
     and companies.all((id, company) => @companies.get((id, @version)) == company)
     and filing.sales_returns.all(
       filed => @sales_returns.get((filed.market, filed.seller, @version)) == filed

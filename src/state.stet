@@ -3,20 +3,25 @@ import error
 import server/saved_state { Tx }
 import server/store
 import ./access { Role }
+import ./company { CompanyId }
 import ./docket { Docket, Signature, Status, max_corrections }
 import ./filing { Filing }
 import ./register { Register }
+import ./transfer { Transfer }
 
 // A preview works on the whole register, within one request's time and memory.
 const max_entries = 200_000
 const max_staged_per_member = 100
 
-// Only filings that are still staged are in this index.
-pub data DocketIndexes { staged_by: store.Index<Text> }
+pub data DocketIndexes {
+  staged_by: store.Index<Text>,    // Only filings that are still staged are in this one.
+  committed_on: store.Index<Int>,  // The version before the one that the commit made.
+}
 
 pub DocketIndexes is store.Indexes<Text, Docket> {
   fn add_keys(edit self, _id: Text, docket: Docket) {
     if docket.status() is :staged { @staged_by.add(docket.staged.member) }
+    if docket.committed is some(commit) { @committed_on.add(commit.reviewed_version) }
   }
 }
 
@@ -54,6 +59,62 @@ pub fn State.staged_on(self, id: Str, docket: Docket) -> Int {
   }
 
   version
+}
+
+// The ids of the filings that made the versions after `first`, up to `last`.
+fn State.committed_between(self, first: Int, last: Int) -> List<Text> {
+  claim every id: Text {
+    result.has(id)
+      == (@dockets.row(id)?.committed is some(commit) and first <= commit.reviewed_version < last)
+  }
+
+  @dockets.all_by(it => it.committed_on).from(first).before(last).keys()
+}
+
+// Those of `wanted` that the filing with this id has.
+fn State.transfers_among(self, id: Text, wanted: Set<Transfer>) -> List<Transfer> {
+  claim every transfer: Transfer {
+    result.has(transfer) == (wanted.has(transfer) and @has_transfer(id, transfer))
+  }
+
+  @filings.read(id, filing => filing.all_transfers().filter(it => wanted.has(it)))
+    else panic("each docket has a filing")
+}
+
+spec fn State.has_transfer(self, id: Text, transfer: Transfer) -> Bool {
+  @filings.row(id) is some(filing) and filing.all_transfers().has(transfer)
+}
+
+// The companies in which an earlier release made one of the filing's transfers, after its staging
+// and up to `version`. Only the filings that it committed say so, so this has to read them.
+pub fn State.older_repeats(self, filing: Filing, staged_on: Int, version: Int) -> List<CompanyId> {
+  spec older = @committed_between(staged_on, min(version, @register.last_unrecorded()))
+  claim every company: CompanyId {
+    result.has(company) == any transfer in filing.all_transfers() {
+      transfer.company == company and any id in older { @has_transfer(id, transfer) }
+    }
+  }
+
+  last = min(version, @register.last_unrecorded())
+  if last <= staged_on or filing.all_transfers().is_empty() { return [] }
+
+  (wanted, ids) = (Set.of(filing.all_transfers()), @committed_between(staged_on, last))
+  var made = Set<Transfer>()
+  for at, id in ids {
+    invariant every transfer: Transfer {
+      made.has(transfer)
+        == (wanted.has(transfer) and any done in ids[..at] { @has_transfer(done, transfer) })
+    }
+
+    made.extend(@transfers_among(id, wanted))
+  }
+
+  filing.all_transfers().filter(it => made.has(it)).map(it => it.company)
+}
+
+// Whether anything in the filing has been overtaken by now.
+pub fn State.has_overtaken(self, filing: Filing, staged_on: Int) -> Bool {
+  @register.has_overtaken(filing, staged_on, @older_repeats(filing, staged_on, @register.version))
 }
 
 pub fn State.check_register_quota(self) {
@@ -214,7 +275,7 @@ pub State is saved_state.Stored {
     overwrites_by_choice = dockets.all_changes(before.dockets, (id, was, now) => {
       if now?.committed is none { return true }
       (some(open), some(filing)) = (was, before.filings.get(id)) else return false
-      now?.overwrote == before.register.has_overtaken(filing, before.staged_on(id, open))
+      now?.overwrote == before.has_overtaken(filing, before.staged_on(id, open))
     })
 
     kept_newer_filings = tx.keeps_rule(

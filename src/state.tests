@@ -4,7 +4,7 @@ import random
 import server/members
 import ./docket { Decision }
 import ./fixtures { sold }
-import ./register { Tampering, filing_with, tamper }
+import ./register { Tampering, filing_with, forget_transfers, tamper }
 import ./transfer { Shortfall, Transfer }
 
 const signed = Signature { member: "ann", name: "Ann", at: Moment.epoch() }
@@ -274,6 +274,18 @@ test "an overtaken filing is committed only with the choice to overwrite on its 
   } else {
     expect broken == "a commit replaces what was committed since its staging only by choice"
   }
+}
+
+test "a repeated transfer is committed only by choice, whichever release made it first" {
+  var before = State {}
+  stage(edit before, "first", filing_with(30))
+  commit(edit before, "first", 0)
+  for id in ["sale", "copy"] { stage(edit before, id, selling([5])) }
+  commit(edit before, "sale", 1)
+  if each(false, true) { forget_transfers(edit before.register) }
+
+  expect broken_rule_from(before, :senior, state => commit(edit state, "copy", 2))
+    == "a commit replaces what was committed since its staging only by choice"
 }
 
 test "nobody misstates or changes the version that a filing was staged on" {

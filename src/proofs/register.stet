@@ -30,3 +30,17 @@ proof fn return_stays(register: Register, market: Text, seller: Text, from: Int,
 proof fn versions_are_in_order(market: Text, seller: Text, version: Int, last: Int) {
   claim bound_at(market, seller, last).follows((market, seller, version)) == (version < last)
 }
+
+proof fn commit_keeps_validity(before: Register, after: Register, filing: Filing) {
+  require after.follows(before, filing)
+  require before.companies_after(filing, before.version) returns _
+  require before.last_listings(filing) returns _
+
+  claim if before.is_valid() { after.is_valid() }
+
+  prove every one: Transfer, other: Transfer {
+    if one.key() == other.key() { one.company == other.company }
+  } by {
+    transfer.only_equal_transfers_share_a_key(one, other)
+  }
+}
