@@ -1463,3 +1463,75 @@ test "no commit repeats a transfer made since its staging, unless it overwrites"
     }
   })
 }
+
+// With no `builds_on`, this is the plain path.
+fn building_on(path: Str, builds_on: Int?) -> Text {
+  if builds_on is some(seen) { "{path}?builds_on={seen}" } else { Text(path) }
+}
+
+fn b_buys_c(votes: Votes, title: Name = "B buys into C") -> Text {
+  json.encode(Filing { title, transfers: [Transfer { company: "c", to: "b", votes }] })
+}
+
+test "a correction replaces another member's only if it builds on it" {
+  with_server(() => {
+    ((ann, sue), bob) = (open_market(), hire("bob", :analyst))
+    p = stage(ann, b_buys_c(12))
+    record = sue.put(p, b_buys_c(21))
+    expect record.status() == 200 and correctors_in(record) == ["sue"]
+
+    older_copy = b_buys_c(12, "A new title")
+    for query in ["", "?builds_on=0", "?builds_on=2", "?builds_on=18446744073709551617"] {
+      expect_conflict(ann.put(p + query, older_copy), "stale_correction")
+    }
+
+    for wrong in ["-1", "x", "", "1.0", "%2B1", "1&builds_on=0"] {
+      for client in [ann, bob] {
+        expect client.put("{p}?builds_on={wrong}", older_copy).status() == 400
+      }
+    }
+
+    to_z = titled_deal("Z takes D", 21, "b", "z")
+    expect_conflict(ann.put(p, to_z), "stale_correction")
+    expect ann.put(building_on(p, 1), to_z).status() == 422
+    expect bob.put(p, older_copy).status() == 403
+    expect ann.get(p).body == record.body and ann.get("{p}/contents").body == b_buys_c(21)
+
+    expect ann.put(building_on(p, 1), b_buys_c(22)).status() == 200
+    expect ann.put(p, b_buys_c(23)).status() == 200
+    expect_conflict(ann.put(building_on(p, 2), b_buys_c(24)), "stale_correction")
+    expect_conflict(sue.put(p, b_buys_c(24)), "stale_correction")
+    expect ann.get("{p}/contents").body == b_buys_c(23)
+    expect correctors_in(ann.get(p)) == ["sue", "ann", "ann"]
+  })
+}
+
+test "a correction isn't its own to a new member who has its sender's name" {
+  with_server(() => {
+    ((ann, sue), root) = (open_market(), log_in("root"))
+    p = stage(ann, b_buys_c(12))
+    expect sue.put(p, b_buys_c(21)).status() == 200
+    expect root.delete(member_path(root, "sue")).status() == 204
+    expect_conflict(hire("sue", :senior).put(p, b_buys_c(12)), "stale_correction")
+  })
+}
+
+test "a correction can't empty a filing, though an upload may be empty" {
+  with_server(() => {
+    (ann, _) = open_market()
+    p = stage_and_correct(ann)
+    record = ann.get(p)
+    for empty in [
+      `{"title":"T"}`,
+      `{"title":"T","companies":[],"sales_returns":[],"transfers":[]}`,
+    ] {
+      for path in [building_on(p, 1), building_on(p, 0), "/filings/unknown"] {
+        expect ann.put(path, empty).status() == 400
+      }
+
+      expect ann.post("/filings", empty).status() == 201
+    }
+
+    expect ann.get(p).body == record.body and ann.get("{p}/contents").body == a_takes_d()
+  })
+}
