@@ -24,6 +24,10 @@ pub fn Filing.all_transfers(self) -> [Transfer] {
   if @transfers is some(sent) { sent } else { [] }
 }
 
+pub fn Filing.is_empty(self) -> Bool {
+  @companies.is_empty() and @sales_returns.is_empty() and @all_transfers().is_empty()
+}
+
 // The companies whose votes it transfers, and which aren't in its `companies`. Each comes once.
 pub fn Filing.only_transferred(self) -> List<CompanyId> {
   claim every id: CompanyId {

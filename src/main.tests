@@ -1535,3 +1535,44 @@ test "a correction can't empty a filing, though an upload may be empty" {
     expect ann.get(p).body == record.body and ann.get("{p}/contents").body == a_takes_d()
   })
 }
+
+// `behind` is how far its `builds_on` is below the true count. `rows` says which lists have a row.
+data Attempt { by: Seat, behind: Lag?, rows: [Bool; 3] }
+type Lag = Int where -1 <= it <= 1
+
+fn Attempt.filing(self, number: Int) -> Filing {
+  Filing {
+    title: "Attempt {number}",
+    companies: if @rows[0] { [company_of("e")] } else { [] },
+    sales_returns: if @rows[1] { [d_sold(1)] } else { [] },
+    transfers: if @rows[2] { [transfer_of_d(1, none, "a")] } else { [] },
+  }
+}
+
+test "a correction gets through just if it has rows, and its sender knows what it replaces" (
+  attempts: [Attempt; 12],
+) {
+  with_server(() => {
+    (ann, sue) = open_market()
+    people = [ann, sue, log_in("root")]
+    var contents = a_takes_d(), correctors = List<Int>()
+    path = stage(ann, contents)
+    for number, attempt in attempts {
+      seen = attempt.behind.map(lag => correctors.size - lag)
+      filing = json.encode(attempt.filing(number))
+      reply = people[attempt.by].put(building_on(path, seen), filing)
+      replaces_another = correctors.last() is some(last) and last != attempt.by
+      if seen == -1 or not attempt.rows.has(true) {
+        expect reply.status() == 400
+      } else if seen == correctors.size or (seen is none and not replaces_another) {
+        contents = filing
+        correctors.push(attempt.by)
+        expect reply.int_at("corrected.size") == correctors.size
+      } else {
+        expect_conflict(reply, "stale_correction")
+      }
+
+      expect ann.get("{path}/contents").body == contents
+    }
+  })
+}

@@ -180,6 +180,13 @@ pub State is saved_state.Stored {
     kept_titles = tx.keeps_rule("a corrected docket has its filing's title", corrected_whole)
     proved require kept_titles
 
+    not_emptied = filings.all_changes(before.filings, (_, was, now) => {
+      not (was is not none and now is some(filing) and filing.is_empty())
+    })
+
+    kept_contents = tx.keeps_rule("no correction empties a filing", not_emptied)
+    proved require kept_contents
+
     within_limit = dockets.all_changes(before.dockets, (_, was, now) => {
       not is_corrected(was, now) or corrections_on(now) <= max_corrections
     })

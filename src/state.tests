@@ -343,6 +343,15 @@ test "a correction doesn't leave the old title, or change the register" {
   })
 }
 
+test "no correction empties a filing" {
+  broken = broken_rule(:senior, state => {
+    correct(edit state, "new")
+    state.filings.put("new", Filing { title: "Corrected" })
+  })
+
+  expect broken == "no correction empties a filing"
+}
+
 // "new" is Ann's, and Bo has corrected it this many times.
 fn state_with_corrections(count: Int) -> State {
   var state = State {}
@@ -367,7 +376,7 @@ test "a correction adds just its caller's signature, after those that were there
 
   at = each(0..lists.size)
   broken = broken_rule_from(state_with_corrections(1), :analyst, state => {
-    state.filings.put("new", Filing { title: "Corrected" })
+    state.filings.put("new", Filing { ..filing_with(71), title: "Corrected" })
     _ = state.dockets.update("new", docket => { docket.corrected = lists[at] })
   })
 
