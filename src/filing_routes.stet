@@ -195,13 +195,46 @@ spec fn corrections_of(state: State, id: Str) -> Int {
   state.dockets.row(id)?.corrected.size else 0
 }
 
-fn correct(caller: SignedIn<Text>, request: Request, id: Str, filing: Filing) -> Response {
+// This is kept as text, since a number that's too large for an Int is stale, and not malformed.
+type WholeNumber = Text
+  where not it.is_empty() and it.bytes.all(byte => byte.is_digit()),
+    "must be a whole number from 0 up"
+
+// `builds_on` is the number of corrections that the sender has seen.
+data Basis { builds_on: WholeNumber? = none }
+Basis is http.Query { null_is_none = false }
+
+fn Basis.is_current(self, docket: Docket, sender: Str) -> Bool {
+  if @builds_on is some(seen) { return seen.to_int() == docket.corrected.size }
+  latest = docket.corrected.last() else return true
+  latest.member == sender
+}
+
+fn correct(
+  caller: SignedIn<Text>,
+  request: Request,
+  id: Str,
+  basis: Basis,
+  filing: Filing,
+) -> Response {
   database.write(request, caller, (state, tx) => {
     // It stores just what was sent, with one more correction on its record, or changes nothing.
     claim identical(state, old state)
       or (state.filings.row(id) == filing
         and corrections_of(state, id) == corrections_of(old state, id) + 1)
     claim identical(state.register, (old state).register)
+
+    // No correction replaces another member's, unless its sender says that they've seen it.
+    claim if (old state).dockets.row(id)?.corrected.last() is some(latest)
+        and latest.member != old tx.user_id {
+      identical(state, old state) or basis.builds_on?.to_int() == corrections_of(old state, id)
+    }
+
+    if filing.is_empty() {
+      fail error.bad_request(
+        "A correction replaces the whole filing, so it needs a company, a return or a transfer."
+      )
+    }
 
     var docket = open_docket(state, id)
     if docket.status() is :scenario { fail already_kept() }
@@ -213,6 +246,13 @@ fn correct(caller: SignedIn<Text>, request: Request, id: Str, filing: Filing) ->
       fail error.conflict(
         "A filing can be corrected {max_corrections} times. Withdraw it, and upload it again.",
         code: "too_many_corrections",
+      )
+    }
+
+    if not basis.is_current(docket, tx.user_id) {
+      fail error.conflict(
+        "Read the filing as it is now, and send the number of its corrections as builds_on.",
+        code: "stale_correction",
       )
     }
 

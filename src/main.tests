@@ -550,6 +550,11 @@ fn try_correction(
   edit chosen = filings[rng.below(filings.size)]
   filing = tangled_filing(edit rng, latest.companies)
   reply = client.put(chosen.path, json.encode(filing))
+  if filing.companies == [] and filing.sales_returns == [] and (filing.transfers else []) == [] {
+    expect reply.status() == 400
+    return
+  }
+
   if chosen.committed is not none { return expect_conflict(reply, "already_committed") }
   if chosen.kept is not none { return expect_conflict(reply, "already_kept") }
 
@@ -1178,7 +1183,7 @@ test "a correction replaces all of the contents, and the record names everyone w
     expect sue.put(y, filing).text_at("staged.name") == "ann"
     expect not ann.get("{y}/contents").contains("transfers")
 
-    record = ann.put(y, filing)
+    record = ann.put(building_on(y, 1), filing)
     expect correctors_in(record) == ["sue", "ann"]
     expect log_in("root").delete(member_path(log_in("root"), "sue")).status() == 204
     power_loss()
@@ -1292,21 +1297,41 @@ test "of a correction and a decision at once, only one gets through" {
   })
 }
 
-test "corrections at once are all recorded, and a preview counts just those that it shows" {
+test "of two members' corrections at once, only one gets through" {
+  builds_on: Int? = each(none, some(0))
+  with_server(() => {
+    (ann, sue) = open_market()
+    x = stage(ann, titled_deal("Typed", 1, none, "a"))
+    filings = [titled_deal("ann", 2, none, "a"), titled_deal("sue", 3, none, "a")]
+    senders = [ann, sue]
+    replies = simulate(only: [], () => {
+      tasks.map_index(2, i => senders[i].put(building_on(x, builds_on), filings[i]))
+    })
+
+    winner = if replies[0].status() == 200 { 0 } else { 1 }
+    expect_conflict(replies[1 - winner], "stale_correction")
+    expect ann.get(x).body == replies[winner].body
+    expect correctors_in(replies[winner]) == [["ann", "sue"][winner]]
+    expect ann.get("{x}/contents").body == filings[winner]
+  })
+}
+
+test "one member's corrections at once are all recorded, and a preview counts those that it shows" {
   with_server(() => {
     (ann, sue) = open_market()
     x = stage(ann, titled_deal("Typed", 1, none, "a"))
     replies = simulate(only: [], () => tasks.map_index(3, i => match i {
-      0 => ann.put(x, titled_deal("ann", 2, none, "a"))
-      1 => sue.put(x, titled_deal("sue", 3, none, "a"))
+      0 => ann.put(x, titled_deal("Two", 2, none, "a"))
+      1 => ann.put(x, titled_deal("Three", 3, none, "a"))
       else => sue.get("{x}/preview")
     }))
 
     record = ann.get(x)
-    names = correctors_in(record)
-    expect names.sorted() == ["ann", "sue"] and record.text_at("title") == names[1]
+    order = [0, 1].sorted_by(i => replies[i].int_at("corrected.size"))
+    expect correctors_in(record) == ["ann", "ann"]
+    expect record.text_at("title") == ["Two", "Three"][order[1]]
 
-    changes = ["a 30→31"] + names.map(name => if name == "ann" { "a 30→32" } else { "a 30→33" })
+    changes = ["a 30→31"] + order.map(i => "a 30→{32 + i}")
     shown = json.decode<Preview>(replies[2].body).corrections else 0
     expect changes_in(replies[2]) == changes[shown]
     expect changes_in(ann.get("{x}/preview")) == changes[2]
