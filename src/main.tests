@@ -148,6 +148,36 @@ test "a start with an admin's name that's new regains access, and one that's bee
   })
 }
 
+fn try_login(name: Str, password: Str) -> Reply {
+  anonymous().post("/login", json.object().put("name", name).put("password", password).finish())
+}
+
+fn start_with_admin(name: Str) {
+  start(["ADMIN_NAME={name}", "ADMIN_PASSWORD={name}'s password"])
+}
+
+test "a start doesn't bring back a removed member, but an admin may add their name again" {
+  with_server(() => {
+    (root, _, _) = (log_in("root"), hire("ann", :analyst), hire("sue", :senior))
+    remaining = root.get("/members")
+    _ = (hire("second", :admin), hire("bob", :analyst))
+    for name in ["second", "bob"] { expect root.delete(member_path(root, name)).status() == 204 }
+
+    for name in ["second", "Second", "bob"] {
+      start_with_admin(name)
+      expect try_login(name, "{name}'s password").status() == 401
+      expect root.get("/members").body == remaining.body
+    }
+
+    bob = hire("bob", :analyst)
+    start_with_admin("bob")
+    expect bob.get("/filings").status() == 200 and bob.get("/members").status() == 403
+
+    start_with_admin("rescue")
+    expect log_in("rescue").get("/members").status() == 200
+  })
+}
+
 test "a member can replace the password that the admin gave them" {
   with_server(() => {
     change = `{"old_password":"ann's password","new_password":"only Ann knows"}`
