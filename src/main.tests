@@ -178,6 +178,52 @@ test "a start doesn't bring back a removed member, but an admin may add their na
   })
 }
 
+// Signing in takes some of these pairs for one name, and some for two.
+const spellings: List<(Text, Text)> = [
+  ("bob", "bob"),
+  ("bob", "BOB"),
+  ("bob", "bobby"),
+  ("Élise", "élise"),
+  ("\u{e9}lise", "e\u{301}lise"),
+  ("ΝΙΚΟΣ", "νικος"),
+  ("Weiß", "WEISS"),
+  ("İpek", "ipek"),
+  ("علی\u{200c}رضا", "علیرضا"),
+]
+
+test "a start adds an admin just if no member could ever have signed in by that name" (seed: u32) {
+  with_server(() => {
+    var rng = random.new(seed)
+    root = log_in("root")
+    for number, (one, other) in spellings {
+      var names: List<Text> = ["{one}{number}", "{other}{number}"]
+      rng.shuffle(edit names)
+      (name, typed) = (names[0], names[1])
+      _ = hire(name, Role.all[rng.below(Role.all.size)])
+      is_used = try_login(typed, "{name}'s password").status() == 200
+
+      // They're removed and added again by turns.
+      for turn in 0..rng.below(4) {
+        if turn % 2 == 0 {
+          expect root.delete(member_path(root, name)).status() == 204
+        } else {
+          _ = hire(name, :analyst)
+        }
+      }
+
+      before = root.get("/members")
+      power_loss()
+      start_with_admin(typed)
+      after = root.get("/members")
+      if is_used {
+        expect after.body == before.body
+      } else {
+        expect after.text_at("members.{before.int_at("members.size")}.role") == "admin"
+      }
+    }
+  })
+}
+
 test "a member can replace the password that the admin gave them" {
   with_server(() => {
     change = `{"old_password":"ann's password","new_password":"only Ann knows"}`
