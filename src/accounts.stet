@@ -1,4 +1,5 @@
 // Accounts. Nobody signs up by themselves: an admin adds each member.
+import error
 import json { Json }
 import server/account
 import server/http { Anyone, Created, NoLimit, Reply, Request, Response, SignedIn, Staff }
@@ -19,6 +20,23 @@ pub fn add_routes(edit router: http.Router<Text>) {
     group.write("PUT /me/password", change_password)
     group.write("POST /members", add_member)
   })
+}
+
+// Adds an admin, unless a member has ever had their name. The library only knows the current
+// members, and the names that it has added. It logs a refusal, and the server still starts.
+pub fn add_admin_from_env() {
+  members.add_admin_from_env_with(
+    "ADMIN_NAME",
+    "ADMIN_PASSWORD",
+    database,
+    Role.admin.rank,
+    (draft, admin) => {
+      // Looking each name up compares it just as signing in does.
+      if draft.state.used_names().any(name => draft.tx.members.by_name(name)?.id == admin.id) {
+        fail error.conflict("A removed member had that name.", code: "taken")
+      }
+    },
+  )
 }
 
 // server/members limits the rate of logins itself.
@@ -77,8 +95,10 @@ fn set_role(admin: Staff<Text>, request: Request, id: Str, sent: RoleChange) -> 
 
 // Their filings belong to the regulator, and stay.
 fn remove_member(admin: Staff<Text>, request: Request, id: Str) -> Response {
-  database.write(request, admin, (_, tx) => {
+  database.write(request, admin, (state, tx) => {
+    member = tx.members.get(id)
     members.remove_account(edit tx, id, access.permission_over(tx, id), database)
+    state.removed_members.insert(id, member?.name else panic("only a member can be removed"))
     http.empty(204)
   })
 }

@@ -27,6 +27,10 @@ pub fn Docket.status(self) -> Status {
   if @committed is not none { :committed } else if @kept is not none { :scenario } else { :staged }
 }
 
+pub fn Docket.signatures(self) -> List<Signature> {
+  [@staged] + @corrected + [@kept, @committed].filter_map(decision => decision?.by)
+}
+
 // Whether this says all that `earlier` did, apart from a title that has been corrected.
 pub fn Docket.adds_to(self, earlier: Docket) -> Bool {
   Docket { title, staged, staged_on, kept, committed, overwrote, corrected } = earlier

@@ -31,6 +31,7 @@ pub type State {
   pub dockets: store.Table<Text, Docket, store.InMemory, DocketIndexes> = store.Table(),
   pub register: Register = Register(),
   pub highest_withdrawn_id: Text = "",  // Each new filing's id has to be above this.
+  pub removed_members: store.Table<Text, Text> = store.Table(),  // Their names, by their ids.
 }
 
 pub State is store.Tables
@@ -123,6 +124,17 @@ pub fn State.check_register_quota(self) {
   }
 }
 
+// The names of removed members, and some of current ones. Earlier releases didn't record a removal,
+// so their only trace of such a name is a signature.
+pub fn State.used_names(self) -> Set<Text> {
+  var names = Set.of(@removed_members.all().values())
+  for row in @dockets.all() {
+    for by in row.value().signatures() { names.add(by.name) }
+  }
+
+  names
+}
+
 pub fn signature(tx: Tx) -> Signature {
   member = tx.members.get(tx.user_id) else panic("only members sign")
   Signature { member: tx.user_id, name: member.name, at: tx.now }
@@ -150,7 +162,7 @@ pub State is saved_state.Stored {
 
   fn rules(before: State, after: State, edit tx: Tx) {
     // A new table won't compile until it's listed here.
-    State { filings, dockets, register, highest_withdrawn_id } = after
+    State { filings, dockets, register, highest_withdrawn_id, removed_members } = after
 
     as_sent = filings.all_changes(before.filings, (id, was, now) => {
       was is none or now is none or is_corrected(before.dockets.get(id), dockets.get(id))
@@ -317,6 +329,10 @@ pub State is saved_state.Stored {
     kept_scenario_version =
       tx.keeps_rule("a scenario is kept on the version that was reviewed", kept_on_latest)
     proved require kept_scenario_version
+
+    names_stand = removed_members.all_old_rows(before.removed_members, _ => false)
+    kept_names = tx.keeps_rule("a removed member's name is never forgotten", names_stand)
+    proved require kept_names
 
     if not tx.skips_proof {
       proved require if before.register.is_valid() { register.is_valid() }

@@ -390,6 +390,35 @@ test "a filing has at most 50 corrections" {
   expect (broken is none) == (count == 49)
 }
 
+test "a removed member's name is never forgotten" {
+  var before = State {}
+  before.removed_members.insert("bo", "Bo")
+  broken = broken_rule_from(before, :admin, state => {
+    if each(false, true) {
+      state.removed_members.remove("bo")
+    } else {
+      state.removed_members.put("bo", "Bob")
+    }
+  })
+
+  expect broken == "a removed member's name is never forgotten"
+}
+
+fn signed_as(name: Text) -> Signature { Signature { ..signed, name } }
+
+test "a name that an earlier release removed is known from any of its signatures" {
+  var state = State {}
+  state.dockets.insert("older", Docket {
+    title: "Older",
+    staged: signed_as("A"),
+    corrected: [signed_as("B"), signed_as("C")],
+    kept: Decision { by: signed_as("D"), reviewed_version: 0 },
+    committed: Decision { by: signed_as("E"), reviewed_version: 0 },
+  })
+
+  expect state.used_names().keys().sorted() == ["A", "B", "C", "D", "E"]
+}
+
 test "the last admin isn't demoted or removed" {
   var tx = saved_state.fake_tx("ann", Moment.epoch(), Role.admin.rank)
   id = add_admin(edit tx)
