@@ -63,4 +63,17 @@ def deals(server):
     server.decide(paths[0] + "/commit", overwrite=True)
 
 
-run(buyout, deals)
+def repeats(server):
+    """A deal of the most transfers, each in another company, that's uploaded twice."""
+    server.load("companies", [company(n, []) for n in range(MAX_ROWS)])
+    deal = [transfer(n, None, 0, 1) for n in range(MAX_ROWS)]
+    copy = server.stage(transfers=deal)
+    server.load("transfers", deal)
+
+    overtaken = server.call(copy + "/preview")["overtaken_companies"]
+    assert [it["company"] for it in overtaken] == [it["company"] for it in deal]
+    assert server.decide(copy + "/commit", 409)["error"] == "overtaken"
+    server.decide(copy + "/commit", overwrite=True)
+
+
+run(buyout, deals, repeats)
