@@ -166,7 +166,7 @@ The proofs cover every call that returns. They don't rule out a request that pan
 
 **What's overtaken is proved,** given the version that the filing was staged on.
 - A preview lists just those of the filing's companies and returns that a later version, up to its own, has overtaken. Each comes with the latest version that listed it or transferred its votes, and how that left it.
-- That includes a repeated transfer. Each commit records just the transfers that it made, and only an equal one matches. Those that earlier releases made are found in the filings that they committed. That search is proved too, but that previews and commits use its answer is only tested.
+- That includes a repeated transfer. Each commit records just the transfers that it made, and only an equal one matches. Those that earlier releases made are found in the filings that they committed. That search is proved too. Which versions it's made for, and that previews and commits use its answer, are only tested.
 
 **Corrections are proved.**
 - The route stores exactly the filing that was sent, with one more correction on its record, or changes nothing. It never changes the register.
@@ -175,7 +175,7 @@ The proofs cover every call that returns. They don't rule out a request that pan
 
 **These rules on stored data are proved** for every route, including any that's added later. They're checked on each change as well.
 - Only a senior analyst or an admin commits, or keeps or drops a scenario. An analyst withdraws only their own staged filings.
-- A filing is corrected only while it's staged, by its author, a senior analyst or an admin, and at most 50 times. No correction empties it. That the limit is set to 50 is only tested.
+- A filing is corrected only while it's staged, by its author, a senior analyst or an admin, and at most 50 times. No correction empties it. What counts as empty, and that the limit is set to 50, are only tested.
 - A filing's record has the id of each member who staged, corrected, kept or committed it, and the time. Nothing in it is rewritten, except that a correction gives it the new title. Withdrawing a filing deletes its record.
 - Each version comes from one commit, of a filing that was staged earlier. The commit is final.
 - A filing is kept or committed on the latest version, which is recorded as the one reviewed. That the routes refuse a review of any other version is only tested.
