@@ -25,9 +25,12 @@ fn with_server(scene: fn()) {
   scenarios.run(main, settings: ["ADMIN_NAME=root", "ADMIN_PASSWORD=root's password"], scene)
 }
 
+fn try_login(name: Str, password: Str) -> Reply {
+  anonymous().post("/login", json.object().put("name", name).put("password", password).finish())
+}
+
 fn log_in(name: Str) -> TestClient {
-  login = json.object().put("name", name).put("password", "{name}'s password").finish()
-  as_user(name).with_login(anonymous().post("/login", login))
+  as_user(name).with_login(try_login(name, "{name}'s password"))
 }
 
 fn new_member(name: Str, role: Role) -> Text {
@@ -84,8 +87,7 @@ test "an admin demotes or removes any other admin, and the first one stays remov
     }
 
     start([])
-    expect anonymous().post("/login", `{"name":"root","password":"root's password"}`).status()
-      == 401
+    expect try_login("root", "root's password").status() == 401
     expect second.get(filed).text_at("staged.name") == "root"
   })
 }
@@ -142,14 +144,10 @@ test "a start with an admin's name that's new regains access, and one that's bee
     start([])
     expect log_in("root").get("/members").status() == 403
 
-    start(["ADMIN_NAME=rescue", "ADMIN_PASSWORD=rescue's password"])
+    start_with_admin("rescue")
     rescue = log_in("rescue")
     expect rescue.delete(member_path(rescue, "lost")).status() == 204
   })
-}
-
-fn try_login(name: Str, password: Str) -> Reply {
-  anonymous().post("/login", json.object().put("name", name).put("password", password).finish())
 }
 
 fn start_with_admin(name: Str) {
@@ -228,8 +226,8 @@ test "a member can replace the password that the admin gave them" {
   with_server(() => {
     change = `{"old_password":"ann's password","new_password":"only Ann knows"}`
     expect hire("ann", :analyst).put("/me/password", change).status() == 200
-    expect anonymous().post("/login", `{"name":"ann","password":"ann's password"}`).status() == 401
-    expect anonymous().post("/login", `{"name":"ann","password":"only Ann knows"}`).status() == 200
+    expect try_login("ann", "ann's password").status() == 401
+    expect try_login("ann", "only Ann knows").status() == 200
   })
 }
 
@@ -324,6 +322,15 @@ fn overwriting(version: Int, overwrite: Bool = true, corrections: Int = 0) -> Te
   review_of(version, corrections).put("overwrite", overwrite).finish()
 }
 
+fn commit(senior: TestClient, path: Str, version: Int, overwrite: Bool = false) {
+  review = if overwrite { overwriting(version) } else { reviewed(version) }
+  expect senior.post("{path}/commit", review).status() == 200
+}
+
+fn keep(senior: TestClient, path: Str, version: Int) {
+  expect senior.post("{path}/scenario", reviewed(version)).status() == 200
+}
+
 // Birch buys enough of Alder's stake to take Cedar over.
 const takeover = `{"title":"Takeover","companies":[{"id":"cedar","name":"Cedar","total_votes":100,`
   + `"holdings":[{"holder":"alder","votes":49},{"holder":"birch","votes":51}]}]}`
@@ -331,7 +338,7 @@ const takeover = `{"title":"Takeover","companies":[{"id":"cedar","name":"Cedar",
 // Returns an analyst and a senior analyst, with `three_companies` committed as version 1.
 fn open_office() -> (TestClient, TestClient) {
   (ann, sue) = (hire("ann", :analyst), hire("sue", :senior))
-  expect sue.post("{stage(ann, three_companies)}/commit", reviewed(0)).status() == 200
+  commit(sue, stage(ann, three_companies), 0)
   (ann, sue)
 }
 
@@ -341,7 +348,7 @@ test "only a senior analyst's commit changes the register, and it's final" {
     path = stage(ann, takeover)
     expect ann.post("{path}/commit", reviewed(1)).status() == 403
     for wrong in [0, 2] {
-      expect sue.post("{path}/commit", reviewed(wrong)).text_at("error") == "stale_review"
+      expect_conflict(sue.post("{path}/commit", reviewed(wrong)), "stale_review")
     }
 
     expect ann.get("/companies/cedar").text_at("group") == "alder"
@@ -354,8 +361,8 @@ test "only a senior analyst's commit changes the register, and it's final" {
       expect ann.get("/companies/cedar?version={absent}").status() == 404
     }
 
-    expect sue.post("{path}/commit", reviewed(2)).text_at("error") == "already_committed"
-    expect sue.delete(path).text_at("error") == "already_committed"
+    expect_conflict(sue.post("{path}/commit", reviewed(2)), "already_committed")
+    expect_conflict(sue.delete(path), "already_committed")
   })
 }
 
@@ -389,7 +396,7 @@ test "a preview changes nothing, and reads the same after its commit" {
     expect preview.json_at("markets.0.hhi_change") == "-600.00"
     expect preview.json_at("markets.0.before") == ann.get("/markets/cement").json_at("figures")
 
-    expect sue.post("{path}/commit", reviewed(preview.int_at("version"))).status() == 200
+    commit(sue, path, preview.int_at("version"))
     expect preview.json_at("markets.0.after") == ann.get("/markets/cement").json_at("figures")
     expect ann.get("{path}/preview").body == preview.body
   })
@@ -404,9 +411,9 @@ test "a scenario leaves the register alone, and only a senior analyst keeps or d
     (path, groups) = (stage(ann, takeover), ann.get("/groups"))
     expect ann.get("{path}/scenario").status() == 404
     expect ann.post("{path}/scenario", reviewed(1)).status() == 403
-    expect sue.post("{path}/scenario", reviewed(0)).text_at("error") == "stale_review"
+    expect_conflict(sue.post("{path}/scenario", reviewed(0)), "stale_review")
     expect sue.post("{path}/scenario", reviewed(1)).text_at("status") == "scenario"
-    expect sue.post("{path}/scenario", reviewed(1)).text_at("error") == "already_kept"
+    expect_conflict(sue.post("{path}/scenario", reviewed(1)), "already_kept")
     expect ann.get("/groups").body == groups.body
 
     listed = ann.get("/filings?status=scenario")
@@ -420,11 +427,11 @@ test "a scenario keeps its figures, and needs a new review once the register has
     (ann, sue) = open_office()
     path = stage(ann, takeover)
     preview = ann.get("{path}/preview")
-    expect sue.post("{path}/scenario", reviewed(1)).status() == 200
-    expect sue.post("{stage(ann, more_sales)}/commit", reviewed(1)).status() == 200
+    keep(sue, path, 1)
+    commit(sue, stage(ann, more_sales), 1)
 
     expect ann.get("{path}/preview").json_at("markets.0.before.hhi") == "5000.00"
-    expect sue.post("{path}/commit", reviewed(1)).text_at("error") == "stale_review"
+    expect_conflict(sue.post("{path}/commit", reviewed(1)), "stale_review")
     expect sue.post("{path}/commit", reviewed(2)).text_at("status") == "committed"
     expect ann.get("{path}/scenario").body == preview.body
   })
@@ -473,7 +480,7 @@ test "whatever fails, a commit is saved whole or not at all, and an acknowledged
     expect sue.get("/groups").int_at("groups.size") == if is_saved { 2 } else { 0 }
     expect sue.get("/markets").int_at("markets.size") == if is_saved { 1 } else { 0 }
 
-    expect retrying.post("{path}/commit", reviewed(0)).status() == 200
+    commit(retrying, path, 0)
     power_loss()
     start([])
     cement = sue.get("/markets/cement")
@@ -520,7 +527,7 @@ test "a member has at most 100 staged filings" {
     (ann, sue) = open_office()
     paths = List.filled_by(100, _ => stage(ann, takeover))
     expect ann.post("/filings", takeover).status() == 409
-    expect sue.post("{paths[0]}/scenario", reviewed(1)).status() == 200
+    keep(sue, paths[0], 1)
     expect ann.post("/filings", takeover).status() == 201
   })
 }
@@ -719,7 +726,7 @@ fn stage_rows(client: TestClient, companies: [Company], sales_returns: [SalesRet
 // Commits version 1, in which a and b each hold 30 of d's votes, and d sells 500.
 fn register_d(senior: TestClient) {
   path = stage_rows(senior, [company_of("a"), company_of("b"), d_held(30, 30)], [d_sold(500)])
-  expect senior.post("{path}/commit", reviewed(0)).status() == 200
+  commit(senior, path, 0)
 }
 
 test "an older upload doesn't undo a newer one unasked" {
@@ -727,7 +734,7 @@ test "an older upload doesn't undo a newer one unasked" {
     sue = hire("sue", :senior)
     register_d(sue)
     older = stage_rows(sue, [d_held(30, 25)])
-    expect sue.post("{stage_rows(sue, [d_held(45, 30)])}/commit", reviewed(1)).status() == 200
+    commit(sue, stage_rows(sue, [d_held(45, 30)]), 1)
 
     expect_conflict(sue.post("{older}/commit", reviewed(2)), "overtaken")
     expect sue.get("/companies/d").json_at("company") == json.encode(d_held(45, 30))
@@ -746,7 +753,7 @@ test "a preview lists what's overtaken as of its version, and a senior analyst m
     y = stage_rows(ann, [d_held(45, 30)], [d_sold(700)])
     for path in [x, y] { expect_nothing_overtaken(ann.get("{path}/preview")) }
 
-    expect sue.post("{y}/commit", reviewed(1)).status() == 200
+    commit(sue, y, 1)
     expect_nothing_overtaken(ann.get("{y}/preview"))
     on_two = ann.get("{x}/preview")
     expect on_two.int_at("version") == 2
@@ -761,12 +768,12 @@ test "a preview lists what's overtaken as of its version, and a senior analyst m
     expect_conflict(sue.post("{x}/commit", overwriting(2, false)), "overtaken")
     expect ann.post("{x}/commit", overwriting(2)).status() == 403
     expect ann.get("/groups").int_at("version") == 2 and ann.get(x).text_at("status") == "staged"
-    expect sue.post("{x}/scenario", reviewed(2)).status() == 200
+    keep(sue, x, 2)
 
     // Listing a company again overtakes, even with no change. A return in another market doesn't.
     z = stage_rows(ann, [d_held(45, 30)])
     w = stage_rows(ann, [], [d_sold(10, "n")])
-    expect sue.post("{z}/commit", reviewed(2)).status() == 200
+    commit(sue, z, 2)
     start([])
     expect_nothing_overtaken(ann.get("{w}/preview"))
     on_three = ann.get("{x}/preview")
@@ -775,7 +782,7 @@ test "a preview lists what's overtaken as of its version, and a senior analyst m
     expect ann.get("{x}/scenario").body == on_two.body
 
     expect_conflict(sue.post("{x}/commit", reviewed(3)), "overtaken")
-    expect sue.post("{x}/commit", overwriting(3)).status() == 200
+    commit(sue, x, 3, overwrite: true)
     for (version, d, sales) in [(4, d_held(30, 25), 600), (3, d_held(45, 30), 700)] {
       expect ann.get("/companies/d?version={version}").json_at("company") == json.encode(d)
       expect ann.get("/markets/m?version={version}").int_at("figures.outside_sales") == sales
@@ -791,7 +798,7 @@ test "a new company is overtaken too, whichever was staged first and whatever th
     sue = hire("sue", :senior)
     paths = List.filled_by(2, _ => stage_rows(sue, [company_of("e")]))
     move_clock(clock_change)
-    expect sue.post("{paths[winner]}/commit", reviewed(0)).status() == 200
+    commit(sue, paths[winner], 0)
 
     preview = json.decode<Preview>(sue.get("{paths[1 - winner]}/preview").body)
     expect preview.overtaken_companies is [OvertakenCompany { company: "e", filed_in: 1, .. }]
@@ -868,10 +875,6 @@ fn stage_deal(
   sales_returns: [SalesReturn] = [],
 ) -> Text {
   stage(client, json.encode(Filing { title: "A deal", sales_returns, transfers: copy transfers }))
-}
-
-fn commit(senior: TestClient, path: Str, version: Int) {
-  expect senior.post("{path}/commit", reviewed(version)).status() == 200
 }
 
 // Commits a, b, c and d as version 1. a and b each hold 30 of d's votes.
@@ -961,7 +964,7 @@ test "a filing that's short of votes is staged, but not previewed, kept or commi
     expect_short(sue.post("{r}/scenario", reviewed(3)), r, 0, 25)
     expect ann.get(r).text_at("status") == "staged"
 
-    expect sue.post("{q}/scenario", reviewed(3)).status() == 200
+    keep(sue, q, 3)
     expect_short(together(ann, [p, q]), q, 0, 0)
     expect_short(together(ann, [q, p]), p, 0, 15)
     commit(sue, p, 3)
@@ -1024,7 +1027,7 @@ test "a later list of holders overtakes a transfer, which can then apply on top"
 
     expect_short(sue.post("{too_many}/commit", reviewed(6)), too_many, 0, 50)
     expect_conflict(sue.post("{t}/commit", reviewed(6)), "overtaken")
-    expect sue.post("{t}/commit", overwriting(6)).status() == 200
+    commit(sue, t, 6, overwrite: true)
     expect holders_in(ann.get("/companies/d?version=7")) == "a 45, c 20, b 1"
     expect ann.get("{t}/preview").body == preview.body
   })
@@ -1472,7 +1475,7 @@ test "previews and scenarios show each company that's new, or has another name o
     expect companies_changed_in(together(ann, [t, n])) == ["c"]
     expect companies_changed_in(together(ann, [n, t])) == ["c", "d"]
 
-    expect sue.post("{t}/scenario", reviewed(1)).status() == 200
+    keep(sue, t, 1)
     expect ann.get("{t}/scenario").body == preview.body
   })
 }
@@ -1496,14 +1499,14 @@ test "a deal that's uploaded twice is made twice only by choice, or if it's stag
     expect changes_in(on_two) == "a 42→54, b 18→6"
     expect overtaken_in(on_two) == "d in 2: a 42, b 18"
     expect_conflict(sue.post("{y}/commit", reviewed(2)), "overtaken")
-    expect sue.post("{y}/scenario", reviewed(2)).status() == 200
+    keep(sue, y, 2)
     for path in [x, z, w] { expect_nothing_overtaken(ann.get("{path}/preview")) }
     commit(sue, z, 2)
 
     start([])
     on_three = ann.get("{y}/preview")
     expect overtaken_in(on_three) == "d in 3: a 47, b 13"
-    expect sue.post("{y}/commit", overwriting(3)).status() == 200
+    commit(sue, y, 3, overwrite: true)
     expect holders_in(ann.get("/companies/d?version=4")) == "a 59, b 1"
     expect ann.get("{y}/preview").body == on_three.body
     expect ann.get("{y}/scenario").body == on_two.body
