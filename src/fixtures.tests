@@ -21,9 +21,14 @@ pub fn companies_with(rows: [(CompanyId, Votes, CompanyId)]) -> Companies {
   companies
 }
 
-// A return with one sale of cement.
-pub fn sold(seller: CompanyId, amount: Amount, buyer: CompanyId? = none) -> SalesReturn {
-  SalesReturn { seller, market: "cement", total: amount, sales: [Sale { buyer, amount }] }
+// A return with one sale.
+pub fn sold(
+  seller: CompanyId,
+  amount: Amount,
+  buyer: CompanyId? = none,
+  market: MarketId = "cement",
+) -> SalesReturn {
+  SalesReturn { seller, market, total: amount, sales: [Sale { buyer, amount }] }
 }
 
 pub fn transfer_of_d(votes: Votes, from: CompanyId?, to: CompanyId?) -> Transfer {

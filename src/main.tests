@@ -402,6 +402,16 @@ test "a preview changes nothing, and reads the same after its commit" {
   })
 }
 
+test "a new company's holdings are shown as rising from zero" {
+  with_server(() => {
+    (ann, _) = open_market()
+    id = ann.get("/filings").text_at("filings.0.id")
+    expect ann.get("/filings/{id}/preview").json_at("holdings_changed")
+      == `[{"company":"d","holder":"a","before":0,"after":30},`
+        + `{"company":"d","holder":"b","before":0,"after":30}]`
+  })
+}
+
 const more_sales = `{"title":"More sales","sales_returns":`
   + `[{"seller":"birch","market":"cement","total":700,"sales":[{"amount":700}]}]}`
 
@@ -715,24 +725,17 @@ fn d_held(by_a: Votes, by_b: Votes) -> Company {
   company_of("d", [Holding { holder: "a", votes: by_a }, Holding { holder: "b", votes: by_b }])
 }
 
-fn d_sold(amount: Amount, market: MarketId = "m") -> SalesReturn {
-  SalesReturn { ..sold("d", amount), market }
-}
-
 fn stage_rows(client: TestClient, companies: [Company], sales_returns: [SalesReturn] = []) -> Text {
   stage(client, json.encode(Filing { title: "A filing", companies, sales_returns }))
 }
 
-// Commits version 1, in which a and b each hold 30 of d's votes, and d sells 500.
-fn register_d(senior: TestClient) {
-  path = stage_rows(senior, [company_of("a"), company_of("b"), d_held(30, 30)], [d_sold(500)])
-  commit(senior, path, 0)
+fn deal(transfers: [Transfer], title: Name = "A deal") -> Text {
+  json.encode(Filing { title, transfers: copy transfers })
 }
 
 test "an older upload doesn't undo a newer one unasked" {
   with_server(() => {
-    sue = hire("sue", :senior)
-    register_d(sue)
+    (_, sue) = open_market()
     older = stage_rows(sue, [d_held(30, 25)])
     commit(sue, stage_rows(sue, [d_held(45, 30)]), 1)
 
@@ -747,10 +750,9 @@ fn expect_nothing_overtaken(preview: Reply) {
 
 test "a preview lists what's overtaken as of its version, and a senior analyst may overwrite it" {
   with_server(() => {
-    (ann, sue) = (hire("ann", :analyst), hire("sue", :senior))
-    register_d(sue)
-    x = stage_rows(ann, [d_held(30, 25)], [d_sold(600)])
-    y = stage_rows(ann, [d_held(45, 30)], [d_sold(700)])
+    (ann, sue) = open_market()
+    x = stage_rows(ann, [d_held(30, 25)], [sold("d", 600, market: "m")])
+    y = stage_rows(ann, [d_held(45, 30)], [sold("d", 700, market: "m")])
     for path in [x, y] { expect_nothing_overtaken(ann.get("{path}/preview")) }
 
     commit(sue, y, 1)
@@ -760,7 +762,9 @@ test "a preview lists what's overtaken as of its version, and a senior analyst m
     expect on_two.json_at("overtaken_companies")
       == `[{"company":"d","filed_in":2,"registered":` + json.encode(d_held(45, 30)) + `}]`
     expect on_two.json_at("overtaken_returns")
-      == `[{"market":"m","seller":"d","filed_in":2,"registered":` + json.encode(d_sold(700)) + `}]`
+      == `[{"market":"m","seller":"d","filed_in":2,"registered":`
+        + json.encode(sold("d", 700, market: "m"))
+        + `}]`
 
     expect_conflict(sue.post("{x}/commit", overwriting(1)), "stale_review")
     expect_conflict(sue.post("{x}/commit", reviewed(1)), "stale_review")
@@ -772,7 +776,7 @@ test "a preview lists what's overtaken as of its version, and a senior analyst m
 
     // Listing a company again overtakes, even with no change. A return in another market doesn't.
     z = stage_rows(ann, [d_held(45, 30)])
-    w = stage_rows(ann, [], [d_sold(10, "n")])
+    w = stage_rows(ann, [], [sold("d", 10, market: "n")])
     commit(sue, z, 2)
     start([])
     expect_nothing_overtaken(ann.get("{w}/preview"))
@@ -783,7 +787,9 @@ test "a preview lists what's overtaken as of its version, and a senior analyst m
 
     expect_conflict(sue.post("{x}/commit", reviewed(3)), "overtaken")
     commit(sue, x, 3, overwrite: true)
-    for (version, d, sales) in [(4, d_held(30, 25), 600), (3, d_held(45, 30), 700)] {
+
+    // The other sellers in the market sell 800.
+    for (version, d, sales) in [(4, d_held(30, 25), 1_400), (3, d_held(45, 30), 1_500)] {
       expect ann.get("/companies/d?version={version}").json_at("company") == json.encode(d)
       expect ann.get("/markets/m?version={version}").int_at("figures.outside_sales") == sales
     }
@@ -809,8 +815,7 @@ test "a new company is overtaken too, whichever was staged first and whatever th
 test "a withdrawn filing's id doesn't come to mean another, even after a restart in the past" {
   restarts = each(false, true)
   with_server(() => {
-    (ann, sue) = (hire("ann", :analyst), hire("sue", :senior))
-    register_d(sue)
+    (ann, sue) = open_market()
     previewed = stage_rows(ann, [d_held(31, 25)])
     expect sue.get("{previewed}/preview").int_at("version") == 1
     expect ann.delete(previewed).status() == 204
@@ -827,19 +832,17 @@ test "a withdrawn filing's id doesn't come to mean another, even after a restart
   })
 }
 
-fn deal_of(transfers: Str) -> Text { `{"title":"A deal","transfers":[` + transfers + `]}` }
-
 test "a transfer needs votes, two sides and known companies, and counts toward a filing's size" {
   with_server(() => {
-    sue = hire("sue", :senior)
-    register_d(sue)
-    for wrong in [
-      `{"company":"d","from":"a","to":"b","votes":0}`,
-      `{"company":"d","from":"a","to":"b","votes":1000000000000001}`,
-      `{"company":"d","from":"a","to":"a","votes":1}`,
-      `{"company":"d","votes":1}`,
+    (_, sue) = open_market()
+    sound = deal([transfer_of_d(1, "a", "b")])
+    for (good, bad) in [
+      (`"votes":1`, `"votes":0`),
+      (`"votes":1`, `"votes":1000000000000001`),
+      (`"to":"b"`, `"to":"a"`),
+      (`"from":"a","to":"b",`, ""),
     ] {
-      expect sue.post("/filings", deal_of(wrong)).status() == 400
+      expect sue.post("/filings", sound.replace(good, bad)).status() == 400
     }
 
     for (count, status) in [(9_999, 201), (10_000, 400)] {
@@ -851,7 +854,7 @@ test "a transfer needs votes, two sides and known companies, and counts toward a
       expect sue.post("/filings", filing.finish()).status() == status
     }
 
-    unknown = sue.post("/filings", deal_of(`{"company":"y","from":"a","to":"z","votes":1}`))
+    unknown = sue.post("/filings", deal([Transfer { company: "y", from: "a", to: "z", votes: 1 }]))
     expect unknown.status() == 422
     expect unknown.json_at("problems")
       == `[{"field":"transfers[0].company","fault":"unknown_company"},`
@@ -861,36 +864,26 @@ test "a transfer needs votes, two sides and known companies, and counts toward a
 
 test "a filing's contents show its transfers as they were sent" {
   with_server(() => {
-    sue = hire("sue", :senior)
-    register_d(sue)
+    (_, sue) = open_market()
     for sent in ["", `{"company":"d","to":"a","votes":1},{"company":"d","from":"b","votes":999}`] {
-      expect sue.get("{stage(sue, deal_of(sent))}/contents").json_at("transfers") == "[{sent}]"
+      path = stage(sue, `{"title":"A deal","transfers":[` + sent + `]}`)
+      expect sue.get("{path}/contents").json_at("transfers") == "[{sent}]"
     }
   })
 }
 
-fn stage_deal(
-  client: TestClient,
-  transfers: [Transfer],
-  sales_returns: [SalesReturn] = [],
-) -> Text {
-  stage(client, json.encode(Filing { title: "A deal", sales_returns, transfers: copy transfers }))
-}
-
-// Commits a, b, c and d as version 1. a and b each hold 30 of d's votes.
+// Returns an analyst and a senior analyst, with a, b, c and d committed as version 1. a and b each
+// hold 30 of d's votes, and the four sell 1,000 in the market m.
 fn open_market() -> (TestClient, TestClient) {
   (ann, sue) = (hire("ann", :analyst), hire("sue", :senior))
-  sales = [sold("a", 400), sold("b", 300), sold("c", 100), sold("d", 200)]
+  sales: List<(CompanyId, Amount)> = [("a", 400), ("b", 300), ("c", 100), ("d", 200)]
   path = stage_rows(
     ann,
     [company_of("a"), company_of("b"), company_of("c"), d_held(30, 30)],
-    sales.map(filed => SalesReturn { ..filed, market: "m" }),
+    sales.map(((seller, amount)) => sold(seller, amount, market: "m")),
   )
 
   commit(sue, path, 0)
-  expect ann.get("{path}/preview").json_at("holdings_changed")
-    == `[{"company":"d","holder":"a","before":0,"after":30},`
-      + `{"company":"d","holder":"b","before":0,"after":30}]`
   (ann, sue)
 }
 
@@ -918,8 +911,8 @@ fn expect_short(reply: Reply, path: Str, transfer: Int, available: Int) {
 test "two deals in one company add up, and overtake a list of its holders" {
   with_server(() => {
     (ann, sue) = open_market()
-    x = stage_deal(ann, [transfer_of_d(15, none, "a")])
-    y = stage_deal(ann, [transfer_of_d(10, "b", "a")])
+    x = stage(ann, deal([transfer_of_d(15, none, "a")]))
+    y = stage(ann, deal([transfer_of_d(10, "b", "a")]))
     l = stage_rows(ann, [d_held(30, 25)])
     for (path, changes) in [(x, "a 30→45"), (y, "a 30→40, b 30→20"), (l, "b 30→25")] {
       preview = ann.get("{path}/preview")
@@ -949,17 +942,17 @@ test "two deals in one company add up, and overtake a list of its holders" {
 // Goes on to version 3, in which a holds 55 of d's votes and b holds 20.
 fn after_two_deals() -> (TestClient, TestClient) {
   (ann, sue) = open_market()
-  commit(sue, stage_deal(ann, [transfer_of_d(15, none, "a")]), 1)
-  commit(sue, stage_deal(ann, [transfer_of_d(10, "b", "a")]), 2)
+  commit(sue, stage(ann, deal([transfer_of_d(15, none, "a")])), 1)
+  commit(sue, stage(ann, deal([transfer_of_d(10, "b", "a")])), 2)
   (ann, sue)
 }
 
 test "a filing that's short of votes is staged, but not previewed, kept or committed" {
   with_server(() => {
     (ann, sue) = after_two_deals()
-    p = stage_deal(ann, [transfer_of_d(20, "b", "c")])
-    q = stage_deal(ann, [transfer_of_d(5, "b", "a")])
-    r = stage_deal(ann, [transfer_of_d(26, none, "c")])
+    p = stage(ann, deal([transfer_of_d(20, "b", "c")]))
+    q = stage(ann, deal([transfer_of_d(5, "b", "a")]))
+    r = stage(ann, deal([transfer_of_d(26, none, "c")]))
     expect_short(ann.get("{r}/preview"), r, 0, 25)
     expect_short(sue.post("{r}/scenario", reviewed(3)), r, 0, 25)
     expect ann.get(r).text_at("status") == "staged"
@@ -988,7 +981,7 @@ test "a filing that's short of votes is staged, but not previewed, kept or commi
 // Goes on to version 4, in which a holds 55 of d's votes and c holds 20.
 fn after_three_deals() -> (TestClient, TestClient) {
   (ann, sue) = after_two_deals()
-  commit(sue, stage_deal(ann, [transfer_of_d(20, "b", "c")]), 3)
+  commit(sue, stage(ann, deal([transfer_of_d(20, "b", "c")])), 3)
   (ann, sue)
 }
 
@@ -996,12 +989,12 @@ test "a filing's transfers are made in order, and one that falls short stops all
   with_server(() => {
     (ann, sue) = after_three_deals()
     (buy, sell) = (transfer_of_d(10, "c", "b"), transfer_of_d(10, "b", none))
-    expect changes_in(ann.get("{stage_deal(ann, [buy, sell])}/preview")) == "c 20→10"
-    backwards = stage_deal(ann, [sell, buy])
+    expect changes_in(ann.get("{stage(ann, deal([buy, sell]))}/preview")) == "c 20→10"
+    backwards = stage(ann, deal([sell, buy]))
     expect_short(ann.get("{backwards}/preview"), backwards, 0, 0)
 
-    sales = SalesReturn { ..sold("a", 1), market: "m" }
-    twice = stage_deal(ann, List.filled(2, transfer_of_d(15, "c", "b")), [sales])
+    (sales, transfers) = (sold("a", 1, market: "m"), List.filled(2, transfer_of_d(15, "c", "b")))
+    twice = stage(ann, json.encode(Filing { title: "Twice", sales_returns: [sales], transfers }))
     expect_short(sue.post("{twice}/commit", reviewed(4)), twice, 1, 5)
     m = ann.get("/markets/m")
     expect m.int_at("version") == 4 and m.int_at("figures.outside_sales") == 1_000
@@ -1011,11 +1004,11 @@ test "a filing's transfers are made in order, and one that falls short stops all
 test "a later list of holders overtakes a transfer, which can then apply on top" {
   with_server(() => {
     (ann, sue) = after_three_deals()
-    t = stage_deal(ann, [transfer_of_d(5, "a", none)])
-    too_many = stage_deal(ann, [transfer_of_d(55, "a", none)])
+    t = stage(ann, deal([transfer_of_d(5, "a", none)]))
+    too_many = stage(ann, deal([transfer_of_d(55, "a", none)]))
     d = company_of("d", [Holding { holder: "a", votes: 50 }, Holding { holder: "c", votes: 20 }])
     commit(sue, stage_rows(ann, [d]), 4)
-    commit(sue, stage_deal(ann, [transfer_of_d(1, none, "b")]), 5)
+    commit(sue, stage(ann, deal([transfer_of_d(1, none, "b")])), 5)
     start([])
 
     preview = ann.get("{t}/preview")
@@ -1058,7 +1051,7 @@ test "a deal that two senior analysts commit at once moves its votes once" {
   with_server(() => {
     (ann, sue) = open_market()
     seniors = [sue, hire("sam", :senior)]
-    path = stage_deal(ann, [transfer_of_d(10, "b", "a")])
+    path = stage(ann, deal([transfer_of_d(10, "b", "a")]))
     statuses = simulate(only: [], () => tasks.map_index(4, i => {
       seniors[i % 2].post("{path}/commit", overwriting(1 + i / 2)).status()
     }))
@@ -1076,7 +1069,7 @@ test "whatever fails, a deal's transfers are saved together and once" {
   with_server(() => {
     (ann, sue) = open_market()
     path =
-      stage_deal(ann, [transfer_of_d(10, "b", "a"), Transfer { company: "c", to: "b", votes: 5 }])
+      stage(ann, deal([transfer_of_d(10, "b", "a"), Transfer { company: "c", to: "b", votes: 5 }]))
     retrying = sue.with_header("idempotency-key", "once")
     _ = simulate(() => retrying.post("{path}/commit", reviewed(1)))
 
@@ -1097,8 +1090,8 @@ fn together(client: TestClient, paths: [Text]) -> Reply {
 test "two deals that are previewed together show the control that neither gives alone" {
   with_server(() => {
     (ann, sue) = open_market()
-    x = stage_deal(ann, [transfer_of_d(15, none, "a")])
-    y = stage_deal(ann, [transfer_of_d(10, "b", "a")])
+    x = stage(ann, deal([transfer_of_d(15, none, "a")]))
+    y = stage(ann, deal([transfer_of_d(10, "b", "a")]))
     l = stage_rows(ann, [d_held(30, 25)])
     groups = ann.get("/groups")
 
@@ -1125,9 +1118,9 @@ test "two deals that are previewed together show the control that neither gives 
 test "filings together are refused for their number, then an unknown id, and then a commit" {
   with_server(() => {
     (ann, sue) = open_market()
-    paths = List.filled_by(11, _ => stage_deal(ann, [transfer_of_d(1, none, "a")]))
+    paths = List.filled_by(11, _ => stage(ann, deal([transfer_of_d(1, none, "a")])))
     (x, unknown) = (paths[0], "/filings/{"z".repeat(each(1, 20_000))}")
-    short = stage_deal(ann, [transfer_of_d(1, "c", "a")])
+    short = stage(ann, deal([transfer_of_d(1, "c", "a")]))
     expect changes_in(together(ann, paths[..10])) == "a 30→40"
     expect ann.get("/previews").status() == 400
     for wrong in [paths[..0], paths[..1], paths[..]] { expect together(ann, wrong).status() == 400 }
@@ -1144,7 +1137,7 @@ test "filings together are refused for their number, then an unknown id, and the
 test "a preview of filings together that races a commit shows one version, and saves nothing" {
   with_server(() => {
     (ann, sue) = open_market()
-    paths = List.filled_by(3, _ => stage_deal(ann, [transfer_of_d(10, none, "a")]))
+    paths = List.filled_by(3, _ => stage(ann, deal([transfer_of_d(10, none, "a")])))
     replies = simulate(only: [], () => tasks.map_index(3, i => {
       if i == 1 { sue.post("{paths[2]}/commit", reviewed(1)) } else { together(ann, paths[..2]) }
     }))
@@ -1163,7 +1156,7 @@ test "a preview of filings together that races a commit shows one version, and s
 test "a filing that was never corrected is reviewed and decided on without a count of corrections" {
   with_server(() => {
     (ann, sue) = open_market()
-    path = stage_deal(ann, [transfer_of_d(10, "b", "a")])
+    path = stage(ann, deal([transfer_of_d(10, "b", "a")]))
     for step in ["scenario", "commit"] {
       expect not sue.get("{path}/preview").contains("correct")
       expect_conflict(sue.post("{path}/{step}", reviewed(1, corrections: 1)), "stale_review")
@@ -1173,11 +1166,7 @@ test "a filing that was never corrected is reviewed and decided on without a cou
   })
 }
 
-fn titled_deal(title: Name, votes: Votes, from: CompanyId?, to: CompanyId) -> Text {
-  json.encode(Filing { title, transfers: [transfer_of_d(votes, from, to)] })
-}
-
-fn a_takes_d() -> Text { titled_deal("A takes D", 21, "b", "a") }
+fn a_takes_d() -> Text { deal([transfer_of_d(21, "b", "a")], "A takes D") }
 
 fn correctors_in(record: Reply) -> List<Text> {
   json.decode_strict<List<Signature>>(record.json_at("corrected")).map(by => by.name)
@@ -1189,7 +1178,7 @@ fn hhi_in(preview: Reply) -> Text {
 
 // Stages a deal of 12 votes, and corrects it to `a_takes_d`.
 fn stage_and_correct(client: TestClient) -> Text {
-  path = stage(client, titled_deal("A buys in", 12, "b", "a"))
+  path = stage(client, deal([transfer_of_d(12, "b", "a")], "A buys in"))
   expect client.put(path, a_takes_d()).status() == 200
   path
 }
@@ -1197,8 +1186,8 @@ fn stage_and_correct(client: TestClient) -> Text {
 test "a corrected filing keeps its id, its staging and its place, and leaves the register alone" {
   with_server(() => {
     (ann, _) = open_market()
-    x = stage(ann, titled_deal("A buys in", 12, "b", "a"))
-    y = stage_deal(ann, [transfer_of_d(5, none, "c")])
+    x = stage(ann, deal([transfer_of_d(12, "b", "a")], "A buys in"))
+    y = stage(ann, deal([transfer_of_d(5, none, "c")]))
     (uncorrected, d) = (ann.get(x), ann.get("/companies/d"))
     wait(1h)
 
@@ -1239,12 +1228,12 @@ test "a correction is refused for its form, its id, its sender and then its comp
       }
     }
 
-    to_z = titled_deal("Z takes D", 21, "b", "z")
+    to_z = deal([transfer_of_d(21, "b", "z")], "Z takes D")
     unknown = ann.put(x, to_z)
     expect unknown.status() == 422 and unknown.body == ann.post("/filings", to_z).body
     expect unknown.json_at("problems") == `[{"field":"transfers[0].to","fault":"unknown_company"}]`
 
-    for filing in [titled_deal("C takes D", 21, "b", "c"), to_z] {
+    for filing in [deal([transfer_of_d(21, "b", "c")], "C takes D"), to_z] {
       expect bob.put(x, filing).status() == 403
       for path in ["/filings/unknown", withdrawn] { expect ann.put(path, filing).status() == 404 }
     }
@@ -1256,8 +1245,8 @@ test "a correction is refused for its form, its id, its sender and then its comp
 test "a correction replaces all of the contents, and the record names everyone who made one" {
   with_server(() => {
     (ann, sue) = open_market()
-    (x, y) = (stage_and_correct(ann), stage_deal(ann, [transfer_of_d(5, none, "c")]))
-    sales = SalesReturn { ..sold("c", 600), market: "m" }
+    (x, y) = (stage_and_correct(ann), stage(ann, deal([transfer_of_d(5, none, "c")])))
+    sales = sold("c", 600, market: "m")
     filing = json.encode(Filing { title: "C's sales", sales_returns: [sales] })
     expect sue.put(y, filing).text_at("staged.name") == "ann"
     expect not ann.get("{y}/contents").contains("transfers")
@@ -1276,10 +1265,10 @@ test "a correction replaces all of the contents, and the record names everyone w
 test "a filing that's short of votes can be corrected, and a scenario can't" {
   with_server(() => {
     ((ann, sue), bob) = (open_market(), hire("bob", :analyst))
-    z = stage_deal(bob, [transfer_of_d(31, "b", "c")])
+    z = stage(bob, deal([transfer_of_d(31, "b", "c")]))
     expect_short(bob.get("{z}/preview"), z, 0, 30)
-    expect bob.put(z, titled_deal("Still short", 32, "b", "c")).status() == 200
-    expect bob.put(z, titled_deal("C buys in", 13, "b", "c")).status() == 200
+    expect bob.put(z, deal([transfer_of_d(32, "b", "c")], "Still short")).status() == 200
+    expect bob.put(z, deal([transfer_of_d(13, "b", "c")], "C buys in")).status() == 200
     expect changes_in(bob.get("{z}/preview")) == "b 30→17, c 0→13"
 
     preview = sue.get("{z}/preview")
@@ -1320,10 +1309,10 @@ test "a filing is corrected up to 50 times, and stays in just its author's quota
     ((ann, sue), bob) = (open_market(), hire("bob", :analyst))
     paths = List.filled_by(100, _ => stage(bob, a_takes_d()))
     for votes in 1..=50 {
-      expect bob.put(paths[0], titled_deal("A deal", votes, none, "a")).status() == 200
+      expect bob.put(paths[0], deal([transfer_of_d(votes, none, "a")])).status() == 200
     }
 
-    for filing in [a_takes_d(), titled_deal("Z takes D", 21, "b", "z")] {
+    for filing in [a_takes_d(), deal([transfer_of_d(21, "b", "z")], "Z takes D")] {
       for client in [bob, sue] {
         expect_conflict(client.put(paths[0], filing), "too_many_corrections")
       }
@@ -1332,7 +1321,7 @@ test "a filing is corrected up to 50 times, and stays in just its author's quota
     }
 
     expect bob.get(paths[0]).int_at("corrected.size") == 50
-    expect bob.get("{paths[0]}/contents").body == titled_deal("A deal", 50, none, "a")
+    expect bob.get("{paths[0]}/contents").body == deal([transfer_of_d(50, none, "a")])
 
     for _ in 0..100 { _ = stage(sue, a_takes_d()) }
     expect sue.put(paths[1], a_takes_d()).status() == 200
@@ -1344,7 +1333,7 @@ test "a filing that's corrected after its review isn't kept or committed without
   (step, earlier) = (each("commit", "scenario"), each(0, 1))
   with_server(() => {
     (ann, sue) = open_market()
-    harmless = titled_deal("A buys in", 12, "b", "a")
+    harmless = deal([transfer_of_d(12, "b", "a")], "A buys in")
     x = stage(ann, harmless)
     for _ in 0..earlier { expect ann.put(x, harmless).status() == 200 }
     expect sue.get("{x}/preview").json_at("regrouped") == "[]"
@@ -1362,7 +1351,7 @@ test "of a correction and a decision at once, only one gets through" {
   step = each("commit", "scenario")
   with_server(() => {
     (ann, sue) = open_market()
-    x = stage(ann, titled_deal("A buys in", 12, "b", "a"))
+    x = stage(ann, deal([transfer_of_d(12, "b", "a")], "A buys in"))
     replies = simulate(only: [], () => tasks.map_index(2, i => {
       if i == 0 { sue.post("{x}/{step}", reviewed(1)) } else { ann.put(x, a_takes_d()) }
     }))
@@ -1380,8 +1369,11 @@ test "of two members' corrections at once, only one gets through" {
   builds_on: Int? = each(none, some(0))
   with_server(() => {
     (ann, sue) = open_market()
-    x = stage(ann, titled_deal("Typed", 1, none, "a"))
-    filings = [titled_deal("ann", 2, none, "a"), titled_deal("sue", 3, none, "a")]
+    x = stage(ann, deal([transfer_of_d(1, none, "a")], "Typed"))
+    filings = [
+      deal([transfer_of_d(2, none, "a")], "ann"),
+      deal([transfer_of_d(3, none, "a")], "sue"),
+    ]
     senders = [ann, sue]
     replies = simulate(only: [], () => {
       tasks.map_index(2, i => senders[i].put(building_on(x, builds_on), filings[i]))
@@ -1398,10 +1390,10 @@ test "of two members' corrections at once, only one gets through" {
 test "one member's corrections at once are all recorded, and a preview counts those that it shows" {
   with_server(() => {
     (ann, sue) = open_market()
-    x = stage(ann, titled_deal("Typed", 1, none, "a"))
+    x = stage(ann, deal([transfer_of_d(1, none, "a")], "Typed"))
     replies = simulate(only: [], () => tasks.map_index(3, i => match i {
-      0 => ann.put(x, titled_deal("Two", 2, none, "a"))
-      1 => ann.put(x, titled_deal("Three", 3, none, "a"))
+      0 => ann.put(x, deal([transfer_of_d(2, none, "a")], "Two"))
+      1 => ann.put(x, deal([transfer_of_d(3, none, "a")], "Three"))
       else => sue.get("{x}/preview")
     }))
 
@@ -1420,7 +1412,7 @@ test "one member's corrections at once are all recorded, and a preview counts th
 test "whatever fails, a correction is saved whole and with its record, or not at all" {
   with_server(() => {
     (ann, _) = open_market()
-    typed = titled_deal("A buys in", 12, "b", "a")
+    typed = deal([transfer_of_d(12, "b", "a")], "A buys in")
     x = stage(ann, typed)
     uncorrected = ann.get(x)
     retrying = ann.with_header("idempotency-key", "once")
@@ -1488,10 +1480,10 @@ fn overtaken_in(preview: Reply) -> Text {
 test "a deal that's uploaded twice is made twice only by choice, or if it's staged after the first" {
   with_server(() => {
     (ann, sue) = open_market()
-    x = stage_deal(ann, [transfer_of_d(12, "b", "a")])
-    y = stage_deal(ann, [transfer_of_d(12, "b", "a")])
-    z = stage_deal(ann, [transfer_of_d(5, "b", "a")])
-    w = stage_deal(ann, [transfer_of_d(12, none, "a")])
+    x = stage(ann, deal([transfer_of_d(12, "b", "a")]))
+    y = stage(ann, deal([transfer_of_d(12, "b", "a")]))
+    z = stage(ann, deal([transfer_of_d(5, "b", "a")]))
+    w = stage(ann, deal([transfer_of_d(12, none, "a")]))
     expect companies_changed_in(ann.get("{x}/preview")) == []
 
     commit(sue, x, 1)
@@ -1513,7 +1505,7 @@ test "a deal that's uploaded twice is made twice only by choice, or if it's stag
     expect_nothing_overtaken(ann.get("{x}/preview"))
 
     commit(sue, w, 4)
-    late_copy = ann.get("{stage_deal(ann, [transfer_of_d(12, none, "a")])}/preview")
+    late_copy = ann.get("{stage(ann, deal([transfer_of_d(12, none, "a")]))}/preview")
     expect changes_in(late_copy) == "a 71→83"
     expect_nothing_overtaken(late_copy)
   })
@@ -1573,18 +1565,15 @@ fn building_on(path: Str, builds_on: Int?) -> Text {
   if builds_on is some(seen) { "{path}?builds_on={seen}" } else { Text(path) }
 }
 
-fn b_buys_c(votes: Votes, title: Name = "B buys into C") -> Text {
-  json.encode(Filing { title, transfers: [Transfer { company: "c", to: "b", votes }] })
-}
-
 test "a correction replaces another member's only if it builds on it" {
   with_server(() => {
     ((ann, sue), bob) = (open_market(), hire("bob", :analyst))
-    p = stage(ann, b_buys_c(12))
-    record = sue.put(p, b_buys_c(21))
+    drafts = Map.of([12, 21, 22, 23, 24], votes => (votes, deal([transfer_of_d(votes, none, "b")])))
+    p = stage(ann, drafts[12])
+    record = sue.put(p, drafts[21])
     expect record.status() == 200 and correctors_in(record) == ["sue"]
 
-    older_copy = b_buys_c(12, "A new title")
+    older_copy = deal([transfer_of_d(12, none, "b")], "A new title")
     for query in ["", "?builds_on=0", "?builds_on=2", "?builds_on=18446744073709551617"] {
       expect_conflict(ann.put(p + query, older_copy), "stale_correction")
     }
@@ -1595,17 +1584,17 @@ test "a correction replaces another member's only if it builds on it" {
       }
     }
 
-    to_z = titled_deal("Z takes D", 21, "b", "z")
+    to_z = deal([transfer_of_d(21, "b", "z")], "Z takes D")
     expect_conflict(ann.put(p, to_z), "stale_correction")
     expect ann.put(building_on(p, 1), to_z).status() == 422
     expect bob.put(p, older_copy).status() == 403
-    expect ann.get(p).body == record.body and ann.get("{p}/contents").body == b_buys_c(21)
+    expect ann.get(p).body == record.body and ann.get("{p}/contents").body == drafts[21]
 
-    expect ann.put(building_on(p, 1), b_buys_c(22)).status() == 200
-    expect ann.put(p, b_buys_c(23)).status() == 200
-    expect_conflict(ann.put(building_on(p, 2), b_buys_c(24)), "stale_correction")
-    expect_conflict(sue.put(p, b_buys_c(24)), "stale_correction")
-    expect ann.get("{p}/contents").body == b_buys_c(23)
+    expect ann.put(building_on(p, 1), drafts[22]).status() == 200
+    expect ann.put(p, drafts[23]).status() == 200
+    expect_conflict(ann.put(building_on(p, 2), drafts[24]), "stale_correction")
+    expect_conflict(sue.put(p, drafts[24]), "stale_correction")
+    expect ann.get("{p}/contents").body == drafts[23]
     expect correctors_in(ann.get(p)) == ["sue", "ann", "ann"]
   })
 }
@@ -1613,10 +1602,11 @@ test "a correction replaces another member's only if it builds on it" {
 test "a correction isn't its own to a new member who has its sender's name" {
   with_server(() => {
     ((ann, sue), root) = (open_market(), log_in("root"))
-    p = stage(ann, b_buys_c(12))
-    expect sue.put(p, b_buys_c(21)).status() == 200
+    typed = deal([transfer_of_d(12, "b", "a")])
+    p = stage(ann, typed)
+    expect sue.put(p, a_takes_d()).status() == 200
     expect root.delete(member_path(root, "sue")).status() == 204
-    expect_conflict(hire("sue", :senior).put(p, b_buys_c(12)), "stale_correction")
+    expect_conflict(hire("sue", :senior).put(p, typed), "stale_correction")
   })
 }
 
@@ -1648,7 +1638,7 @@ fn Attempt.filing(self, number: Int) -> Filing {
   Filing {
     title: "Attempt {number}",
     companies: if @rows[0] { [company_of("e")] } else { [] },
-    sales_returns: if @rows[1] { [d_sold(1)] } else { [] },
+    sales_returns: if @rows[1] { [sold("d", 1, market: "m")] } else { [] },
     transfers: if @rows[2] { [transfer_of_d(1, none, "a")] } else { [] },
   }
 }

@@ -2,7 +2,6 @@ import random
 import ./company { Votes }
 import ./fixtures { companies_with, sold, tangled_filing, transfer_of_d }
 import ./model { ModelRegister, expect_preview, heads_in_model }
-import ./sales { SalesReturn }
 import ./transfer { Transfer }
 
 fn holding(rows: [(CompanyId, Votes, CompanyId)]) -> Filing {
@@ -18,7 +17,7 @@ fn before_the_deal() -> Register {
       sold("a", 50),
       sold("b", 30),
       sold("c", 20, "a"),
-      SalesReturn { ..sold("d", 9), market: "timber" },
+      sold("d", 9, market: "timber"),
     ],
   })
 
@@ -62,7 +61,7 @@ test "a preview lists the holdings that come, go or change, and not those that o
 }
 
 test "a new company and a new market have nothing before" {
-  slate = SalesReturn { ..sold("e", 1), market: "slate" }
+  slate = sold("e", 1, market: "slate")
   filing = Filing { ..holding([("a", 60, "e")]), sales_returns: [slate] }
   preview = effect_of(filing)
   expect preview.regrouped is [Regrouping { company: "e", before: none, after: "a", .. }]
