@@ -13,34 +13,18 @@ import ./docket { Signature }
 import ./fixtures { similar_deal, sold, tangled_filing, transfer_of_d }
 import ./model { ModelRegister, expect_evidence, expect_preview, heads_in_model }
 import ./filing { Filing }
-import ./holding_changes { HoldingChange }
 import ./preview { Comparison, Preview }
 import ./register { OvertakenCompany }
-import ./sales { Amount, MarketId, SalesReturn }
+import ./scenes/office {
+  Seat, a_takes_d, after_three_deals, after_two_deals, changes_in, commit, companies_changed_in,
+  company_of, d_held, deal, expect_conflict, expect_nothing_overtaken, expect_short, hire,
+  holders_in, holders_of, keep, log_in, member_path, new_member, open_market, open_office,
+  overwriting, reviewed, stage, stage_rows, takeover, three_companies, together, try_login,
+  with_server,
+}
 import ./transfer { Transfer }
 
 with scenarios
-
-fn with_server(scene: fn()) {
-  scenarios.run(main, settings: ["ADMIN_NAME=root", "ADMIN_PASSWORD=root's password"], scene)
-}
-
-fn try_login(name: Str, password: Str) -> Reply {
-  anonymous().post("/login", json.object().put("name", name).put("password", password).finish())
-}
-
-fn log_in(name: Str) -> TestClient {
-  as_user(name).with_login(try_login(name, "{name}'s password"))
-}
-
-fn new_member(name: Str, role: Role) -> Text {
-  json.object().put("name", name).put("password", "{name}'s password").put("role", role).finish()
-}
-
-fn hire(name: Str, role: Role) -> TestClient {
-  expect log_in("root").post("/members", new_member(name, role)).status() == 201
-  log_in(name)
-}
 
 test "only an admin adds members, changes their roles and removes them" {
   with_server(() => {
@@ -56,15 +40,6 @@ test "only an admin adds members, changes their roles and removes them" {
     expect root.delete("/members/{id}").status() == 204
     expect sue.post("/filings", three_companies).status() == 401
   })
-}
-
-fn member_path(admin: TestClient, name: Str) -> Text {
-  listed = json.parse(admin.get("/members").body)
-  for member in listed.at("members").items() {
-    if member.at("name").text() == name { return "/members/{member.at("id").text()}" }
-  }
-
-  panic("no such member")
 }
 
 fn set_role(client: TestClient, path: Str, role: Role) -> Reply {
@@ -97,7 +72,6 @@ fn set_access(client: TestClient, path: Str, role: Role?) -> Reply {
   if role is some(given) { set_role(client, path, given) } else { client.delete(path) }
 }
 
-type Seat = Int where 0 <= it < 3
 data AccessChange { by: Seat, of: Seat, role: Role? }
 
 test "a member's access is whatever another admin last made it" (changes: [AccessChange; 6]) {
@@ -231,16 +205,6 @@ test "a member can replace the password that the admin gave them" {
   })
 }
 
-const three_companies = `{"title":"Three companies","companies":[`
-  + `{"id":"alder","name":"Alder","total_votes":100,"holdings":[]},`
-  + `{"id":"birch","name":"Birch","total_votes":100,"holdings":[]},`
-  + `{"id":"cedar","name":"Cedar","total_votes":100,"holdings":`
-  + `[{"holder":"alder","votes":60},{"holder":"birch","votes":40}]}],"sales_returns":[`
-  + `{"seller":"alder","market":"cement","total":500,"sales":[{"amount":500}]},`
-  + `{"seller":"birch","market":"cement","total":300,"sales":[{"amount":300}]},`
-  + `{"seller":"cedar","market":"cement","total":450,"sales":`
-  + `[{"amount":200},{"buyer":"alder","amount":250}]}]}`
-
 test "holdings may reach a company's total votes, but not exceed them" {
   with_server(() => {
     ann = hire("ann", :analyst)
@@ -280,11 +244,6 @@ test "sales have to add up to their total, and go to known buyers" {
   })
 }
 
-// Returns the new filing's path.
-fn stage(client: TestClient, filing: Str) -> Text {
-  "/filings/{client.post("/filings", filing).text_at("id")}"
-}
-
 test "members can read each other's filings, newest first" {
   with_server(() => {
     (ann, bo) = (hire("ann", :analyst), hire("bo", :analyst))
@@ -309,37 +268,6 @@ test "a staged filing is withdrawn by its author or a senior analyst" {
       expect ann.get(path).status() == 404 and ann.get("{path}/contents").status() == 404
     }
   })
-}
-
-fn review_of(version: Int, corrections: Int) -> json.Writer {
-  review = json.object().put("reviewed_version", version)
-  if corrections == 0 { review } else { review.put("reviewed_corrections", corrections) }
-}
-
-fn reviewed(version: Int, corrections: Int = 0) -> Text { review_of(version, corrections).finish() }
-
-fn overwriting(version: Int, overwrite: Bool = true, corrections: Int = 0) -> Text {
-  review_of(version, corrections).put("overwrite", overwrite).finish()
-}
-
-fn commit(senior: TestClient, path: Str, version: Int, overwrite: Bool = false) {
-  review = if overwrite { overwriting(version) } else { reviewed(version) }
-  expect senior.post("{path}/commit", review).status() == 200
-}
-
-fn keep(senior: TestClient, path: Str, version: Int) {
-  expect senior.post("{path}/scenario", reviewed(version)).status() == 200
-}
-
-// Birch buys enough of Alder's stake to take Cedar over.
-const takeover = `{"title":"Takeover","companies":[{"id":"cedar","name":"Cedar","total_votes":100,`
-  + `"holdings":[{"holder":"alder","votes":49},{"holder":"birch","votes":51}]}]}`
-
-// Returns an analyst and a senior analyst, with `three_companies` committed as version 1.
-fn open_office() -> (TestClient, TestClient) {
-  (ann, sue) = (hire("ann", :analyst), hire("sue", :senior))
-  commit(sue, stage(ann, three_companies), 0)
-  (ann, sue)
 }
 
 test "only a senior analyst's commit changes the register, and it's final" {
@@ -606,10 +534,6 @@ fn expect_previews(client: TestClient, sent: ModelFiling, versions: [ModelRegist
   }
 }
 
-fn expect_conflict(reply: Reply, code: Str) {
-  expect reply.status() == 409 and reply.text_at("error") == code
-}
-
 // Previews some of the filings that haven't been committed, in any order.
 fn expect_together(
   client: TestClient,
@@ -717,22 +641,6 @@ test "every version, preview and scenario that the server shows is the model's" 
   })
 }
 
-fn company_of(id: CompanyId, holdings: [Holding] = []) -> Company {
-  Company { id, name: "A company", total_votes: 100, holdings }
-}
-
-fn d_held(by_a: Votes, by_b: Votes) -> Company {
-  company_of("d", [Holding { holder: "a", votes: by_a }, Holding { holder: "b", votes: by_b }])
-}
-
-fn stage_rows(client: TestClient, companies: [Company], sales_returns: [SalesReturn] = []) -> Text {
-  stage(client, json.encode(Filing { title: "A filing", companies, sales_returns }))
-}
-
-fn deal(transfers: [Transfer], title: Name = "A deal") -> Text {
-  json.encode(Filing { title, transfers: copy transfers })
-}
-
 test "an older upload doesn't undo a newer one unasked" {
   with_server(() => {
     (_, sue) = open_market()
@@ -742,10 +650,6 @@ test "an older upload doesn't undo a newer one unasked" {
     expect_conflict(sue.post("{older}/commit", reviewed(2)), "overtaken")
     expect sue.get("/companies/d").json_at("company") == json.encode(d_held(45, 30))
   })
-}
-
-fn expect_nothing_overtaken(preview: Reply) {
-  for list in ["overtaken_companies", "overtaken_returns"] { expect preview.json_at(list) == "[]" }
 }
 
 test "a preview lists what's overtaken as of its version, and a senior analyst may overwrite it" {
@@ -872,42 +776,6 @@ test "a filing's contents show its transfers as they were sent" {
   })
 }
 
-// Returns an analyst and a senior analyst, with a, b, c and d committed as version 1. a and b each
-// hold 30 of d's votes, and the four sell 1,000 in the market m.
-fn open_market() -> (TestClient, TestClient) {
-  (ann, sue) = (hire("ann", :analyst), hire("sue", :senior))
-  sales: List<(CompanyId, Amount)> = [("a", 400), ("b", 300), ("c", 100), ("d", 200)]
-  path = stage_rows(
-    ann,
-    [company_of("a"), company_of("b"), company_of("c"), d_held(30, 30)],
-    sales.map(((seller, amount)) => sold(seller, amount, market: "m")),
-  )
-
-  commit(sue, path, 0)
-  (ann, sue)
-}
-
-fn changes_in(preview: Reply) -> Text {
-  changes = json.decode<List<HoldingChange>>(preview.json_at("holdings_changed"))
-  changes.map(it => "{it.holder} {it.before}→{it.after}").join(", ")
-}
-
-fn holders_of(company: Company) -> Text {
-  company.holdings.map(it => "{it.holder} {it.votes}").join(", ")
-}
-
-fn holders_in(reply: Reply, field: Str = "company") -> Text {
-  holders_of(json.decode<Company>(reply.json_at(field)))
-}
-
-fn id_of(path: Str) -> Str { path.trim_prefix("/filings/") }
-
-fn expect_short(reply: Reply, path: Str, transfer: Int, available: Int) {
-  expect_conflict(reply, "short_of_votes")
-  expect reply.text_at("filing") == id_of(path)
-  expect reply.int_at("transfer") == transfer and reply.int_at("available") == available
-}
-
 test "two deals in one company add up, and overtake a list of its holders" {
   with_server(() => {
     (ann, sue) = open_market()
@@ -939,14 +807,6 @@ test "two deals in one company add up, and overtake a list of its holders" {
   })
 }
 
-// Goes on to version 3, in which a holds 55 of d's votes and b holds 20.
-fn after_two_deals() -> (TestClient, TestClient) {
-  (ann, sue) = open_market()
-  commit(sue, stage(ann, deal([transfer_of_d(15, none, "a")])), 1)
-  commit(sue, stage(ann, deal([transfer_of_d(10, "b", "a")])), 2)
-  (ann, sue)
-}
-
 test "a filing that's short of votes is staged, but not previewed, kept or committed" {
   with_server(() => {
     (ann, sue) = after_two_deals()
@@ -976,13 +836,6 @@ test "a filing that's short of votes is staged, but not previewed, kept or commi
     expect_short(ann.get("{q}/preview"), q, 0, 0)
     expect changes_in(ann.get("{q}/scenario")) == "a 55→60, b 20→15"
   })
-}
-
-// Goes on to version 4, in which a holds 55 of d's votes and c holds 20.
-fn after_three_deals() -> (TestClient, TestClient) {
-  (ann, sue) = after_two_deals()
-  commit(sue, stage(ann, deal([transfer_of_d(20, "b", "c")])), 3)
-  (ann, sue)
 }
 
 test "a filing's transfers are made in order, and one that falls short stops all of the filing" {
@@ -1083,10 +936,6 @@ test "whatever fails, a deal's transfers are saved together and once" {
   })
 }
 
-fn together(client: TestClient, paths: [Text]) -> Reply {
-  client.get("/previews?filings={paths.map(path => id_of(path)).join(",")}")
-}
-
 test "two deals that are previewed together show the control that neither gives alone" {
   with_server(() => {
     (ann, sue) = open_market()
@@ -1165,8 +1014,6 @@ test "a filing that was never corrected is reviewed and decided on without a cou
     }
   })
 }
-
-fn a_takes_d() -> Text { deal([transfer_of_d(21, "b", "a")], "A takes D") }
 
 fn correctors_in(record: Reply) -> List<Text> {
   json.decode_strict<List<Signature>>(record.json_at("corrected")).map(by => by.name)
@@ -1433,11 +1280,6 @@ test "whatever fails, a correction is saved whole and with its record, or not at
 
 // Gives a company its id in capitals as its name.
 fn lettered(company: Company) -> Company { Company { ..company, name: company.id.upper_ascii() } }
-
-fn companies_changed_in(preview: Reply) -> List<Text> {
-  count = preview.int_at("companies_changed.size")
-  List.filled_by(count, at => preview.text_at("companies_changed.{at}.company"))
-}
 
 test "previews and scenarios show each company that's new, or has another name or total" {
   with_server(() => {
