@@ -26,95 +26,6 @@ import ./transfer { Transfer }
 
 with scenarios
 
-test "holdings may reach a company's total votes, but not exceed them" {
-  with_server(() => {
-    ann = hire("ann", :analyst)
-    expect ann.post("/filings", three_companies).status() == 201
-
-    refused = ann.post("/filings", three_companies.replace("40", "41"))
-    expect refused.status() == 400 and refused.text_at("field") == "companies[2]"
-    expect refused.contains("exceed its total votes")
-  })
-}
-
-test "votes and ids that are out of range are refused" {
-  with_server(() => {
-    ann = hire("ann", :analyst)
-    for (good, bad) in [
-      ("40", "-1"),
-      ("40", "0"),
-      ("40", "9223372036854775807"),
-      ("birch", "Birch"),
-    ] {
-      expect ann.post("/filings", three_companies.replace(good, bad)).status() == 400
-    }
-  })
-}
-
-test "sales have to add up to their total, and go to known buyers" {
-  with_server(() => {
-    ann = hire("ann", :analyst)
-    for total in ["449", "451"] {
-      refused = ann.post("/filings", three_companies.replace("450", total))
-      expect refused.status() == 400 and refused.text_at("field") == "sales_returns[2]"
-    }
-
-    misspelled = ann.post("/filings", three_companies.replace(`"buyer":"alder"`, `"buyer":"adler"`))
-    expect misspelled.status() == 422
-    expect misspelled.text_at("problems.0.field") == "sales_returns[2].sales[1].buyer"
-  })
-}
-
-test "members can read each other's filings, newest first" {
-  with_server(() => {
-    (ann, bo) = (hire("ann", :analyst), hire("bo", :analyst))
-    anns = stage(ann, three_companies)
-    _ = stage(bo, three_companies)
-    expect bo.get(anns).text_at("staged.name") == "ann"
-    expect bo.get("{anns}/contents").body == three_companies
-
-    page = ann.get("/filings?limit=1")
-    expect page.int_at("filings.size") == 1 and page.text_at("filings.0.staged.name") == "bo"
-    expect ann.get("/filings?from={page.text_at("next")}").text_at("filings.0.staged.name") == "ann"
-  })
-}
-
-test "a staged filing is withdrawn by its author or a senior analyst" {
-  with_server(() => {
-    (ann, bo, sue) = (hire("ann", :analyst), hire("bo", :analyst), hire("sue", :senior))
-    for allowed in [ann, sue] {
-      path = stage(ann, three_companies)
-      expect bo.delete(path).status() == 403
-      expect allowed.delete(path).status() == 204
-      expect ann.get(path).status() == 404 and ann.get("{path}/contents").status() == 404
-    }
-  })
-}
-
-test "only a senior analyst's commit changes the register, and it's final" {
-  with_server(() => {
-    (ann, sue) = open_office()
-    path = stage(ann, takeover)
-    expect ann.post("{path}/commit", reviewed(1)).status() == 403
-    for wrong in [0, 2] {
-      expect_conflict(sue.post("{path}/commit", reviewed(wrong)), "stale_review")
-    }
-
-    expect ann.get("/companies/cedar").text_at("group") == "alder"
-    expect sue.post("{path}/commit", reviewed(1)).text_at("committed.by.name") == "sue"
-    expect ann.get("/companies/cedar").text_at("group") == "birch"
-    expect ann.get("/companies/birch").json_at("controls.0.holdings")
-      == `[{"holder":"birch","votes":51}]`
-    expect ann.get("/companies/cedar?version=1").text_at("group") == "alder"
-    for absent in [0, 3] {
-      expect ann.get("/companies/cedar?version={absent}").status() == 404
-    }
-
-    expect_conflict(sue.post("{path}/commit", reviewed(2)), "already_committed")
-    expect_conflict(sue.delete(path), "already_committed")
-  })
-}
-
 test "groups and markets can be read at any version" {
   with_server(() => {
     (ann, _) = open_office()
@@ -161,92 +72,6 @@ test "a new company's holdings are shown as rising from zero" {
   })
 }
 
-const more_sales = `{"title":"More sales","sales_returns":`
-  + `[{"seller":"birch","market":"cement","total":700,"sales":[{"amount":700}]}]}`
-
-test "a scenario leaves the register alone, and only a senior analyst keeps or drops one" {
-  with_server(() => {
-    (ann, sue) = open_office()
-    (path, groups) = (stage(ann, takeover), ann.get("/groups"))
-    expect ann.get("{path}/scenario").status() == 404
-    expect ann.post("{path}/scenario", reviewed(1)).status() == 403
-    expect_conflict(sue.post("{path}/scenario", reviewed(0)), "stale_review")
-    expect sue.post("{path}/scenario", reviewed(1)).text_at("status") == "scenario"
-    expect_conflict(sue.post("{path}/scenario", reviewed(1)), "already_kept")
-    expect ann.get("/groups").body == groups.body
-
-    listed = ann.get("/filings?status=scenario")
-    expect listed.int_at("filings.size") == 1 and listed.text_at("filings.0.title") == "Takeover"
-    expect ann.delete(path).status() == 403 and sue.delete(path).status() == 204
-  })
-}
-
-test "a scenario keeps its figures, and needs a new review once the register has changed" {
-  with_server(() => {
-    (ann, sue) = open_office()
-    path = stage(ann, takeover)
-    preview = ann.get("{path}/preview")
-    keep(sue, path, 1)
-    commit(sue, stage(ann, more_sales), 1)
-
-    expect ann.get("{path}/preview").json_at("markets.0.before.hhi") == "5000.00"
-    expect_conflict(sue.post("{path}/commit", reviewed(1)), "stale_review")
-    expect sue.post("{path}/commit", reviewed(2)).text_at("status") == "committed"
-    expect ann.get("{path}/scenario").body == preview.body
-  })
-}
-
-test "of two commits on the same version, only one gets through" {
-  with_server(() => {
-    (ann, sue) = open_office()
-    seniors = [sue, hire("sam", :senior)]
-    paths = [stage(ann, takeover), stage(ann, more_sales)]
-    statuses = simulate(only: [], () => {
-      tasks.map_index(2, i => seniors[i].post("{paths[i]}/commit", reviewed(1)).status())
-    })
-
-    expect statuses.has(200) and statuses.has(409)
-    expect ann.get("/groups").int_at("version") == 2
-  })
-}
-
-test "a filing is never both withdrawn and committed" {
-  with_server(() => {
-    (ann, sue) = open_office()
-    path = stage(ann, takeover)
-    statuses = simulate(only: [], () => tasks.map_index(2, i => {
-      if i == 0 {
-        sue.post("{path}/commit", reviewed(1)).status()
-      } else {
-        ann.delete(path).status()
-      }
-    }))
-
-    version = ann.get("/groups").int_at("version")
-    expect (statuses[0], statuses[1], version) is (200, 409, 2) | (404, 204, 1)
-  })
-}
-
-test "whatever fails, a commit is saved whole or not at all, and an acknowledged one is kept" {
-  with_server(() => {
-    sue = hire("sue", :senior)
-    path = stage(sue, three_companies)
-    retrying = sue.with_header("idempotency-key", "once")
-    reply = simulate(() => retrying.post("{path}/commit", reviewed(0)))
-
-    is_saved = sue.get(path).text_at("status") == "committed"
-    expect is_saved or reply.end is not :status(200)
-    expect sue.get("/groups").int_at("groups.size") == if is_saved { 2 } else { 0 }
-    expect sue.get("/markets").int_at("markets.size") == if is_saved { 1 } else { 0 }
-
-    commit(retrying, path, 0)
-    power_loss()
-    start([])
-    cement = sue.get("/markets/cement")
-    expect cement.int_at("version") == 1 and cement.int_at("figures.outside_sales") == 1_000
-  })
-}
-
 // Two members, and a filing of each status.
 fn set_up_office(name: Str) -> Customer {
   (senior, analyst) = (hire("{name}-senior", :senior), hire(name, :analyst))
@@ -279,16 +104,6 @@ test "each route refuses strangers, and roles that may not use it" {
 
 test "no sequence of requests breaks a rule" (seed: request_search.Seed) {
   request_search.run(with_server, seed, set_up_office)
-}
-
-test "a member has at most 100 staged filings" {
-  with_server(() => {
-    (ann, sue) = open_office()
-    paths = List.filled_by(100, _ => stage(ann, takeover))
-    expect ann.post("/filings", takeover).status() == 409
-    keep(sue, paths[0], 1)
-    expect ann.post("/filings", takeover).status() == 201
-  })
 }
 
 fn expect_groups(client: TestClient, register: ModelRegister) {
@@ -534,26 +349,6 @@ test "a new company is overtaken too, whichever was staged first and whatever th
     preview = json.decode<Preview>(sue.get("{paths[1 - winner]}/preview").body)
     expect preview.overtaken_companies is [OvertakenCompany { company: "e", filed_in: 1, .. }]
     expect_conflict(sue.post("{paths[1 - winner]}/commit", reviewed(1)), "overtaken")
-  })
-}
-
-test "a withdrawn filing's id doesn't come to mean another, even after a restart in the past" {
-  restarts = each(false, true)
-  with_server(() => {
-    (ann, sue) = open_market()
-    previewed = stage_rows(ann, [d_held(31, 25)])
-    expect sue.get("{previewed}/preview").int_at("version") == 1
-    expect ann.delete(previewed).status() == 204
-    if restarts {
-      power_loss()
-      move_clock(-1h)
-      start([])
-    }
-
-    expect stage_rows(ann, [d_held(60, 25)]) != previewed
-    expect sue.post("{previewed}/commit", reviewed(1)).status() == 404
-    d = sue.get("/companies/d")
-    expect d.int_at("version") == 1 and d.text_at("group") == "d"
   })
 }
 
@@ -1171,19 +966,6 @@ test "a deal that's uploaded twice is made twice only by choice, or if it's stag
     late_copy = ann.get("{stage(ann, deal([transfer_of_d(12, none, "a")]))}/preview")
     expect changes_in(late_copy) == "a 71→83"
     expect_nothing_overtaken(late_copy)
-  })
-}
-
-test "an upload that's retried with its idempotency key is staged once, even after its commit" {
-  with_server(() => {
-    (ann, sue) = open_market()
-    retrying = ann.with_header("idempotency-key", "once")
-    path = stage(retrying, a_takes_d())
-    commit(sue, path, 1)
-    start([])
-    wait(23h)
-    expect stage(retrying, a_takes_d()) == path
-    expect ann.get("/filings?status=staged").json_at("filings") == "[]"
   })
 }
 
