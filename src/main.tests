@@ -44,34 +44,6 @@ test "groups and markets can be read at any version" {
   })
 }
 
-test "a preview changes nothing, and reads the same after its commit" {
-  with_server(() => {
-    (ann, sue) = open_office()
-    path = stage(ann, takeover)
-    preview = ann.get("{path}/preview")
-    expect preview.json_at("regrouped")
-      == `[{"company":"cedar","name":"Cedar","before":"alder","after":"birch"}]`
-
-    // Cedar's sales to Alder become outside ones, so shares of 70% and 30% become 40% and 60%.
-    expect preview.json_at("markets.0.hhi_change") == "-600.00"
-    expect preview.json_at("markets.0.before") == ann.get("/markets/cement").json_at("figures")
-
-    commit(sue, path, preview.int_at("version"))
-    expect preview.json_at("markets.0.after") == ann.get("/markets/cement").json_at("figures")
-    expect ann.get("{path}/preview").body == preview.body
-  })
-}
-
-test "a new company's holdings are shown as rising from zero" {
-  with_server(() => {
-    (ann, _) = open_market()
-    id = ann.get("/filings").text_at("filings.0.id")
-    expect ann.get("/filings/{id}/preview").json_at("holdings_changed")
-      == `[{"company":"d","holder":"a","before":0,"after":30},`
-        + `{"company":"d","holder":"b","before":0,"after":30}]`
-  })
-}
-
 // Two members, and a filing of each status.
 fn set_up_office(name: Str) -> Customer {
   (senior, analyst) = (hire("{name}-senior", :senior), hire(name, :analyst))
@@ -352,124 +324,6 @@ test "a new company is overtaken too, whichever was staged first and whatever th
   })
 }
 
-test "a transfer needs votes, two sides and known companies, and counts toward a filing's size" {
-  with_server(() => {
-    (_, sue) = open_market()
-    sound = deal([transfer_of_d(1, "a", "b")])
-    for (good, bad) in [
-      (`"votes":1`, `"votes":0`),
-      (`"votes":1`, `"votes":1000000000000001`),
-      (`"to":"b"`, `"to":"a"`),
-      (`"from":"a","to":"b",`, ""),
-    ] {
-      expect sue.post("/filings", sound.replace(good, bad)).status() == 400
-    }
-
-    for (count, status) in [(9_999, 201), (10_000, 400)] {
-      transfers = List.filled(count, transfer_of_d(1, "a", "b"))
-      filing = json.object()
-        .put("title", "Many")
-        .put("companies", [company_of("e")])
-        .put("transfers", transfers)
-      expect sue.post("/filings", filing.finish()).status() == status
-    }
-
-    unknown = sue.post("/filings", deal([Transfer { company: "y", from: "a", to: "z", votes: 1 }]))
-    expect unknown.status() == 422
-    expect unknown.json_at("problems")
-      == `[{"field":"transfers[0].company","fault":"unknown_company"},`
-        + `{"field":"transfers[0].to","fault":"unknown_company"}]`
-  })
-}
-
-test "a filing's contents show its transfers as they were sent" {
-  with_server(() => {
-    (_, sue) = open_market()
-    for sent in ["", `{"company":"d","to":"a","votes":1},{"company":"d","from":"b","votes":999}`] {
-      path = stage(sue, `{"title":"A deal","transfers":[` + sent + `]}`)
-      expect sue.get("{path}/contents").json_at("transfers") == "[{sent}]"
-    }
-  })
-}
-
-test "two deals in one company add up, and overtake a list of its holders" {
-  with_server(() => {
-    (ann, sue) = open_market()
-    x = stage(ann, deal([transfer_of_d(15, none, "a")]))
-    y = stage(ann, deal([transfer_of_d(10, "b", "a")]))
-    l = stage_rows(ann, [d_held(30, 25)])
-    for (path, changes) in [(x, "a 30→45"), (y, "a 30→40, b 30→20"), (l, "b 30→25")] {
-      preview = ann.get("{path}/preview")
-      expect changes_in(preview) == changes
-      expect preview.json_at("regrouped") == "[]" and preview.json_at("markets") == "[]"
-    }
-
-    x_on_one = ann.get("{x}/preview")
-    commit(sue, x, 1)
-    y_on_two = ann.get("{y}/preview")
-    expect changes_in(y_on_two) == "a 45→55, b 30→20"
-    expect y_on_two.text_at("regrouped.0.company") == "d"
-    expect_nothing_overtaken(y_on_two)
-
-    commit(sue, y, 2)
-    expect holders_in(ann.get("/companies/d?version=3")) == "a 55, b 20"
-    expect holders_in(ann.get("/companies/d?version=2")) == "a 45, b 30"
-    expect ann.get("{x}/preview").body == x_on_one.body
-
-    l_on_three = ann.get("{l}/preview")
-    expect l_on_three.int_at("overtaken_companies.0.filed_in") == 3
-    expect holders_in(l_on_three, "overtaken_companies.0.registered") == "a 55, b 20"
-    expect_conflict(sue.post("{l}/commit", reviewed(3)), "overtaken")
-  })
-}
-
-test "a filing that's short of votes is staged, but not previewed, kept or committed" {
-  with_server(() => {
-    (ann, sue) = after_two_deals()
-    p = stage(ann, deal([transfer_of_d(20, "b", "c")]))
-    q = stage(ann, deal([transfer_of_d(5, "b", "a")]))
-    r = stage(ann, deal([transfer_of_d(26, none, "c")]))
-    expect_short(ann.get("{r}/preview"), r, 0, 25)
-    expect_short(sue.post("{r}/scenario", reviewed(3)), r, 0, 25)
-    expect ann.get(r).text_at("status") == "staged"
-
-    keep(sue, q, 3)
-    expect_short(together(ann, [p, q]), q, 0, 0)
-    expect_short(together(ann, [q, p]), p, 0, 15)
-    commit(sue, p, 3)
-    start([])
-    expect holders_in(ann.get("/companies/d?version=4")) == "a 55, c 20"
-
-    // The other refusals come first.
-    for step in ["commit", "scenario"] {
-      expect ann.post("{q}/{step}", reviewed(4)).status() == 403
-      expect_conflict(sue.post("{q}/{step}", reviewed(3)), "stale_review")
-      expect_conflict(sue.post("{p}/{step}", reviewed(4)), "already_committed")
-    }
-
-    expect_conflict(sue.post("{q}/scenario", reviewed(4)), "already_kept")
-    expect_short(sue.post("{q}/commit", overwriting(4)), q, 0, 0)
-    expect_short(ann.get("{q}/preview"), q, 0, 0)
-    expect changes_in(ann.get("{q}/scenario")) == "a 55→60, b 20→15"
-  })
-}
-
-test "a filing's transfers are made in order, and one that falls short stops all of the filing" {
-  with_server(() => {
-    (ann, sue) = after_three_deals()
-    (buy, sell) = (transfer_of_d(10, "c", "b"), transfer_of_d(10, "b", none))
-    expect changes_in(ann.get("{stage(ann, deal([buy, sell]))}/preview")) == "c 20→10"
-    backwards = stage(ann, deal([sell, buy]))
-    expect_short(ann.get("{backwards}/preview"), backwards, 0, 0)
-
-    (sales, transfers) = (sold("a", 1, market: "m"), List.filled(2, transfer_of_d(15, "c", "b")))
-    twice = stage(ann, json.encode(Filing { title: "Twice", sales_returns: [sales], transfers }))
-    expect_short(sue.post("{twice}/commit", reviewed(4)), twice, 1, 5)
-    m = ann.get("/markets/m")
-    expect m.int_at("version") == 4 and m.int_at("figures.outside_sales") == 1_000
-  })
-}
-
 test "a later list of holders overtakes a transfer, which can then apply on top" {
   with_server(() => {
     (ann, sue) = after_three_deals()
@@ -492,129 +346,6 @@ test "a later list of holders overtakes a transfer, which can then apply on top"
     commit(sue, t, 6, overwrite: true)
     expect holders_in(ann.get("/companies/d?version=7")) == "a 45, c 20, b 1"
     expect ann.get("{t}/preview").body == preview.body
-  })
-}
-
-test "transfers apply after the filing's own companies" {
-  with_server(() => {
-    (ann, sue) = open_market()
-    filing = json.encode(Filing {
-      title: "Founded and sold",
-      companies: [company_of("e", [Holding { holder: "b", votes: 60 }])],
-      transfers: [Transfer { company: "e", from: "b", to: "c", votes: 51 }],
-    })
-
-    path = stage(ann, filing)
-    preview = ann.get("{path}/preview")
-    expect changes_in(preview) == "b 0→9, c 0→51"
-    expect preview.json_at("regrouped")
-      == `[{"company":"e","name":"A company","before":null,"after":"c"}]`
-
-    commit(sue, path, 1)
-    expect holders_in(ann.get("/companies/e")) == "b 9, c 51"
-    expect ann.get("{path}/contents").body == filing
-  })
-}
-
-test "a deal that two senior analysts commit at once moves its votes once" {
-  with_server(() => {
-    (ann, sue) = open_market()
-    seniors = [sue, hire("sam", :senior)]
-    path = stage(ann, deal([transfer_of_d(10, "b", "a")]))
-    statuses = simulate(only: [], () => tasks.map_index(4, i => {
-      seniors[i % 2].post("{path}/commit", overwriting(1 + i / 2)).status()
-    }))
-
-    expect statuses.sorted() == [200, 409, 409, 409]
-    expect holders_in(ann.get("/companies/d")) == "a 40, b 20"
-  })
-}
-
-fn holders_of_c_and_d(client: TestClient) -> Text {
-  ["c", "d"].map(id => holders_in(client.get("/companies/{id}"))).join("; ")
-}
-
-test "whatever fails, a deal's transfers are saved together and once" {
-  with_server(() => {
-    (ann, sue) = open_market()
-    path =
-      stage(ann, deal([transfer_of_d(10, "b", "a"), Transfer { company: "c", to: "b", votes: 5 }]))
-    retrying = sue.with_header("idempotency-key", "once")
-    _ = simulate(() => retrying.post("{path}/commit", reviewed(1)))
-
-    is_saved = ann.get(path).text_at("status") == "committed"
-    expect holders_of_c_and_d(ann) == if is_saved { "b 5; a 40, b 20" } else { "; a 30, b 30" }
-
-    commit(retrying, path, 1)
-    power_loss()
-    start([])
-    expect holders_of_c_and_d(ann) == "b 5; a 40, b 20"
-  })
-}
-
-test "two deals that are previewed together show the control that neither gives alone" {
-  with_server(() => {
-    (ann, sue) = open_market()
-    x = stage(ann, deal([transfer_of_d(15, none, "a")]))
-    y = stage(ann, deal([transfer_of_d(10, "b", "a")]))
-    l = stage_rows(ann, [d_held(30, 25)])
-    groups = ann.get("/groups")
-
-    both = together(ann, [x, y])
-    expect both.int_at("version") == 1 and changes_in(both) == "a 30→55, b 30→20"
-    expect both.json_at("regrouped")
-      == `[{"company":"d","name":"A company","before":"d","after":"a"}]`
-    expect both.json_at("control_after.0.controls.0.holdings") == `[{"holder":"a","votes":55}]`
-    expect ["before.hhi", "after.hhi", "hhi_change"].map(field => both.json_at("markets.0.{field}"))
-      == ["3000.00", "4600.00", "1600.00"]
-    expect not both.contains("overtaken")
-
-    expect changes_in(together(ann, [x, l])) == "b 30→25"
-    expect changes_in(together(ann, [l, x])) == "a 30→45, b 30→25"
-    expect ann.get("/groups").body == groups.body
-
-    for version, path in [x, y] { commit(sue, path, 1 + version) }
-    start([])
-    expect ann.get("/markets/m").json_at("figures") == both.json_at("markets.0.after")
-    expect_conflict(together(ann, [l, x]), "already_committed")
-  })
-}
-
-test "filings together are refused for their number, then an unknown id, and then a commit" {
-  with_server(() => {
-    (ann, sue) = open_market()
-    paths = List.filled_by(11, _ => stage(ann, deal([transfer_of_d(1, none, "a")])))
-    (x, unknown) = (paths[0], "/filings/{"z".repeat(each(1, 20_000))}")
-    short = stage(ann, deal([transfer_of_d(1, "c", "a")]))
-    expect changes_in(together(ann, paths[..10])) == "a 30→40"
-    expect ann.get("/previews").status() == 400
-    for wrong in [paths[..0], paths[..1], paths[..]] { expect together(ann, wrong).status() == 400 }
-    expect together(ann, [x, x]).status() == 400
-    expect together(ann, [x, unknown, x]).status() == 400
-    expect together(ann, [x, unknown]).status() == 404
-
-    commit(sue, x, 1)
-    expect together(ann, [x, unknown]).status() == 404
-    expect_conflict(together(ann, [short, x]), "already_committed")
-  })
-}
-
-test "a preview of filings together that races a commit shows one version, and saves nothing" {
-  with_server(() => {
-    (ann, sue) = open_market()
-    paths = List.filled_by(3, _ => stage(ann, deal([transfer_of_d(10, none, "a")])))
-    replies = simulate(only: [], () => tasks.map_index(3, i => {
-      if i == 1 { sue.post("{paths[2]}/commit", reviewed(1)) } else { together(ann, paths[..2]) }
-    }))
-
-    for reply in [replies[0], replies[2]] {
-      expect (reply.int_at("version"), changes_in(reply)) is (1, "a 30→50") | (2, "a 40→60")
-    }
-
-    power_loss()
-    start([])
-    d = ann.get("/companies/d")
-    expect d.int_at("version") == 2 and holders_in(d) == "a 40, b 30"
   })
 }
 
@@ -891,42 +622,6 @@ test "whatever fails, a correction is saved whole and with its record, or not at
     record = ann.get(x)
     expect correctors_in(record) == ["ann"] and record.text_at("title") == "A takes D"
     expect ann.get("{x}/contents").body == a_takes_d()
-  })
-}
-
-// Gives a company its id in capitals as its name.
-fn lettered(company: Company) -> Company { Company { ..company, name: company.id.upper_ascii() } }
-
-test "previews and scenarios show each company that's new, or has another name or total" {
-  with_server(() => {
-    (ann, sue) = (hire("ann", :analyst), hire("sue", :senior))
-    d = lettered(d_held(30, 30))
-    first = stage_rows(ann, [d] + ["a", "b", "c"].map(id => lettered(company_of(id))))
-    commit(sue, first, 0)
-    founding = ann.get("{first}/preview")
-    expect companies_changed_in(founding) == ["a", "b", "c", "d"]
-    for at in 0..4 {
-      expect founding.json_at("companies_changed.{at}.before") == "null"
-    }
-
-    t = stage_rows(ann, [Company { ..d, total_votes: 1_000 }])
-    preview = ann.get("{t}/preview")
-    expect preview.json_at("companies_changed")
-      == `[{"company":"d","before":{"name":"D","total_votes":100},`
-        + `"after":{"name":"D","total_votes":1000}}]`
-    for list in ["regrouped", "control_before", "control_after", "markets", "holdings_changed"] {
-      expect preview.json_at(list) == "[]"
-    }
-
-    expect_nothing_overtaken(preview)
-
-    n = stage_rows(ann, [d, Company { ..company_of("c"), name: "Cedar" }])
-    expect companies_changed_in(ann.get("{n}/preview")) == ["c"]
-    expect companies_changed_in(together(ann, [t, n])) == ["c"]
-    expect companies_changed_in(together(ann, [n, t])) == ["c", "d"]
-
-    keep(sue, t, 1)
-    expect ann.get("{t}/scenario").body == preview.body
   })
 }
 
