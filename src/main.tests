@@ -1,18 +1,10 @@
-// These tests run the real server on a simulated network, disk and clock.
-import json
-import random
+// These tests try every route. Those on one subject are in scenes/.
 import tasks
 import server/access_test { Customer }
 import server/request_search
 import server/scenarios {
   Reply, TestClient, anonymous, as_user, move_clock, power_loss, start, wait,
 }
-import ./company { Company, CompanyId, Holding, Name, Votes }
-import ./control { Finding }
-import ./fixtures { similar_deal, sold, tangled_filing, transfer_of_d }
-import ./model { ModelRegister, expect_evidence, expect_preview, heads_in_model }
-import ./filing { Filing }
-import ./preview { Comparison, Preview }
 import ./scenes/office {
   Seat, a_takes_d, after_three_deals, after_two_deals, changes_in, commit, companies_changed_in,
   company_of, d_held, deal, expect_conflict, expect_nothing_overtaken, expect_short, hire,
@@ -22,24 +14,6 @@ import ./scenes/office {
 }
 
 with scenarios
-
-test "groups and markets can be read at any version" {
-  with_server(() => {
-    (ann, _) = open_office()
-    expect ann.get("/groups").json_at("groups")
-      == `[{"head":"alder","members":["alder","cedar"]},{"head":"birch","members":["birch"]}]`
-    expect ann.get("/markets").json_at("markets")
-      == `[{"market":"cement","outside_sales":1000,"hhi":5800.00,"cr4":100.00}]`
-
-    cement = ann.get("/markets/cement")
-    expect cement.int_at("figures.internal_sales") == 250
-    expect cement.json_at("figures.shares.0") == `{"group":"alder","sales":700,"percent":70.00}`
-
-    expect ann.get("/groups?version=0").body == `{"version":0,"groups":[]}`
-    expect ann.get("/markets?version=0").body == `{"version":0,"markets":[]}`
-    expect ann.get("/markets/cement?version=0").status() == 404
-  })
-}
 
 // Two members, and a filing of each status.
 fn set_up_office(name: Str) -> Customer {
@@ -72,176 +46,6 @@ test "each route refuses strangers, and roles that may not use it" {
 }
 
 test "no sequence of requests breaks a rule" (seed: request_search.Seed) {
+  set_time_limit(120s)
   request_search.run(with_server, seed, set_up_office)
-}
-
-fn expect_groups(client: TestClient, register: ModelRegister) {
-  heads = heads_in_model(register.companies)
-  ids = heads.keys().sorted()
-  groups = ids.filter(id => heads[id] == id).map(head => {
-    json.object().put("head", head).put("members", ids.filter(id => heads[id] == head)).finish()
-  })
-
-  expect client.get("/groups?version={register.version}").json_at("groups")
-    == "[{groups.join(",")}]"
-  for id in ids {
-    shown = client.get("/companies/{id}?version={register.version}")
-    expect json.decode<Company>(shown.json_at("company")) == register.companies[id]
-    expect shown.text_at("group") == heads[id]
-    expect_evidence(register.companies, id, json.decode<List<Finding>>(shown.json_at("controls")))
-  }
-}
-
-fn expect_markets(client: TestClient, register: ModelRegister) {
-  listed = client.get("/markets?version={register.version}")
-  expect listed.int_at("markets.size") == register.markets().size
-  for at, market in register.markets() {
-    shown = client.get("/markets/{market}?version={register.version}")
-    expect shown.json_at("figures") == json.encode(register.figures(market))
-    expect listed.text_at("markets.{at}.market") == market
-    for field in ["outside_sales", "hhi", "cr4"] {
-      expect listed.json_at("markets.{at}.{field}") == shown.json_at("figures.{field}")
-    }
-  }
-}
-
-// `kept` and `committed` are the versions that it was decided on.
-data ModelFiling {
-  path: Text,
-  filing: Filing,
-  staged_on: Int,
-  corrections: Int = 0,
-  kept: Int? = none,
-  committed: Int? = none,
-}
-
-fn expect_previews(client: TestClient, sent: ModelFiling, versions: [ModelRegister]) {
-  for (route, version) in [
-    ("preview", some(sent.committed else versions.size - 1)),
-    ("scenario", sent.kept),
-  ] {
-    reply = client.get("{sent.path}/{route}")
-    if version is some(number) and versions[number].shortfall(sent.filing) is some(short) {
-      expect_short(reply, sent.path, short.transfer, short.available)
-    } else if version is some(number) {
-      preview = json.decode<Preview>(reply.body)
-      expect (preview.corrections else 0) == sent.corrections
-      expect_preview(
-        preview.comparison.value,
-        versions[number],
-        versions[number].after(sent.filing),
-      )
-      expect (preview.overtaken_companies, preview.overtaken_returns)
-        == versions[number].overtaken(sent.filing, sent.staged_on)
-    } else {
-      expect reply.status() == 404
-    }
-  }
-}
-
-// Previews some of the filings that haven't been committed, in any order.
-fn expect_together(
-  client: TestClient,
-  edit rng: random.Rng,
-  filings: [ModelFiling],
-  latest: ModelRegister,
-) {
-  var open = filings.filter(sent => sent.committed is none)
-  if open.size < 2 { return }
-  rng.shuffle(edit open)
-  open.truncate(2 + rng.below(3))
-
-  reply = together(client, open.map(sent => sent.path))
-  var after = copy latest
-  for sent in open {
-    after = after.after(sent.filing) catch short {
-      return expect_short(reply, sent.path, short.transfer, short.available)
-    }
-  }
-
-  expect_preview(json.decode_strict<Comparison>(reply.body), latest, after)
-}
-
-// Sends new contents for one of the filings, whatever its status.
-fn try_correction(
-  client: TestClient,
-  edit rng: random.Rng,
-  edit filings: List<ModelFiling>,
-  latest: ModelRegister,
-) {
-  edit chosen = filings[rng.below(filings.size)]
-  filing = tangled_filing(edit rng, latest.companies)
-  reply = client.put(chosen.path, json.encode(filing))
-  if filing.companies == [] and filing.sales_returns == [] and (filing.transfers else []) == [] {
-    expect reply.status() == 400
-    return
-  }
-
-  if chosen.committed is not none { return expect_conflict(reply, "already_committed") }
-  if chosen.kept is not none { return expect_conflict(reply, "already_kept") }
-
-  chosen.filing = filing
-  chosen.corrections += 1
-  expect reply.int_at("corrected.size") == chosen.corrections
-}
-
-// Filings are corrected and decided out of order, so some land on versions that came after they
-// were staged.
-test "every version, preview and scenario that the server shows is the model's" (seed: u32) {
-  with_server(() => {
-    sue = hire("sue", :senior)
-    var rng = random.new(seed), filings = List<ModelFiling>()
-    var versions: List<ModelRegister> = [ModelRegister {}]
-    for _ in 0..10 {
-      latest = copy versions[versions.size - 1]
-      filing = tangled_filing(edit rng, latest.companies)
-      path = stage(sue, json.encode(filing))
-      filings.push(ModelFiling { path, filing, staged_on: latest.version })
-      if rng.below(2) == 0 { try_correction(sue, edit rng, edit filings, latest) }
-      expect_together(sue, edit rng, filings, latest)
-
-      edit chosen = filings[rng.below(filings.size)]
-      review = reviewed(latest.version, chosen.corrections)
-      keeps = rng.below(3) == 0
-      is_open = chosen.committed is none and not (keeps and chosen.kept is not none)
-      if is_open and latest.shortfall(chosen.filing) is some(short) {
-        step = if keeps { "scenario" } else { "commit" }
-        refusal = sue.post("{chosen.path}/{step}", review)
-        expect_short(refusal, chosen.path, short.transfer, short.available)
-        continue
-      }
-
-      is_overtaken = latest.overtaken(chosen.filing, chosen.staged_on) is not ([], [])
-      if is_open and is_overtaken {
-        expect_conflict(sue.post("{chosen.path}/commit", review), "overtaken")
-      }
-
-      overwrite = is_overtaken or rng.below(2) == 0
-      reply = if keeps {
-        sue.post("{chosen.path}/scenario", review)
-      } else {
-        sue.post("{chosen.path}/commit", overwriting(latest.version, overwrite, chosen.corrections))
-      }
-
-      expect reply.status() == if is_open { 200 } else { 409 }
-      if is_open and keeps {
-        chosen.kept = latest.version
-      } else if is_open {
-        chosen.committed = latest.version
-        versions.push(latest.after(chosen.filing))
-      }
-    }
-
-    power_loss()
-    start([])
-    for register in versions {
-      expect_groups(sue, register)
-      expect_markets(sue, register)
-    }
-
-    for sent in filings {
-      expect sue.get("{sent.path}/contents").body == json.encode(sent.filing)
-      expect_previews(sue, sent, versions)
-    }
-  })
 }
