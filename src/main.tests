@@ -1,17 +1,8 @@
 // These tests try every route. Those on one subject are in scenes/.
-import tasks
 import server/access_test { Customer }
 import server/request_search
-import server/scenarios {
-  Reply, TestClient, anonymous, as_user, move_clock, power_loss, start, wait,
-}
-import ./scenes/office {
-  Seat, a_takes_d, after_three_deals, after_two_deals, changes_in, commit, companies_changed_in,
-  company_of, d_held, deal, expect_conflict, expect_nothing_overtaken, expect_short, hire,
-  holders_in, holders_of, keep, log_in, member_path, new_member, open_market, open_office,
-  overwriting, reviewed, stage, stage_rows, takeover, three_companies, together, try_login,
-  with_server,
-}
+import server/scenarios
+import ./scenes/office { hire, log_in, reviewed, stage, three_companies, together, with_server }
 
 with scenarios
 

@@ -5,8 +5,8 @@ import tasks
 import server/scenarios { Reply, TestClient, anonymous, power_loss, start }
 import ../access { Role }
 import ./office {
-  Seat, hire, log_in, member_path, new_member, reviewed, stage, three_companies, try_login,
-  with_server,
+  Seat, hire, log_in, member_path, new_member, open_duopoly, reviewed, stage, three_companies,
+  try_login, with_server,
 }
 
 with scenarios
@@ -102,6 +102,17 @@ test "a member can replace the password that the admin gave them" {
     expect hire("ann", :analyst).put("/me/password", change).status() == 200
     expect try_login("ann", "ann's password").status() == 401
     expect try_login("ann", "only Ann knows").status() == 200
+  })
+}
+
+test "signing out ends just that session, and the health check needs none" {
+  with_server(() => {
+    (ann, _) = open_duopoly()
+    again = log_in("ann")
+    expect again.post("/logout", "").status() == 204
+    expect again.get("/groups").status() == 401
+    expect ann.get("/groups").status() == 200
+    expect anonymous().get("/healthz").status() == 200
   })
 }
 

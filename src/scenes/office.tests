@@ -8,7 +8,7 @@ import ../filing { Filing }
 import ../fixtures { sold, transfer_of_d }
 import ../holding_changes { HoldingChange }
 import ../main
-import ../sales { Amount, SalesReturn }
+import ../sales { SalesReturn }
 import ../transfer { Transfer }
 
 pub fn with_server(scene: fn()) {
@@ -121,19 +121,27 @@ pub fn open_office() -> (TestClient, TestClient) {
   (ann, sue)
 }
 
-// Returns an analyst and a senior analyst, with a, b, c and d committed as version 1. a and b each
-// hold 30 of d's votes, and the four sell 1,000 in the market m.
-pub fn open_market() -> (TestClient, TestClient) {
-  (ann, sue) = (hire("ann", :analyst), hire("sue", :senior))
-  sales: List<(CompanyId, Amount)> = [("a", 400), ("b", 300), ("c", 100), ("d", 200)]
-  path = stage_rows(
-    ann,
-    [company_of("a"), company_of("b"), company_of("c"), d_held(30, 30)],
-    sales.map(((seller, amount)) => sold(seller, amount, market: "m")),
-  )
+const four_sellers: List<SalesReturn> = [
+  sold("a", 400, market: "m"),
+  sold("b", 300, market: "m"),
+  sold("c", 100, market: "m"),
+  sold("d", 200, market: "m"),
+]
 
-  commit(sue, path, 0)
+// Returns an analyst and a senior analyst, with a, b, c and d committed as version 1.
+pub fn open_market(
+  d: Company = d_held(30, 30),
+  sales_returns: [SalesReturn] = four_sellers,
+) -> (TestClient, TestClient) {
+  (ann, sue) = (hire("ann", :analyst), hire("sue", :senior))
+  companies = [company_of("a"), company_of("b"), company_of("c"), d]
+  commit(sue, stage_rows(ann, companies, sales_returns), 0)
   (ann, sue)
+}
+
+// Here a controls d, and only a and b sell.
+pub fn open_duopoly() -> (TestClient, TestClient) {
+  open_market(d_held(60, 30), [sold("a", 600, market: "m"), sold("b", 400, "c", "m")])
 }
 
 // Goes on from `open_market` to version 3, in which a holds 55 of d's votes and b holds 20.

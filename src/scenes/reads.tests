@@ -1,6 +1,6 @@
 // Reading companies, groups and markets.
 import server/scenarios
-import ./office { open_office, with_server }
+import ./office { open_duopoly, open_office, with_server }
 
 with scenarios
 
@@ -19,5 +19,13 @@ test "groups and markets can be read at any version" {
     expect ann.get("/groups?version=0").body == `{"version":0,"groups":[]}`
     expect ann.get("/markets?version=0").body == `{"version":0,"markets":[]}`
     expect ann.get("/markets/cement?version=0").status() == 404
+  })
+}
+
+test "a version has to be a number that the register has reached" {
+  with_server(() => {
+    (ann, _) = open_duopoly()
+    for wrong in ["-1", "x"] { expect ann.get("/groups?version={wrong}").status() == 400 }
+    expect ann.get("/markets?version=2").status() == 404
   })
 }

@@ -1,8 +1,12 @@
 // Uploading, listing and withdrawing filings.
+import json
 import server/scenarios { move_clock, power_loss, start, wait }
+import ../company { Holding }
+import ../filing { Filing }
+import ../fixtures { sold }
 import ./office {
-  a_takes_d, commit, d_held, hire, keep, open_market, open_office, reviewed, stage, stage_rows,
-  takeover, three_companies, with_server,
+  a_takes_d, commit, d_held, hire, keep, open_duopoly, open_market, open_office, reviewed, stage,
+  stage_rows, takeover, three_companies, with_server,
 }
 
 with scenarios
@@ -29,6 +33,29 @@ test "votes and ids that are out of range are refused" {
     ] {
       expect ann.post("/filings", three_companies.replace(good, bad)).status() == 400
     }
+  })
+}
+
+test "an id, a name, a total and a sale may reach their limits, but not pass them" {
+  with_server(() => {
+    (ann, _) = open_duopoly()
+    for (id, name, total_votes, status) in [
+      ("e".repeat(64), Text("E"), 100, 201),
+      ("e".repeat(65), Text("E"), 100, 400),
+      (Text("e"), "é".repeat(200), 100, 201),
+      (Text("e"), "é".repeat(200) + "e", 100, 400),
+      (Text("e"), Text("   "), 100, 400),
+      (Text("e"), Text("E"), 0, 400),
+    ] {
+      company = json.object().put("id", id).put("name", name).put("total_votes", total_votes)
+      row = company.put("holdings", List<Holding>()).finish()
+      expect ann.post("/filings", `{"title":"E","companies":[` + row + `]}`).status() == status
+    }
+
+    most = 10_000_000_000_000
+    filing = json.encode(Filing { title: "Sales", sales_returns: [sold("a", most, market: "m")] })
+    expect ann.post("/filings", filing).status() == 201
+    expect ann.post("/filings", filing.replace("{most}", "{most + 1}")).status() == 400
   })
 }
 
@@ -80,6 +107,21 @@ test "members can read each other's filings, newest first" {
     page = ann.get("/filings?limit=1")
     expect page.int_at("filings.size") == 1 and page.text_at("filings.0.staged.name") == "bo"
     expect ann.get("/filings?from={page.text_at("next")}").text_at("filings.0.staged.name") == "ann"
+  })
+}
+
+test "a page has 1 to 200 filings, and may be of one status" {
+  with_server(() => {
+    (ann, _) = open_duopoly()
+    first = ann.get("/filings").json_at("filings.0")
+    _ = stage(ann, a_takes_d())
+    expect ann.get("/filings?limit=200").status() == 200
+    for wrong in ["limit=0", "limit=201", "status=kept"] {
+      expect ann.get("/filings?{wrong}").status() == 400
+    }
+
+    committed = ann.get("/filings?status=committed")
+    expect committed.json_at("filings") == "[{first}]" and committed.json_at("next") == "null"
   })
 }
 
