@@ -8,9 +8,9 @@ import ../fixtures { sold, transfer_of_d }
 import ../preview { Preview }
 import ../register { OvertakenCompany }
 import ./office {
-  Seat, a_takes_d, changes_in, company_of, d_held, deal, expect_conflict, expect_short, hire,
-  holders_in, log_in, member_path, open_market, overwriting, reviewed, stage, stage_rows, together,
-  with_server,
+  Seat, a_takes_d, changes_in, cleared_returns, commit, company_of, d_held, deal, expect_conflict,
+  expect_short, hhi_in, hire, holders_in, log_in, member_path, open_duopoly, open_market,
+  overwriting, reviewed, round_trip, stage, stage_rows, together, with_server,
 }
 
 with scenarios
@@ -34,10 +34,6 @@ fn review_from(preview: Reply) -> Text {
 
 fn correctors_in(record: Reply) -> List<Text> {
   json.decode_strict<List<Signature>>(record.json_at("corrected")).map(by => by.name)
-}
-
-fn hhi_in(preview: Reply) -> Text {
-  "{preview.json_at("markets.0.before.hhi")}→{preview.json_at("markets.0.after.hhi")}"
 }
 
 test "a corrected filing keeps its id, its staging and its place, and leaves the register alone" {
@@ -89,6 +85,22 @@ test "a correction replaces all of the contents, and the record names everyone w
     expect ann.get(y).body == record.body and ann.get("{y}/contents").body == filing
     expect changes_in(ann.get("{y}/preview")) == ""
     expect hhi_in(together(ann, [x, y])) == "3000.00→3600.00"
+  })
+}
+
+test "a correction may name a newer company, and filings together don't show that it was made" {
+  with_server(() => {
+    (ann, sue) = open_duopoly()
+    commit(sue, stage(ann, cleared_returns), 1)
+    commit(sue, stage(ann, round_trip()), 2)
+    x = stage(ann, deal([transfer_of_d(12, "b", "c")]))
+    commit(sue, stage_rows(ann, [company_of("e")]), 3)
+    to_e = deal([transfer_of_d(12, "b", "e")])
+    expect ann.put(x, to_e).status() == 200
+
+    both = together(ann, [x, stage(ann, to_e)])
+    expect both.int_at("version") == 4 and changes_in(both) == "b 30→6, e 0→24"
+    expect not both.contains("corrections") and not both.contains("overtaken")
   })
 }
 
@@ -243,6 +255,20 @@ test "a correction isn't its own to a new member who has its sender's name" {
     expect sue.put(p, a_takes_d()).status() == 200
     expect root.delete(member_path(root, "sue")).status() == 204
     expect_conflict(hire("sue", :senior).put(p, typed), "stale_correction")
+  })
+}
+
+test "a filing isn't its own to a new member who has its author's name" {
+  with_server(() => {
+    ((ann, _), root) = (open_duopoly(), log_in("root"))
+    x = stage_and_correct(ann)
+    record = ann.get(x)
+    expect root.delete(member_path(root, "ann")).status() == 204
+
+    new_ann = hire("ann", :analyst)
+    expect new_ann.put(building_on(x, 1), a_takes_d()).status() == 403
+    expect new_ann.delete(x).status() == 403
+    expect new_ann.get(x).body == record.body and record.text_at("staged.name") == "ann"
   })
 }
 

@@ -1,9 +1,10 @@
 // Committing a filing, and keeping one as a scenario.
 import tasks
 import server/scenarios { power_loss, start }
+import ../fixtures { transfer_of_d }
 import ./office {
-  commit, expect_conflict, hire, keep, open_office, reviewed, stage, takeover, three_companies,
-  with_server,
+  commit, deal, expect_conflict, hire, keep, open_duopoly, open_office, reviewed, stage, takeover,
+  three_companies, with_server,
 }
 
 with scenarios
@@ -115,5 +116,15 @@ test "a scenario keeps its figures, and needs a new review once the register has
     expect_conflict(sue.post("{path}/commit", reviewed(1)), "stale_review")
     expect sue.post("{path}/commit", reviewed(2)).text_at("status") == "committed"
     expect ann.get("{path}/scenario").body == preview.body
+  })
+}
+
+test "withdrawing a scenario erases it, and its record" {
+  with_server(() => {
+    (ann, sue) = open_duopoly()
+    y = stage(ann, deal([transfer_of_d(12, "b", "c")]))
+    keep(sue, y, 1)
+    expect sue.delete(y).status() == 204
+    expect sue.get(y).status() == 404 and sue.get("{y}/scenario").status() == 404
   })
 }

@@ -73,6 +73,15 @@ pub fn deal(transfers: [Transfer], title: Name = "A deal") -> Text {
 
 pub fn a_takes_d() -> Text { deal([transfer_of_d(21, "b", "a")], "A takes D") }
 
+pub fn round_trip() -> Text {
+  deal([transfer_of_d(5, "b", "c"), transfer_of_d(5, "c", "b")])
+}
+
+// Leaves `open_duopoly`'s market with no sales.
+pub const cleared_returns = `{"title":"No sales","sales_returns":[`
+  + `{"seller":"a","market":"m","total":0,"sales":[]},`
+  + `{"seller":"b","market":"m","total":0,"sales":[]}]}`
+
 // Returns the new filing's path.
 pub fn stage(client: TestClient, filing: Str) -> Text {
   "/filings/{client.post("/filings", filing).text_at("id")}"
@@ -164,9 +173,23 @@ pub fn changes_in(preview: Reply) -> Text {
   changes.map(it => "{it.holder} {it.before}→{it.after}").join(", ")
 }
 
+// The names of the preview's lists that have anything in them.
+pub fn filled_lists_in(preview: Reply) -> List<Text> {
+  lists: List<Text> = [
+    "regrouped", "control_before", "control_after", "markets", "holdings_changed",
+    "companies_changed", "overtaken_companies", "overtaken_returns",
+  ]
+
+  lists.filter(list => preview.json_at(list) != "[]")
+}
+
 pub fn companies_changed_in(preview: Reply) -> List<Text> {
   count = preview.int_at("companies_changed.size")
   List.filled_by(count, at => preview.text_at("companies_changed.{at}.company"))
+}
+
+pub fn hhi_in(preview: Reply) -> Text {
+  "{preview.json_at("markets.0.before.hhi")}→{preview.json_at("markets.0.after.hhi")}"
 }
 
 pub fn holders_of(company: Company) -> Text {

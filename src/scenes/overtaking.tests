@@ -9,9 +9,10 @@ import ../preview { Preview }
 import ../register { OvertakenCompany }
 import ../transfer { Transfer }
 import ./office {
-  after_three_deals, changes_in, commit, companies_changed_in, company_of, d_held, deal,
-  expect_conflict, expect_nothing_overtaken, expect_short, hire, holders_in, holders_of, keep,
-  open_market, overwriting, reviewed, stage, stage_rows, with_server,
+  after_three_deals, changes_in, cleared_returns, commit, companies_changed_in, company_of, d_held,
+  deal, expect_conflict, expect_nothing_overtaken, expect_short, filled_lists_in, hire, holders_in,
+  holders_of, keep, open_duopoly, open_market, overwriting, reviewed, round_trip, stage, stage_rows,
+  with_server,
 }
 
 with scenarios
@@ -152,6 +153,19 @@ test "a deal that's uploaded twice is made twice only by choice, or if it's stag
     late_copy = ann.get("{stage(ann, deal([transfer_of_d(12, none, "a")]))}/preview")
     expect changes_in(late_copy) == "a 71→83"
     expect_nothing_overtaken(late_copy)
+  })
+}
+
+test "transfers that cancel out change nothing, but overtake a list of holders" {
+  with_server(() => {
+    (ann, sue) = open_duopoly()
+    commit(sue, stage(ann, cleared_returns), 1)
+    (l, there_and_back) = (stage_rows(ann, [d_held(60, 30)]), stage(ann, round_trip()))
+    expect filled_lists_in(ann.get("{there_and_back}/preview")) == []
+
+    commit(sue, there_and_back, 2)
+    expect overtaken_in(ann.get("{l}/preview")) == "d in 3: a 60, b 30"
+    expect_conflict(sue.post("{l}/commit", reviewed(3)), "overtaken")
   })
 }
 

@@ -1,12 +1,12 @@
 // Previews of one filing, and of several together.
 import tasks
 import server/scenarios { power_loss, start }
-import ../company { Company }
-import ../fixtures { transfer_of_d }
+import ../company { Company, Holding }
+import ../fixtures { sold, transfer_of_d }
 import ./office {
-  changes_in, commit, companies_changed_in, company_of, d_held, deal, expect_conflict,
-  expect_nothing_overtaken, hire, holders_in, keep, open_market, open_office, reviewed, stage,
-  stage_rows, takeover, together, with_server,
+  changes_in, cleared_returns, commit, companies_changed_in, company_of, d_held, deal,
+  expect_conflict, filled_lists_in, hhi_in, hire, holders_in, keep, open_duopoly, open_market,
+  open_office, reviewed, stage, stage_rows, takeover, together, with_server,
 }
 
 with scenarios
@@ -39,6 +39,34 @@ test "a new company's holdings are shown as rising from zero" {
   })
 }
 
+test "a preview shows neither new control within a group, nor a buyer that changes no figure" {
+  with_server(() => {
+    (ann, _) = open_duopoly()
+    circle = stage_rows(ann, [company_of("a", [Holding { holder: "d", votes: 51 }])])
+    preview = ann.get("{circle}/preview")
+    expect preview.json_at("holdings_changed")
+      == `[{"company":"a","holder":"d","before":0,"after":51}]`
+    expect filled_lists_in(preview) == ["holdings_changed"]
+
+    new_buyer = stage_rows(ann, [], [sold("b", 400, "a", "m")])
+    expect filled_lists_in(ann.get("{new_buyer}/preview")) == []
+  })
+}
+
+test "a market whose returns are cleared is still listed, with no figures" {
+  with_server(() => {
+    (ann, sue) = open_duopoly()
+    path = stage(ann, cleared_returns)
+    preview = ann.get("{path}/preview")
+    expect preview.text_at("markets.0.market") == "m"
+    expect hhi_in(preview) == "5200.00→null" and preview.json_at("markets.0.hhi_change") == "null"
+
+    commit(sue, path, 1)
+    expect ann.get("/markets").body
+      == `{"version":2,"markets":[{"market":"m","outside_sales":0,"hhi":null,"cr4":null}]}`
+  })
+}
+
 // Gives a company its id in capitals as its name.
 fn lettered(company: Company) -> Company { Company { ..company, name: company.id.upper_ascii() } }
 
@@ -59,11 +87,7 @@ test "previews and scenarios show each company that's new, or has another name o
     expect preview.json_at("companies_changed")
       == `[{"company":"d","before":{"name":"D","total_votes":100},`
         + `"after":{"name":"D","total_votes":1000}}]`
-    for list in ["regrouped", "control_before", "control_after", "markets", "holdings_changed"] {
-      expect preview.json_at(list) == "[]"
-    }
-
-    expect_nothing_overtaken(preview)
+    expect filled_lists_in(preview) == ["companies_changed"]
 
     n = stage_rows(ann, [d, Company { ..company_of("c"), name: "Cedar" }])
     expect companies_changed_in(ann.get("{n}/preview")) == ["c"]
