@@ -1,17 +1,14 @@
 import random
-import ./fixtures { companies_with, similar_deal }
+import ./fixtures { companies_with, filing_with, similar_deal }
 import ./model { ModelRegister }
-import ./register { filing_with, forget_transfers }
-
-fn signed_at(time: Duration) -> Signature {
-  Signature { member: "ann", name: "Ann", at: Moment.epoch() + time }
-}
+import ./register { forget_transfers }
+import ./state_fixtures { signed, signed_at }
 
 test "a filing that an earlier release stored is overtaken by a commit at the same time or later" {
   var state = State {}
   state.register.commit(filing_with(10))
   committed = Decision { by: signed_at(2s), reviewed_version: 0 }
-  state.dockets.insert("1", Docket { title: "A stake", staged: signed_at(0s), committed })
+  state.dockets.insert("1", Docket { title: "A stake", staged: signed, committed })
 
   staged_at = each(1s, 2s, 3s)
   docket = Docket { title: "A stake", staged: signed_at(staged_at) }
@@ -20,37 +17,23 @@ test "a filing that an earlier release stored is overtaken by a commit at the sa
   expect preview_of(state, "2", docket, 1).overtaken_returns.is_empty() == (staged_at > 2s)
 }
 
-// Returns the new filing's id.
-fn stage_in(edit state: State, filing: Filing) -> Text {
-  id = state.filings.size().zero_pad(2)
-  state.filings.insert(id, filing)
-  state.dockets.insert(id, Docket {
-    title: filing.title,
-    staged: signed_at(0s),
-    staged_on: state.register.version,
-  })
-
-  id
-}
-
-fn commit_in(edit state: State, id: Str) {
-  decision = Decision { by: signed_at(0s), reviewed_version: state.register.version }
-  _ = state.dockets.update(id, docket => { docket.committed = decision })
-  state.register.commit(state.filing(id))
-}
-
 test "a repeated transfer is overtaken at each version, whichever release made it" (seed: u32) {
   var rng = random.new(seed), state = State {}, open = List<Text>()
   companies = companies_with([("a", 30, "d"), ("b", 30, "d"), ("b", 1, "c")]).values()
   first = Filing { title: "Holders", companies }
-  commit_in(edit state, stage_in(edit state, first))
+  state_fixtures.stage(edit state, "first", first)
+  state_fixtures.commit(edit state, "first", 0)
   var versions: List<ModelRegister> = [ModelRegister {}, ModelRegister {}.after(first)]
 
   upgraded_on = 1 + rng.below(6)
   for version in 1..=6 {
-    for _ in 0..2 { open.push(stage_in(edit state, similar_deal(edit rng))) }
+    for number in 0..2 {
+      open.push("{version}.{number}")
+      state_fixtures.stage(edit state, "{version}.{number}", similar_deal(edit rng))
+    }
+
     id = open.remove(rng.below(open.size))
-    commit_in(edit state, id)
+    state_fixtures.commit(edit state, id, version)
     versions.push(versions[version].after(state.filing(id)))
     if version == upgraded_on { forget_transfers(edit state.register) }
   }
@@ -71,11 +54,7 @@ test "a preview counts its filing's corrections, if it has any" {
   count = each(0..3)
   var state = State {}
   state.filings.insert("1", filing_with(10))
-  docket = Docket {
-    title: "A stake",
-    staged: signed_at(0s),
-    corrected: List.filled(count, signed_at(1s)),
-  }
+  docket = Docket { title: "A stake", staged: signed, corrected: List.filled(count, signed_at(1s)) }
 
   expect preview_of(state, "1", docket, 0).corrections
     == if count == 0 { none } else { some(count) }

@@ -1,4 +1,4 @@
-// Companies and sales for the tests.
+// Companies, sales and filings for the tests.
 import random
 import ./company { Company, CompanyId, Holding, Votes }
 import ./control { Companies }
@@ -29,6 +29,12 @@ pub fn sold(
   market: MarketId = "cement",
 ) -> SalesReturn {
   SalesReturn { seller, market, total: amount, sales: [Sale { buyer, amount }] }
+}
+
+// a holds this many of b's votes, and b sells as much.
+pub fn filing_with(votes: Int) -> Filing {
+  companies = companies_with([("a", votes, "b")]).values()
+  Filing { title: "A stake", companies, sales_returns: [sold("b", votes)] }
 }
 
 pub fn transfer_of_d(votes: Votes, from: CompanyId?, to: CompanyId?) -> Transfer {

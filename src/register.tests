@@ -1,12 +1,7 @@
 import random
-import ./fixtures { companies_with, sold, tangled_filing }
+import ./fixtures { filing_with, sold, tangled_filing }
 import ./model { ModelRegister }
 import ./transfer { Transfer }
-
-pub fn filing_with(votes: Int) -> Filing {
-  companies = companies_with([("a", votes, "b")]).values()
-  Filing { title: "A stake", companies, sales_returns: [sold("b", votes)] }
-}
 
 test "a commit replaces what it names, and leaves earlier versions as they were" {
   var register = Register {}

@@ -3,33 +3,12 @@
 import random
 import server/members
 import ./docket { Decision }
-import ./fixtures { sold }
-import ./register { Tampering, filing_with, forget_transfers, tamper }
+import ./fixtures { filing_with, sold }
+import ./register { Tampering, forget_transfers, tamper }
+import ./state_fixtures { commit, correct, keep, sign_off, signed, signed_at, stage, withdraw }
 import ./transfer { Shortfall, Transfer }
 
-const signed = Signature { member: "ann", name: "Ann", at: Moment.epoch() }
 const signed_by_bo = Signature { member: "bo", name: "Bo", at: Moment.epoch() }
-
-fn stage(edit state: State, id: Str, filing: Filing, by: Signature = signed) {
-  state.filings.insert(id, filing)
-  state.dockets.insert(id, Docket {
-    title: filing.title,
-    staged: by,
-    staged_on: state.register.version,
-  })
-}
-
-fn sign_off(edit state: State, id: Str, reviewed_version: Int) {
-  _ = state.dockets.update(id, docket => {
-    docket.committed = Decision { by: signed, reviewed_version }
-    docket.overwrote = false
-  })
-}
-
-fn commit(edit state: State, id: Str, reviewed_version: Int) {
-  sign_off(edit state, id, reviewed_version)
-  state.register.commit(state.filing(id) catch _ { panic("no such filing") })
-}
 
 // Returns the new member's id.
 fn add_admin(edit tx: Tx) -> Text {
@@ -158,12 +137,6 @@ test "nothing is committed that couldn't have been previewed" {
   expect unseen == not_as_filed and two_at_once == not_as_filed
 }
 
-fn keep(edit state: State, id: Str, reviewed_version: Int) {
-  _ = state.dockets.update(id, docket => {
-    docket.kept = Decision { by: signed, reviewed_version }
-  })
-}
-
 test "only a senior analyst keeps a scenario, on the version that was reviewed" {
   expect is_allowed(:senior, state => keep(edit state, "new", 2))
   expect not is_allowed(:analyst, state => keep(edit state, "new", 2))
@@ -178,12 +151,6 @@ test "a kept scenario isn't moved to another version, or erased by its commit" {
     commit(edit state, "kept", 2)
     _ = state.dockets.update("kept", docket => { docket.kept = none })
   })
-}
-
-fn withdraw(edit state: State, id: Str) {
-  state.dockets.remove(id)
-  state.filings.remove(id)
-  state.highest_withdrawn_id = id
 }
 
 test "an analyst withdraws only their own staged filings" {
@@ -245,7 +212,7 @@ test "a filing and its docket come and go together" {
 }
 
 test "nobody signs for another member, or for another time" {
-  by = each(signed, signed_by_bo, Signature { ..signed, at: signed.at + 1s })
+  by = each(signed, signed_by_bo, signed_at(1s))
   decision = Decision { by, reviewed_version: 2 }
   step = each(Status.all)
   allowed = is_allowed(:senior, state => match step {
@@ -302,14 +269,6 @@ test "nobody misstates or changes the version that a filing was staged on" {
   expect is_staged == (staged_on == 2) and is_edited == (staged_on == 1)
 }
 
-fn correct(edit state: State, id: Str, by: Signature = signed) {
-  state.filings.put(id, Filing { ..filing_with(70), title: "Corrected" })
-  _ = state.dockets.update(id, docket => {
-    docket.title = "Corrected"
-    docket.corrected.push(by)
-  })
-}
-
 test "only a staged filing is corrected, and by an analyst only if it's their own" {
   (role, id) = (each(Role.all), each("new", "bo's", "kept", "old"))
   expect is_allowed(role, state => correct(edit state, id))
@@ -361,7 +320,7 @@ fn state_with_corrections(count: Int) -> State {
 }
 
 test "a correction adds just its caller's signature, after those that were there" {
-  late = Signature { ..signed, at: signed.at + 1s }
+  late = signed_at(1s)
   lists: List<List<Signature>> = [
     [signed_by_bo, signed],
     [],
@@ -479,7 +438,7 @@ test "a clock that was set back hides no commit that another record puts after a
 
   docket = Docket {
     title: "Older",
-    staged: Signature { ..signed, at: signed.at + 1h },
+    staged: signed_at(1h),
     kept: if was_kept_before { some(decision) } else { none },
   }
 
