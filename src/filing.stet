@@ -1,7 +1,7 @@
 // What an analyst uploads. The types check each total, and `problems` checks the rest.
 import json { Json }
 import ./company { Company, CompanyId, Holding, Name }
-import ./sales { MarketId, SalesReturn }
+import ./sales { MarketId, Sale, SalesReturn }
 import ./transfer { Transfer }
 
 // A commit saves all of a filing's rows in one change, which other writers wait for.
@@ -42,131 +42,166 @@ pub fn Filing.only_transferred(self) -> List<CompanyId> {
 pub type Fault = listed_twice | unknown_company
 pub data Problem is Json { field: Text, fault: Fault }
 
-spec fn Filing.knows(self, id: CompanyId, is_registered: fn(CompanyId) -> Bool) -> Bool {
-  is_registered(id) or @companies.any(company => company.id == id)
-}
-
-spec fn Filing.knows_parties(
-  self,
-  sent: SalesReturn,
-  is_registered: fn(CompanyId) -> Bool,
-) -> Bool {
-  @knows(sent.seller, is_registered) and every sale in sent.sales {
-    if sale.buyer is some(buyer) { @knows(buyer, is_registered) }
-  }
-}
-
-spec fn Filing.knows_all_in(
-  self,
-  transfer: Transfer,
-  is_registered: fn(CompanyId) -> Bool,
-) -> Bool {
-  @knows(transfer.company, is_registered)
-    and (if transfer.from is some(giver) { @knows(giver, is_registered) })
-    and if transfer.to is some(receiver) { @knows(receiver, is_registered) }
-}
-
-spec fn Filing.has_sound_holders(
-  self,
-  holdings: [Holding],
-  is_registered: fn(CompanyId) -> Bool,
-) -> Bool {
-  holdings.all_distinct(holding => holding.holder)
-    and every holding in holdings { @knows(holding.holder, is_registered) }
-}
+fn listed_twice(take field: Text) -> Problem { Problem { field, fault: :listed_twice } }
+fn unknown_company(take field: Text) -> Problem { Problem { field, fault: :unknown_company } }
 
 // An unknown holder or buyer would be in no group, so its control or its purchases would go unseen.
 // A repeat would hide a row from the preview, or count a holder's votes twice.
 pub spec fn Filing.is_sound(self, is_registered: fn(CompanyId) -> Bool) -> Bool {
+  @is_sound_given(id => is_registered(id) or @companies.any(company => company.id == id))
+}
+
+spec fn Filing.is_sound_given(self, is_known: fn(CompanyId) -> Bool) -> Bool {
   @companies.all_distinct(company => company.id)
-    and (every company in @companies { @has_sound_holders(company.holdings, is_registered) })
-    and @sales_returns.all_distinct(sent => (sent.market, sent.seller))
-    and (every sent in @sales_returns { @knows_parties(sent, is_registered) })
-    and every transfer in @all_transfers() { @knows_all_in(transfer, is_registered) }
+    and (every company in @companies { are_sound_holdings(company.holdings, is_known) })
+    and are_sound_returns(@sales_returns, is_known)
+    and every transfer in @all_transfers() { is_sound_transfer(transfer, is_known) }
+}
+
+spec fn are_sound_holdings(holdings: [Holding], is_known: fn(CompanyId) -> Bool) -> Bool {
+  holdings.all_distinct(holding => holding.holder)
+    and every holding in holdings { is_known(holding.holder) }
+}
+
+spec fn are_sound_returns(sales_returns: [SalesReturn], is_known: fn(CompanyId) -> Bool) -> Bool {
+  sales_returns.all_distinct(sent => (sent.market, sent.seller)) and every sent in sales_returns {
+    is_known(sent.seller) and are_sound_sales(sent.sales, is_known)
+  }
+}
+
+spec fn are_sound_sales(sales: [Sale], is_known: fn(CompanyId) -> Bool) -> Bool {
+  every sale in sales {
+    if sale.buyer is some(buyer) { is_known(buyer) }
+  }
+}
+
+spec fn is_sound_transfer(transfer: Transfer, is_known: fn(CompanyId) -> Bool) -> Bool {
+  is_known(transfer.company)
+    and (if transfer.from is some(giver) { is_known(giver) })
+    and if transfer.to is some(receiver) { is_known(receiver) }
 }
 
 // Returns every reason why the filing can't be staged.
 pub fn Filing.problems(self, is_registered: fn(CompanyId) -> Bool) -> List<Problem> {
   claim result.is_empty() == @is_sound(is_registered)
 
-  var problems = List<Problem>(), filed = Set<CompanyId>()
-  for at, company in @companies {
-    invariant every id: CompanyId { filed.has(id) == @companies[..at].any(it => it.id == id) }
-    invariant problems.is_empty() == @companies[..at].all_distinct(it => it.id)
+  listed = Set.of(@companies.map(company => company.id))
+  @problems_given(id => listed.has(id) or is_registered(id))
+}
 
-    if not filed.add(company.id) {
-      problems.push(Problem { field: "companies[{at}]", fault: :listed_twice })
-    }
+fn Filing.problems_given(self, is_known: fn(CompanyId) -> Bool) -> List<Problem> {
+  claim result.is_empty() == @is_sound_given(is_known)
+
+  var problems = company_problems(@companies)
+  problems.append(holder_problems(@companies, is_known))
+  problems.append(return_problems(@sales_returns, is_known))
+  problems.append(transfer_problems(@all_transfers(), is_known))
+  problems
+}
+
+fn company_problems(companies: [Company]) -> List<Problem> {
+  claim result.is_empty() == companies.all_distinct(company => company.id)
+
+  var problems = List<Problem>(), seen = Set<CompanyId>()
+  for at, company in companies {
+    invariant every id: CompanyId { seen.has(id) == companies[..at].any(it => it.id == id) }
+    invariant problems.is_empty() == companies[..at].all_distinct(it => it.id)
+
+    if not seen.add(company.id) { problems.push(listed_twice("companies[{at}]")) }
   }
 
-  spec has_distinct_companies = problems.is_empty()
-  for at, company in @companies {
+  problems
+}
+
+fn holder_problems(companies: [Company], is_known: fn(CompanyId) -> Bool) -> List<Problem> {
+  claim result.is_empty()
+    == every company in companies { are_sound_holdings(company.holdings, is_known) }
+
+  var problems = List<Problem>()
+  for at, company in companies {
     invariant problems.is_empty()
-      == (has_distinct_companies
-        and every done in @companies[..at] { @has_sound_holders(done.holdings, is_registered) })
+      == every done in companies[..at] { are_sound_holdings(done.holdings, is_known) }
 
-    spec was_sound = problems.is_empty()
-    var holders = Set<CompanyId>()
-    for line, Holding { holder, .. } in company.holdings {
-      invariant every id: CompanyId {
-        holders.has(id) == company.holdings[..line].any(it => it.holder == id)
-      }
+    problems.append(holder_problems_in(at, company.holdings, is_known))
+  }
 
-      invariant problems.is_empty()
-        == (was_sound and @has_sound_holders(company.holdings[..line], is_registered))
+  problems
+}
 
-      field = "companies[{at}].holdings[{line}].holder"
-      if not holders.add(holder) {
-        problems.push(Problem { field, fault: :listed_twice })
-      } else if not filed.has(holder) and not is_registered(holder) {
-        problems.push(Problem { field, fault: :unknown_company })
-      }
+// `at` is the company's place in the filing.
+fn holder_problems_in(
+  at: Int,
+  holdings: [Holding],
+  is_known: fn(CompanyId) -> Bool,
+) -> List<Problem> {
+  claim result.is_empty() == are_sound_holdings(holdings, is_known)
+
+  var problems = List<Problem>(), seen = Set<CompanyId>()
+  for line, Holding { holder, .. } in holdings {
+    invariant every id: CompanyId { seen.has(id) == holdings[..line].any(it => it.holder == id) }
+    invariant problems.is_empty() == are_sound_holdings(holdings[..line], is_known)
+
+    if not seen.add(holder) {
+      problems.push(listed_twice("companies[{at}].holdings[{line}].holder"))
+    } else if not is_known(holder) {
+      problems.push(unknown_company("companies[{at}].holdings[{line}].holder"))
     }
   }
 
-  spec has_sound_companies = problems.is_empty()
-  var reported = Set<(MarketId, CompanyId)>()
-  for at, SalesReturn { seller, market, sales, .. } in @sales_returns {
+  problems
+}
+
+fn return_problems(sales_returns: [SalesReturn], is_known: fn(CompanyId) -> Bool) -> List<Problem> {
+  claim result.is_empty() == are_sound_returns(sales_returns, is_known)
+
+  var problems = List<Problem>(), seen = Set<(MarketId, CompanyId)>()
+  for at, SalesReturn { seller, market, sales, .. } in sales_returns {
     invariant every key: (MarketId, CompanyId) {
-      reported.has(key) == @sales_returns[..at].any(it => (it.market, it.seller) == key)
+      seen.has(key) == sales_returns[..at].any(it => (it.market, it.seller) == key)
     }
 
-    invariant problems.is_empty()
-      == (has_sound_companies
-        and @sales_returns[..at].all_distinct(done => (done.market, done.seller))
-        and every done in @sales_returns[..at] { @knows_parties(done, is_registered) })
+    invariant problems.is_empty() == are_sound_returns(sales_returns[..at], is_known)
 
-    if not reported.add((market, seller)) {
-      problems.push(Problem { field: "sales_returns[{at}]", fault: :listed_twice })
-    } else if not filed.has(seller) and not is_registered(seller) {
-      problems.push(Problem { field: "sales_returns[{at}].seller", fault: :unknown_company })
+    if not seen.add((market, seller)) {
+      problems.push(listed_twice("sales_returns[{at}]"))
+    } else if not is_known(seller) {
+      problems.push(unknown_company("sales_returns[{at}].seller"))
     }
 
-    spec was_sound = problems.is_empty()
+    problems.append(sale_problems(at, sales, is_known))
+  }
 
-    // A misspelled buyer would turn a sale within a group into an outside one.
-    for line, sale in sales {
-      invariant problems.is_empty()
-        == (was_sound and every done in sales[..line] {
-          if done.buyer is some(buyer) { @knows(buyer, is_registered) }
-        })
+  problems
+}
 
-      if sale.buyer is some(buyer) and not filed.has(buyer) and not is_registered(buyer) {
-        field = "sales_returns[{at}].sales[{line}].buyer"
-        problems.push(Problem { field, fault: :unknown_company })
-      }
+// A misspelled buyer would turn a sale within a group into an outside one. `at` is the return's
+// place in the filing.
+fn sale_problems(at: Int, sales: [Sale], is_known: fn(CompanyId) -> Bool) -> List<Problem> {
+  claim result.is_empty() == are_sound_sales(sales, is_known)
+
+  var problems = List<Problem>()
+  for line, sale in sales {
+    invariant problems.is_empty() == are_sound_sales(sales[..line], is_known)
+
+    if sale.buyer is some(buyer) and not is_known(buyer) {
+      problems.push(unknown_company("sales_returns[{at}].sales[{line}].buyer"))
     }
   }
 
-  spec has_sound_rows = problems.is_empty()
-  transfers = @all_transfers()
+  problems
+}
+
+fn transfer_problems(transfers: [Transfer], is_known: fn(CompanyId) -> Bool) -> List<Problem> {
+  claim result.is_empty() == every transfer in transfers { is_sound_transfer(transfer, is_known) }
+
+  var problems = List<Problem>()
   for at, Transfer { company, from, to, .. } in transfers {
     invariant problems.is_empty()
-      == (has_sound_rows and every done in transfers[..at] { @knows_all_in(done, is_registered) })
+      == every done in transfers[..at] { is_sound_transfer(done, is_known) }
 
     for (name, named) in [("company", some(company)), ("from", from), ("to", to)] {
-      if named is some(id) and not filed.has(id) and not is_registered(id) {
-        problems.push(Problem { field: "transfers[{at}].{name}", fault: :unknown_company })
+      if named is some(id) and not is_known(id) {
+        problems.push(unknown_company("transfers[{at}].{name}"))
       }
     }
   }

@@ -38,3 +38,24 @@ test "a company, a holder or a sales return can't be listed twice" {
     "sales_returns[1] listed_twice",
   ]
 }
+
+test "problems come in order of companies, holders, returns with their sales, and transfers" {
+  company = companies_with([("x", 30, "a"), ("x", 30, "a")])["a"]
+  filing = Filing {
+    title: "All wrong",
+    companies: [company, Company { ..company, holdings: [] }],
+    sales_returns: [sold("x", 5, "y"), sold("x", 5, "y")],
+    transfers: [transfer_of_d(5, none, "a")],
+  }
+
+  expect faults(filing, []) == [
+    "companies[1] listed_twice",
+    "companies[0].holdings[0].holder unknown_company",
+    "companies[0].holdings[1].holder listed_twice",
+    "sales_returns[0].seller unknown_company",
+    "sales_returns[0].sales[0].buyer unknown_company",
+    "sales_returns[1] listed_twice",
+    "sales_returns[1].sales[0].buyer unknown_company",
+    "transfers[0].company unknown_company",
+  ]
+}
