@@ -10,8 +10,9 @@ import ./filing { Filing }
 import ./groups { Groups }
 import ./holding_changes { HoldingChange, are_holding_changes, holding_changes }
 import ./market { Figure, Figures }
-import ./register { OvertakenCompany, OvertakenReturn, Register, Snapshot }
+import ./register { OvertakenCompany, OvertakenReturn, Register }
 import ./sales { MarketId }
+import ./snapshot { Snapshot }
 
 // How the register would differ from `version`, after one filing or several.
 pub data Comparison {
