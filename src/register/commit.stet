@@ -73,8 +73,35 @@ pub fn Register.commit(edit self, filing: Filing) {
 
   companies = @companies_after(filing, @version)
   listings = @last_listings(filing)
+  @entries += @entries_gained(companies, filing.sales_returns)
   @version += 1
   @recorded_versions += 1
+  @store_companies(companies)
+  @store_listings(listings)
+  @store_returns(filing.sales_returns)
+  @store_transfers(filing.all_transfers())
+  proof commit_keeps_validity(old self, self, filing)
+}
+
+// The entries in these rows, less those in the rows that they would replace.
+fn Register.entries_gained(self, companies: Companies, sales_returns: [SalesReturn]) -> Int {
+  var gained = 0
+  for id, company in companies {
+    replaced = @companies.all().under(id).reversed().limit(1).values()
+    gained += 1 + company.holdings.size - replaced.sum(it => 1 + it.holdings.size)
+  }
+
+  for filed in sales_returns {
+    replaced = @sales_returns.all().under((filed.market, filed.seller)).reversed().limit(1).values()
+    gained += 1 + filed.sales.size - replaced.sum(it => 1 + it.sales.size)
+  }
+
+  gained
+}
+
+fn Register.store_companies(edit self, companies: Companies) {
+  claim @adds_companies(old self, companies) and @is_edit_of(old self)
+
   for id, company in companies {
     invariant @is_edit_of(old self) and every key: (Text, Int) {
       @companies.row(key) == (old @companies).row(key)
@@ -85,10 +112,12 @@ pub fn Register.commit(edit self, filing: Filing) {
       _rest.has(done) or @companies.row((done, @version)) == filed
     }
 
-    replaced = @companies.all().under(id).reversed().limit(1).values()
-    @entries += 1 + company.holdings.size - replaced.sum(it => 1 + it.holdings.size)
     @companies.insert((id, @version), company)
   }
+}
+
+fn Register.store_listings(edit self, listings: Map<CompanyId, Int>) {
+  claim @adds_listings(old self, listings) and @is_edit_of(old self)
 
   for id, listed_in in listings {
     invariant @is_edit_of(old self) and every key: (Text, Int) {
@@ -102,23 +131,26 @@ pub fn Register.commit(edit self, filing: Filing) {
 
     @last_listed.insert((id, @version), listed_in)
   }
+}
 
-  for at, filed in filing.sales_returns {
-    invariant @adds_returns(old self, filing.sales_returns[..at]) and @is_edit_of(old self)
+fn Register.store_returns(edit self, sales_returns: [SalesReturn]) {
+  claim @adds_returns(old self, sales_returns) and @is_edit_of(old self)
 
-    replaced = @sales_returns.all().under((filed.market, filed.seller)).reversed().limit(1).values()
-    @entries += 1 + filed.sales.size - replaced.sum(it => 1 + it.sales.size)
+  for at, filed in sales_returns {
+    invariant @adds_returns(old self, sales_returns[..at]) and @is_edit_of(old self)
+
     @sales_returns.insert((filed.market, filed.seller, @version), filed)
   }
+}
 
-  transfers = filing.all_transfers()
+fn Register.store_transfers(edit self, transfers: [Transfer]) {
+  claim @adds_transfers(old self, transfers) and @is_edit_of(old self)
+
   for at, transfer in transfers {
     invariant @adds_transfers(old self, transfers[..at]) and @is_edit_of(old self)
 
     @transfers.put((transfer.key(), @version), ())
   }
-
-  proof commit_keeps_validity(old self, self, filing)
 }
 
 // This is `earlier` with one more version, which has exactly the filing's rows.
