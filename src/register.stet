@@ -22,17 +22,19 @@ pub type Register {
   last_listed: store.Table<(Text, Int), Int> = store.Table(),
 
   // The transfers that each version made, so that finding a repeat doesn't pass over the history.
-  // Earlier releases recorded none, so it only covers the last `recorded_versions` versions.
   transfers: store.Table<(Text, Int), ()> = store.Table(),
-  recorded_versions: Int = 0,
+
+  // How many versions have been made since the upgrade to a release that fills in `transfers`. It's
+  // a count, and not a version, so that its default is right for an earlier release's register.
+  versions_since_upgrade: Int = 0,
 }
 
-pub Register is store.Tables
+pub Register is store.Tables { versions_since_upgrade as "recorded_versions" }
 
 pub fn Register.new() -> Register { Register {} }
 
-// The last version that an earlier release made, or 0 if there's none.
-pub fn Register.last_unrecorded(self) -> Int { @version - @recorded_versions }
+// The last version that `transfers` doesn't cover, or 0 if it covers them all.
+pub fn Register.last_version_before_upgrade(self) -> Int { @version - @versions_since_upgrade }
 
 // Each row is under its own ids, and in a version that has been made. `last_listed` is right, and a
 // version that made a transfer has a row of its company.

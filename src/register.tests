@@ -17,7 +17,7 @@ test "a commit replaces what it names, and leaves earlier versions as they were"
 // Leaves the register as an earlier release would have.
 pub fn forget_transfers(edit register: Register) {
   register.transfers.clear()
-  register.recorded_versions = 0
+  register.versions_since_upgrade = 0
 }
 
 // Ways to edit one version's rows without a commit, which no other module could do.
@@ -58,7 +58,7 @@ test "history is kept by a commit, and by no edit of an earlier version" {
   expect not rewound.keeps_history_of(earlier)
 
   var miscounted = copy later
-  miscounted.recorded_versions += 1
+  miscounted.versions_since_upgrade += 1
   expect not miscounted.keeps_history_of(earlier)
 
   tamper(edit later, each(Tampering.all), 1)

@@ -89,14 +89,14 @@ spec fn State.has_transfer(self, id: Text, transfer: Transfer) -> Bool {
 // The companies in which an earlier release made one of the filing's transfers, after its staging
 // and up to `version`. Only the filings that it committed say so, so this has to read them.
 pub fn State.older_repeats(self, filing: Filing, staged_on: Int, version: Int) -> List<CompanyId> {
-  spec older = @committed_between(staged_on, min(version, @register.last_unrecorded()))
+  spec older = @committed_between(staged_on, min(version, @register.last_version_before_upgrade()))
   claim every company: CompanyId {
     result.has(company) == any transfer in filing.all_transfers() {
       transfer.company == company and any id in older { @has_transfer(id, transfer) }
     }
   }
 
-  last = min(version, @register.last_unrecorded())
+  last = min(version, @register.last_version_before_upgrade())
   if last <= staged_on or filing.all_transfers().is_empty() { return [] }
 
   (wanted, ids) = (Set.of(filing.all_transfers()), @committed_between(staged_on, last))

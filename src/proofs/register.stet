@@ -27,8 +27,9 @@ proof fn return_stays(register: Register, market: Text, seller: Text, from: Int,
   if from < to { return_stays(register, market, seller, from, to - 1) }
 }
 
+// With a key of three parts, the prover only finds this for one version at a time.
 proof fn versions_are_in_order(market: Text, seller: Text, version: Int, last: Int) {
-  claim bound_at(market, seller, last).follows((market, seller, version)) == (version < last)
+  claim return_bound(market, seller, last).follows((market, seller, version)) == (version < last)
 }
 
 proof fn commit_keeps_validity(before: Register, after: Register, filing: Filing) {

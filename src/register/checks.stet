@@ -4,7 +4,7 @@ part of register
 // Whether every version that `earlier` had still reads the same.
 pub fn Register.keeps_history_of(self, earlier: Register) -> Bool {
   @version >= earlier.version
-    and @recorded_versions - earlier.recorded_versions == @version - earlier.version
+    and @versions_since_upgrade - earlier.versions_since_upgrade == @version - earlier.version
     and @companies.all_changes(
       earlier.companies,
       (key, _, _) => earlier.version < key.1 <= @version,
@@ -34,7 +34,7 @@ pub fn Register.adds_just(self, earlier: Register, filing: Filing) -> Bool {
   reported = Set.of(filing.sales_returns.map(filed => (Text(filed.market), Text(filed.seller))))
   made = Set.of(filing.all_transfers().map(transfer => transfer.key()))
   @version == earlier.version + 1
-    and @recorded_versions == earlier.recorded_versions + 1
+    and @versions_since_upgrade == earlier.versions_since_upgrade + 1
     and companies.all((id, company) => @companies.get((id, @version)) == company)
     and filing.sales_returns.all(
       filed => @sales_returns.get((filed.market, filed.seller, @version)) == filed

@@ -75,7 +75,7 @@ pub fn Register.commit(edit self, filing: Filing) {
   listings = @last_listings(filing)
   @entries += @entries_gained(companies, filing.sales_returns)
   @version += 1
-  @recorded_versions += 1
+  @versions_since_upgrade += 1
   @store_companies(companies)
   @store_listings(listings)
   @store_returns(filing.sales_returns)
@@ -156,7 +156,7 @@ fn Register.store_transfers(edit self, transfers: [Transfer]) {
 // This is `earlier` with one more version, which has exactly the filing's rows.
 spec fn Register.follows(self, earlier: Register, filing: Filing) -> Bool {
   @version == earlier.version + 1
-    and @recorded_versions == earlier.recorded_versions + 1
+    and @versions_since_upgrade == earlier.versions_since_upgrade + 1
     and earlier.companies_after(filing, earlier.version) returns companies
     and @adds_companies(earlier, companies)
     and @adds_returns(earlier, filing.sales_returns)

@@ -168,13 +168,13 @@ fn Register.find_return(self, market: Text, seller: Text, version: Int) -> (Int,
   }
 
   prove every v: Int {
-    bound_at(market, seller, version).follows((market, seller, v)) == (v < version)
+    return_bound(market, seller, version).follows((market, seller, v)) == (v < version)
   } by {
     versions_are_in_order(market, seller, v, version)
   }
 
   versions = @sales_returns.all().under((market, seller))
-  row = try versions.through(bound_at(market, seller, version)).reversed().first()
+  row = try versions.through(return_bound(market, seller, version)).reversed().first()
   filed_in = row.key().2
   prove row.key() == (market, seller, filed_in)
   prove filed_in <= version
@@ -186,6 +186,8 @@ fn Register.find_return(self, market: Text, seller: Text, version: Int) -> (Int,
   (filed_in, row.value())
 }
 
-fn bound_at(market: Text, seller: Text, version: Int) -> store.Prefix<(Text, Text, Int)> {
+// A return's key, as a bound for a walk. A tuple only becomes a Prefix where one is expected, so
+// the claim in `versions_are_in_order` needs a function to name the bound that `find_return` uses.
+fn return_bound(market: Text, seller: Text, version: Int) -> store.Prefix<(Text, Text, Int)> {
   (market, seller, version)
 }
