@@ -7,6 +7,7 @@ import server/store
 import server/verbs { Verbs }
 import ./access
 import ./docket { Decision, Docket, Signature, Status, max_corrections }
+import ./earlier_releases
 import ./filing { Filing, Problem }
 import ./preview { Comparison, Preview }
 import ./register_routes { heavy_work }
@@ -128,7 +129,7 @@ fn preview_of(state: State, id: Str, docket: Docket, version: Int) -> Preview {
   claim if succeeds { (result.corrections else 0) == docket.corrected.size }
 
   (filing, staged_on) = (state.filing(id), state.staged_on(id, docket))
-  older_repeats = state.older_repeats(filing, staged_on, version)
+  older_repeats = earlier_releases.repeated(state, filing, staged_on, version)
   var preview = Preview(filing, state.register, staged_on, version, older_repeats)
   preview.corrections = if docket.corrected.is_empty() { none } else { docket.corrected.size }
   preview

@@ -2,7 +2,8 @@
 // also listed it, whatever it said, or transferred the company's votes. Transfers add up, so
 // they're only overtaken by a listing or by an equal transfer. `staged_on` is the version that was
 // the latest at the staging. The register doesn't know which transfers earlier releases made, so
-// `older_repeats` has the companies in which the filing repeats one (see `State.older_repeats`).
+// `older_repeats` has the companies in which the filing repeats one (see
+// src/earlier_releases.stet).
 part of register
 
 // `filed_in` is the latest version that listed it or transferred its votes, and `registered` is how

@@ -3,19 +3,20 @@ import error
 import server/saved_state { Tx }
 import server/store
 import ./access { Role }
-import ./company { CompanyId }
 import ./docket { Docket, Signature, Status, max_corrections }
+import ./earlier_releases
 import ./filing { Filing }
 import ./register { Register }
-import ./transfer { Transfer }
 
 // A preview works on the whole register, within one request's time and memory.
 const max_entries = 200_000
 const max_staged_per_member = 100
 
 pub data DocketIndexes {
-  staged_by: store.Index<Text>,    // Only filings that are still staged are in this one.
-  committed_on: store.Index<Int>,  // The version before the one that the commit made.
+  staged_by: store.Index<Text>,  // Only filings that are still staged are in this one.
+
+  // The version before the one that the commit made. Only src/earlier_releases.stet needs this.
+  committed_on: store.Index<Int>,
 }
 
 pub DocketIndexes is store.Indexes<Text, Docket> {
@@ -42,80 +43,20 @@ pub proof fn new_register_is_valid() { claim State {}.register.is_valid() }
 
 pub fn State.filing(self, id: Str) -> Filing { error.found(@filings.get(id)) }
 
-// The version that was the latest when a filing was staged. If its docket is too old to say, a
-// commit counts as later than the staging unless every record puts it earlier.
+// The version that was the latest when a filing was staged.
 pub fn State.staged_on(self, id: Str, docket: Docket) -> Int {
   claim if docket.staged_on is some(recorded) { result == recorded }
 
-  if docket.staged_on is some(recorded) { return recorded }
-
-  var version = docket.kept?.reviewed_version else @register.version
-  for row in @dockets.all() {
-    other = row.value()
-    commit = other.committed else continue
-
-    // Times aren't enough, since a clock can be set back. Ids are always in order of staging.
-    is_earlier = commit.by.at < docket.staged.at and row.key() < id and other.overwrote is none
-    if not is_earlier { version = min(version, commit.reviewed_version) }
-  }
-
-  version
-}
-
-// The ids of the filings that made the versions after `first`, up to `last`.
-fn State.committed_between(self, first: Int, last: Int) -> List<Text> {
-  claim every id: Text {
-    result.has(id)
-      == (@dockets.row(id)?.committed is some(commit) and first <= commit.reviewed_version < last)
-  }
-
-  @dockets.all_by(it => it.committed_on).from(first).before(last).keys()
-}
-
-// Those of `wanted` that the filing with this id has.
-fn State.transfers_among(self, id: Text, wanted: Set<Transfer>) -> List<Transfer> {
-  claim every transfer: Transfer {
-    result.has(transfer) == (wanted.has(transfer) and @has_transfer(id, transfer))
-  }
-
-  @filings.read(id, filing => filing.all_transfers().filter(it => wanted.has(it)))
-    else panic("each docket has a filing")
-}
-
-spec fn State.has_transfer(self, id: Text, transfer: Transfer) -> Bool {
-  @filings.row(id) is some(filing) and filing.all_transfers().has(transfer)
-}
-
-// The companies in which an earlier release made one of the filing's transfers, after its staging
-// and up to `version`. Only the filings that it committed say so, so this has to read them.
-pub fn State.older_repeats(self, filing: Filing, staged_on: Int, version: Int) -> List<CompanyId> {
-  spec older = @committed_between(staged_on, min(version, @register.last_version_before_upgrade()))
-  claim every company: CompanyId {
-    result.has(company) == any transfer in filing.all_transfers() {
-      transfer.company == company and any id in older { @has_transfer(id, transfer) }
-    }
-  }
-
-  last = min(version, @register.last_version_before_upgrade())
-  if last <= staged_on or filing.all_transfers().is_empty() { return [] }
-
-  (wanted, ids) = (Set.of(filing.all_transfers()), @committed_between(staged_on, last))
-  var made = Set<Transfer>()
-  for at, id in ids {
-    invariant every transfer: Transfer {
-      made.has(transfer)
-        == (wanted.has(transfer) and any done in ids[..at] { @has_transfer(done, transfer) })
-    }
-
-    made.extend(@transfers_among(id, wanted))
-  }
-
-  filing.all_transfers().filter(it => made.has(it)).map(it => it.company)
+  docket.staged_on else earlier_releases.infer_staged_on(self, id, docket)
 }
 
 // Whether anything in the filing has been overtaken by now.
 pub fn State.has_overtaken(self, filing: Filing, staged_on: Int) -> Bool {
-  @register.has_overtaken(filing, staged_on, @older_repeats(filing, staged_on, @register.version))
+  @register.has_overtaken(
+    filing,
+    staged_on,
+    earlier_releases.repeated(self, filing, staged_on, @register.version),
+  )
 }
 
 pub fn State.check_register_quota(self) {
@@ -124,14 +65,10 @@ pub fn State.check_register_quota(self) {
   }
 }
 
-// The names of removed members, and some of current ones. Earlier releases didn't record a removal,
-// so their only trace of such a name is a signature.
+// The names of removed members, and some of current ones.
 pub fn State.used_names(self) -> Set<Text> {
-  var names = Set.of(@removed_members.all().values())
-  for row in @dockets.all() {
-    for by in row.value().signatures() { names.add(by.name) }
-  }
-
+  var names = earlier_releases.signed_names(self)
+  names.extend(@removed_members.all().values())
   names
 }
 
