@@ -7,8 +7,8 @@ import server/store
 import server/verbs { Verbs }
 import ./access
 import ./docket { Decision, Docket, Signature, Status, max_corrections }
-import ./earlier_releases
 import ./filing { Filing, Problem }
+import ./overtaken { has_overtaken }
 import ./preview { Comparison, Preview }
 import ./register_routes { heavy_work }
 import ./state { State, database, signature }
@@ -128,9 +128,7 @@ fn short_of_votes(id: Str, short: Shortfall) -> Response {
 fn preview_of(state: State, id: Str, docket: Docket, version: Int) -> Preview {
   claim if succeeds { (result.corrections else 0) == docket.corrected.size }
 
-  (filing, staged_on) = (state.filing(id), state.staged_on(id, docket))
-  older_repeats = earlier_releases.repeated(state, filing, staged_on, version)
-  var preview = Preview(filing, state.register, staged_on, version, older_repeats)
+  var preview = Preview(state, state.filing(id), state.staged_on(id, docket), version)
   preview.corrections = if docket.corrected.is_empty() { none } else { docket.corrected.size }
   preview
 }
@@ -347,7 +345,7 @@ fn commit(caller: SignedIn<Text>, request: Request, id: Str, sent: Approval) -> 
     Approval { reviewed_version, reviewed_corrections, .. } = sent
     decision = decision_after(Review { reviewed_version, reviewed_corrections }, docket, state, tx)
     filing = state.filing(id)
-    is_overtaken = state.has_overtaken(filing, state.staged_on(id, docket))
+    is_overtaken = has_overtaken(state, filing, state.staged_on(id, docket))
     state.register.commit(filing) catch short { return short_of_votes(id, short) }
 
     // The quota comes first, so that nobody is asked to overwrite with a filing that can't fit.

@@ -44,7 +44,7 @@ test "a repeated transfer is overtaken at each version, whichever release made i
       (expected, _) = register.overtaken(filing, staged_on)
       expect preview_of(state, id, docket, register.version).overtaken_companies == expected
       if register.version == state.register.version {
-        expect state.has_overtaken(filing, staged_on) == not expected.is_empty()
+        expect has_overtaken(state, filing, staged_on) == not expected.is_empty()
       }
     }
   }

@@ -6,8 +6,8 @@ import ./control { Companies, Finding }
 import ./filing { Filing }
 import ./holding_changes { HoldingChange }
 import ./market { Figure, Figures, Share }
+import ./overtaken { OvertakenCompany, OvertakenReturn }
 import ./preview { Control, Comparison, MarketChange, Regrouping }
-import ./register { OvertakenCompany, OvertakenReturn }
 import ./sales { MarketId, SalesReturn }
 import ./transfer { Shortfall, Transfer }
 

@@ -1,10 +1,12 @@
-// A filing's company or return is overtaken if another filing, committed after this one was staged,
-// also listed it, whatever it said, or transferred the company's votes. Transfers add up, so
-// they're only overtaken by a listing or by an equal transfer. `staged_on` is the version that was
-// the latest at the staging. The register doesn't know which transfers earlier releases made, so
-// `older_repeats` has the companies in which the filing repeats one (see
-// src/earlier_releases.stet).
-part of register
+// Finds what has overtaken a filing since `staged_on`, the version that was the latest when it was
+// staged.
+import json { Json }
+import ./company { Company, CompanyId }
+import ./earlier_releases
+import ./filing { Filing }
+import ./register { Register }
+import ./sales { MarketId, SalesReturn }
+import ./state { State }
 
 // `filed_in` is the latest version that listed it or transferred its votes, and `registered` is how
 // that version left it.
@@ -20,177 +22,165 @@ pub data OvertakenReturn {
 
 pub OvertakenReturn is Json
 
-// Whether that version's filing had the company in its `companies`.
-spec fn Register.lists(self, id: Text, version: Int) -> Bool {
-  @companies.row((id, version)) is not none and @last_listed.row((id, version)) is none
+// Whether version `v` overtakes the filing in this company, if it came after the staging. Any
+// change overtakes a company that the filing lists. Transfers add up, so they're only overtaken by
+// what may already include them, which is a listing or an equal transfer.
+spec fn overtakes(register: Register, v: Int, filing: Filing, id: CompanyId) -> Bool {
+  (filing.companies.any(company => company.id == id) and register.company_row(id, v) is not none)
+    or (filing.all_transfers().any(transfer => transfer.company == id) and register.lists(id, v))
+    or repeats(register, v, filing, id)
 }
 
-spec fn Register.is_last_listing(self, id: Text, listed_in: Int, version: Int) -> Bool {
-  0 <= listed_in <= version and (listed_in == 0 or @lists(id, listed_in)) and every v: Int {
-    if listed_in < v <= version { not @lists(id, v) }
-  }
+spec fn repeats(register: Register, v: Int, filing: Filing, id: CompanyId) -> Bool {
+  filing.all_transfers().any(transfer => transfer.company == id and register.made(transfer, v))
 }
 
-// The latest version up to `version` that listed the company, or 0 if none did.
-fn Register.listed_in(self, id: Text, version: Int) -> Int {
-  claim if @is_valid() and version >= 0 { @is_last_listing(id, result, version) }
-  claim if @is_valid() and version < 0 { result == 0 }
-
-  (filed_in, _) = @find_company(id, version) else return 0
-  @last_listed.get((id, filed_in)) else filed_in
-}
-
-// What committing the filing now adds to `last_listed`.
-fn Register.last_listings(self, filing: Filing) -> Map<CompanyId, Int> {
-  claim every id: CompanyId { result.has(id) == filing.only_transferred().has(id) }
-  claim if @is_valid() {
-    every id, listed_in in result { @is_last_listing(id, listed_in, @version) }
-  }
-
-  Map.of(filing.only_transferred(), id => (id, @listed_in(id, @version)))
-}
-
-// The companies that the filing only transfers, and that a version since its staging has listed.
-fn Register.relisted(self, filing: Filing, staged_on: Int, version: Int) -> List<CompanyId> {
-  claim if filing.transfers is none or (@is_valid() and staged_on >= 0) {
-    every id: CompanyId {
-      result.has(id)
-        == (filing.only_transferred().has(id)
-          and any v: Int { staged_on < v <= version and @lists(id, v) })
-    }
-  }
-
-  filing.only_transferred().filter(id => @listed_in(id, version) > staged_on)
-}
-
-spec fn Register.made(self, transfer: Transfer, version: Int) -> Bool {
-  @transfers.row((transfer.key(), version)) is not none
-}
-
-fn Register.has_made(self, transfer: Transfer, staged_on: Int, version: Int) -> Bool {
-  claim result == any v: Int { staged_on < v <= version and @made(transfer, v) }
-
-  key = transfer.key()
-  bound: store.Prefix<(Text, Int)> = (key, version)
-  prove every v: Int { bound.follows((key, v)) == (v < version) }
-
-  latest = @transfers.all().under(key).through(bound).reversed().first() else return false
-  made_in = latest.key().1
-  prove latest.key() == (key, made_in)
-  prove made_in <= version
-  prove @made(transfer, made_in)
-  made_in > staged_on
-}
-
-// The companies in which a version since the filing's staging made one of its transfers.
-fn Register.repeated(self, filing: Filing, staged_on: Int, version: Int) -> List<CompanyId> {
-  claim every id: CompanyId {
-    result.has(id) == any v: Int { staged_on < v <= version and @repeats(v, filing, id) }
-  }
-
-  filing.all_transfers().filter(it => @has_made(it, staged_on, version)).map(it => it.company)
-}
-
-spec fn Register.repeats(self, v: Int, filing: Filing, id: CompanyId) -> Bool {
-  filing.all_transfers().any(transfer => transfer.company == id and @made(transfer, v))
-}
-
-// Whether version `v` overtakes the filing in this company, if it came after the staging.
-spec fn Register.overtakes(
-  self,
-  v: Int,
+// The same, but counting the equal transfers that an earlier release made, and didn't record.
+spec fn is_overtaken(
+  state: State,
   filing: Filing,
   id: CompanyId,
-  older_repeats: [CompanyId],
+  staged_on: Int,
+  version: Int,
 ) -> Bool {
-  (filing.companies.any(company => company.id == id) and @companies.row((id, v)) is not none)
-    or (filing.all_transfers().any(transfer => transfer.company == id) and @lists(id, v))
-    or @repeats(v, filing, id)
-    or (older_repeats.has(id) and @companies.row((id, v)) is not none)
+  has_older_repeat = earlier_releases.has_repeat(state, filing, id, staged_on, version)
+  any v: Int {
+    staged_on < v <= version
+      and (overtakes(state.register, v, filing, id)
+        or (has_older_repeat and state.register.company_row(id, v) is not none))
+  }
+}
+
+// What the claims below assume of a filing that has transfers. Its search relies on the register's
+// tables of listings and transfers, which are only right in a valid register. It also takes version
+// 0 to mean "never listed", so that can't be after the staging. Other filings need neither.
+spec fn can_trace(register: Register, filing: Filing, staged_on: Int) -> Bool {
+  filing.transfers is none or (register.is_valid() and staged_on >= 0)
 }
 
 // Whether anything in the filing has been overtaken by now.
-pub fn Register.has_overtaken(
-  self,
-  filing: Filing,
-  staged_on: Int,
-  older_repeats: [CompanyId],
-) -> Bool {
-  claim if filing.transfers is none or (@is_valid() and staged_on >= 0) {
-    result == any v: Int {
-      staged_on < v <= @version
-        and ((any id: CompanyId { @overtakes(v, filing, id, older_repeats) })
-          or any filed in filing.sales_returns {
-            @sales_returns.row((filed.market, filed.seller, v)) is not none
-          })
-    }
+pub fn has_overtaken(state: State, filing: Filing, staged_on: Int) -> Bool {
+  spec latest = state.register.version
+  claim if can_trace(state.register, filing, staged_on) {
+    result
+      == ((any id: CompanyId { is_overtaken(state, filing, id, staged_on, latest) })
+        or any filed in filing.sales_returns {
+          any v: Int {
+            staged_on < v <= latest
+              and state.register.return_row(filed.market, filed.seller, v) is not none
+          }
+        })
   }
 
-  not @overtaken_companies(filing, staged_on, @version, older_repeats).is_empty()
-    or not @overtaken_returns(filing, staged_on, @version).is_empty()
+  version = state.register.version
+  not overtaken_companies(state, filing, staged_on, version).is_empty()
+    or not overtaken_returns(state, filing, staged_on, version).is_empty()
 }
 
-pub fn Register.overtaken_companies(
-  self,
+pub fn overtaken_companies(
+  state: State,
   filing: Filing,
   staged_on: Int,
   version: Int,
-  older_repeats: [CompanyId],
 ) -> List<OvertakenCompany> {
   // Each was registered as it's shown, after the staging, and no later version has changed it.
-  claim every shown in result {
-    staged_on < shown.filed_in <= version
-      and @companies.row((shown.company, shown.filed_in)) == shown.registered
-      and every v: Int {
-        if shown.filed_in < v <= version { @companies.row((shown.company, v)) is none }
-      }
-  }
+  claim every shown in result { is_latest_change(state.register, shown, staged_on, version) }
 
   // They're just those that are overtaken.
-  claim if filing.transfers is none or (@is_valid() and staged_on >= 0) {
+  claim if can_trace(state.register, filing, staged_on) {
     every id: CompanyId {
-      result.any(shown => shown.company == id) == any v: Int {
-        staged_on < v <= version and @overtakes(v, filing, id, older_repeats)
-      }
+      result.any(shown => shown.company == id)
+        == is_overtaken(state, filing, id, staged_on, version)
     }
   }
 
   exposed = filing.companies.map(company => company.id)
-    + @relisted(filing, staged_on, version)
-    + @repeated(filing, staged_on, version)
-    + older_repeats
-  ids = Set.of(exposed).keys()
-  prove every id: CompanyId { ids.has(id) == exposed.has(id) }
-  prove if filing.transfers is none or (@is_valid() and staged_on >= 0) {
-    every id: CompanyId, v: Int {
-      if staged_on < v <= version and @overtakes(v, filing, id, older_repeats) {
-        exposed.has(id) and @companies.row((id, v)) is not none
-      }
+    + relisted(state.register, filing, staged_on, version)
+    + repeated(state.register, filing, staged_on, version)
+    + earlier_releases.repeated(state, filing, staged_on, version)
+  changed_since(state.register, exposed, staged_on, version)
+}
+
+// The companies that the filing only transfers, and that a version since its staging has listed.
+fn relisted(register: Register, filing: Filing, staged_on: Int, version: Int) -> List<CompanyId> {
+  claim if can_trace(register, filing, staged_on) {
+    every id: CompanyId {
+      result.has(id)
+        == (filing.only_transferred().has(id)
+          and any v: Int { staged_on < v <= version and register.lists(id, v) })
     }
   }
 
-  var overtaken = List<OvertakenCompany>()
+  filing.only_transferred().filter(id => register.listed_in(id, version) > staged_on)
+}
+
+// The companies in which a version since the filing's staging made one of its transfers.
+fn repeated(register: Register, filing: Filing, staged_on: Int, version: Int) -> List<CompanyId> {
+  claim every id: CompanyId {
+    result.has(id) == any v: Int {
+      staged_on < v <= version and repeats(register, v, filing, id)
+    }
+  }
+
+  filing.all_transfers()
+    .filter(it => register.has_made(it, staged_on, version))
+    .map(it => it.company)
+}
+
+spec fn is_latest_change(
+  register: Register,
+  shown: OvertakenCompany,
+  staged_on: Int,
+  version: Int,
+) -> Bool {
+  staged_on < shown.filed_in <= version
+    and register.company_row(shown.company, shown.filed_in) == shown.registered
+    and every v: Int {
+      if shown.filed_in < v <= version { register.company_row(shown.company, v) is none }
+    }
+}
+
+// Those of the companies that a version since the staging has changed, once each and in order.
+fn changed_since(
+  register: Register,
+  companies: [CompanyId],
+  staged_on: Int,
+  version: Int,
+) -> List<OvertakenCompany> {
+  claim every shown in result { is_latest_change(register, shown, staged_on, version) }
+  claim every id: CompanyId {
+    result.any(shown => shown.company == id)
+      == (companies.has(id) and any v: Int {
+        staged_on < v <= version and register.company_row(id, v) is not none
+      })
+  }
+
+  ids = Set.of(companies).keys()
+  prove every id: CompanyId { ids.has(id) == companies.has(id) }
+
+  var changed = List<OvertakenCompany>()
   for at, id in ids {
-    invariant every shown in overtaken { ids.has(shown.company) }
+    invariant every shown in changed { ids.has(shown.company) }
     invariant every done in ids[..at] {
       every v: Int {
-        if staged_on < v <= version and @companies.row((done, v)) is not none {
-          overtaken.any(shown => shown.company == done)
+        if staged_on < v <= version and register.company_row(done, v) is not none {
+          changed.any(shown => shown.company == done)
         }
       }
     }
 
-    if @find_company(id, version) is some((filed_in, registered)) and filed_in > staged_on {
-      overtaken.push(OvertakenCompany { company: id, filed_in, registered })
+    if register.find_company(id, version) is some((filed_in, registered)) and filed_in > staged_on {
+      changed.push(OvertakenCompany { company: id, filed_in, registered })
     }
   }
 
-  overtaken.sort_by(shown => shown.company[..])
-  overtaken
+  changed.sort_by(shown => shown.company[..])
+  changed
 }
 
-pub fn Register.overtaken_returns(
-  self,
+// A return is overtaken by any other for the same seller and market.
+pub fn overtaken_returns(
+  state: State,
   filing: Filing,
   staged_on: Int,
   version: Int,
@@ -198,13 +188,13 @@ pub fn Register.overtaken_returns(
   claim every shown in result {
     filing.sales_returns.any(filed => filed.market == shown.market and filed.seller == shown.seller)
       and staged_on < shown.filed_in <= version
-      and @sales_returns.row((shown.market, shown.seller, shown.filed_in)) == shown.registered
+      and state.register.return_row(shown.market, shown.seller, shown.filed_in) == shown.registered
   }
 
   claim every filed in filing.sales_returns {
     every v: Int {
       if staged_on < v <= version
-          and @sales_returns.row((filed.market, filed.seller, v)) is not none {
+          and state.register.return_row(filed.market, filed.seller, v) is not none {
         result.any(shown => {
           shown.market == filed.market and shown.seller == filed.seller and shown.filed_in >= v
         })
@@ -214,7 +204,7 @@ pub fn Register.overtaken_returns(
 
   var overtaken = List<OvertakenReturn>()
   for SalesReturn { market, seller, .. } in filing.sales_returns {
-    if @find_return(market, seller, version) is some((filed_in, registered))
+    if state.register.find_return(market, seller, version) is some((filed_in, registered))
         and filed_in > staged_on {
       overtaken.push(OvertakenReturn { market, seller, filed_in, registered })
     }

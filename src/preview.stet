@@ -10,9 +10,13 @@ import ./filing { Filing }
 import ./groups { Groups }
 import ./holding_changes { HoldingChange, are_holding_changes, holding_changes }
 import ./market { Figure, Figures }
-import ./register { OvertakenCompany, OvertakenReturn, Register }
+import ./overtaken {
+  OvertakenCompany, OvertakenReturn, has_overtaken, overtaken_companies, overtaken_returns,
+}
+import ./register { Register }
 import ./sales { MarketId }
 import ./snapshot { Snapshot }
+import ./state { State }
 
 // How the register would differ from `version`, after one filing or several.
 pub data Comparison {
@@ -51,45 +55,38 @@ pub data Control is Json { head: CompanyId, controls: List<Finding> }
 pub data MarketChange { market: MarketId, hhi_change: Figure?, before: Figures?, after: Figures }
 pub MarketChange is Json { writes_null = true }
 
-pub fn Preview.new(
-  filing: Filing,
-  register: Register,
-  staged_on: Int,
-  version: Int,
-  older_repeats: [CompanyId],
-) -> Preview {
-  claim succeeds == (register.companies_after(filing, version) succeeds)
+pub fn Preview.new(state: State, filing: Filing, staged_on: Int, version: Int) -> Preview {
+  claim succeeds == (state.register.companies_after(filing, version) succeeds)
 
   // A commit changes nothing in a company that its reviewer wasn't shown.
   claim if succeeds {
     result.comparison.value.shows_changes(
-      register.at(version).companies,
-      register.companies_after(filing, version),
+      state.register.at(version).companies,
+      state.register.companies_after(filing, version),
     )
   }
 
   // A commit asks for the choice to overwrite exactly when the latest preview lists something.
-  claim if succeeds and version == register.version {
-    register.has_overtaken(filing, staged_on, older_repeats)
+  claim if succeeds and version == state.register.version {
+    has_overtaken(state, filing, staged_on)
       == (result.overtaken_companies.size + result.overtaken_returns.size > 0)
   }
 
   claim if succeeds {
-    result.overtaken_companies
-        == register.overtaken_companies(filing, staged_on, version, older_repeats)
-      and result.overtaken_returns == register.overtaken_returns(filing, staged_on, version)
+    result.overtaken_companies == overtaken_companies(state, filing, staged_on, version)
+      and result.overtaken_returns == overtaken_returns(state, filing, staged_on, version)
   }
 
-  companies = register.companies_after(filing, version)
-  var snapshot = register.at(version)
+  companies = state.register.companies_after(filing, version)
+  var snapshot = state.register.at(version)
   before = Analysis(snapshot)
   snapshot.apply(companies, filing.sales_returns)
   comparison = compare(before, Analysis(snapshot), version)
   proof changes_are_filed(comparison, before.ownership.companies, companies, snapshot.companies)
   Preview {
     comparison: format.Flat(comparison),
-    overtaken_companies: register.overtaken_companies(filing, staged_on, version, older_repeats),
-    overtaken_returns: register.overtaken_returns(filing, staged_on, version),
+    overtaken_companies: overtaken_companies(state, filing, staged_on, version),
+    overtaken_returns: overtaken_returns(state, filing, staged_on, version),
   }
 }
 

@@ -25,7 +25,7 @@ fn before_the_deal() -> Register {
 }
 
 fn effect_of(filing: Filing) -> Comparison {
-  Preview(filing, before_the_deal(), 1, 1, []).comparison.value
+  Preview(State { register: before_the_deal() }, filing, 1, 1).comparison.value
 }
 
 test "one more vote regroups a company with its subsidiary, and makes their trade internal" {
@@ -82,23 +82,23 @@ fn next_filing(edit rng: random.Rng, register: ModelRegister) -> Filing {
 test "a preview is the model's, and a commit makes just the changes that it showed" {
   var rng = random.new(3), previews = List<Preview>(), relisted = 0, repeated = 0, added_up = 0
   for number in 0..300 {
-    var register = Register(), before = ModelRegister {}
+    var state = State {}, before = ModelRegister {}
     while before.version < 6 {
       (filing, version) = (next_filing(edit rng, before), before.version)
       staged_on = number % (version + 1)
       if before.shortfall(filing) is some(short) {
-        expect Preview(filing, register, staged_on, version, []) fails short
+        expect Preview(state, filing, staged_on, version) fails short
         continue
       }
 
       after = before.after(filing)
-      preview = Preview(filing, register, staged_on, version, [])
+      preview = Preview(state, filing, staged_on, version)
       expect_preview(preview.comparison.value, before, after)
       expect (preview.overtaken_companies, preview.overtaken_returns)
         == before.overtaken(filing, staged_on)
 
-      register.commit(filing)
-      committed = Analysis(register.at(register.version))
+      state.register.commit(filing)
+      committed = Analysis(state.register.at(state.register.version))
       expect committed.ownership.companies == after.companies
       for id, head in heads_in_model(after.companies) {
         expect committed.groups.head_of(id) == head
@@ -106,7 +106,7 @@ test "a preview is the model's, and a commit makes just the changes that it show
 
       expect committed.markets.keys().sorted() == after.markets()
       for market, figures in committed.markets { expect after.figures(market) == figures }
-      expect Preview(filing, register, staged_on, version, []) == preview
+      expect Preview(state, filing, staged_on, version) == preview
 
       for id in filing.only_transferred() {
         is_overtaken = preview.overtaken_companies.any(it => it.company == id)
@@ -144,10 +144,10 @@ test "a preview's work doesn't grow with the history before its version, or afte
     Filing { ..holding([("a", 50 + number % 2, "b")]), sales_returns: [sold("b", 1 + number)] }
   })
 
-  var register = Register()
-  for filing in filings { register.commit(filing) }
+  var state = State {}
+  for filing in filings { state.register.commit(filing) }
   for version in 1..filings.size {
-    preview = Preview(filings[version], register, 0, version, [])
+    preview = Preview(state, filings[version], 0, version)
     expect preview.overtaken_returns[0].filed_in == version
     expect preview.comparison.value.regrouped is [Regrouping { company: "b", .. }]
     expect preview.comparison.value.markets[0].before?.outside_sales == version
@@ -161,13 +161,13 @@ test "finding what last listed a company, or made a transfer, doesn't pass over 
   }
 
   other_deal = Filing { title: "Another deal", transfers: [transfer_of_d(2, "a", "b")] }
-  var register = Register()
-  register.commit(holding([("a", 50, "d"), ("b", 1, "d")]))
+  var state = State {}
+  state.register.commit(holding([("a", 50, "d"), ("b", 1, "d")]))
   for version in 1..20_000 {
-    expect Preview(other_deal, register, 0, version, []).overtaken_companies[0].filed_in == version
-    expect Preview(other_deal, register, 1, version, []).overtaken_companies == []
-    expect register.has_overtaken(deal, 1, []) == (version > 1)
-    expect not register.has_overtaken(deal, version, [])
-    register.commit(deal)
+    expect Preview(state, other_deal, 0, version).overtaken_companies[0].filed_in == version
+    expect Preview(state, other_deal, 1, version).overtaken_companies == []
+    expect has_overtaken(state, deal, 1) == (version > 1)
+    expect not has_overtaken(state, deal, version)
+    state.register.commit(deal)
   }
 }

@@ -1,8 +1,7 @@
 // The register: the companies and sales that have been committed. Each commit makes a new version,
 // and the earlier ones can still be read.
-part register/reading, register/commit, register/checks, overtaken, proofs/register
+part register/reading, register/history, register/commit, register/checks, proofs/register
 
-import json { Json }
 import server/store
 import ./company { Company, CompanyId }
 import ./control { Companies }

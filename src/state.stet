@@ -6,6 +6,7 @@ import ./access { Role }
 import ./docket { Docket, Signature, Status, max_corrections }
 import ./earlier_releases
 import ./filing { Filing }
+import ./overtaken { has_overtaken }
 import ./register { Register }
 
 // A preview works on the whole register, within one request's time and memory.
@@ -48,15 +49,6 @@ pub fn State.staged_on(self, id: Str, docket: Docket) -> Int {
   claim if docket.staged_on is some(recorded) { result == recorded }
 
   docket.staged_on else earlier_releases.infer_staged_on(self, id, docket)
-}
-
-// Whether anything in the filing has been overtaken by now.
-pub fn State.has_overtaken(self, filing: Filing, staged_on: Int) -> Bool {
-  @register.has_overtaken(
-    filing,
-    staged_on,
-    earlier_releases.repeated(self, filing, staged_on, @register.version),
-  )
 }
 
 pub fn State.check_register_quota(self) {
@@ -231,7 +223,7 @@ pub State is saved_state.Stored {
     overwrites_by_choice = dockets.all_changes(before.dockets, (id, was, now) => {
       if now?.committed is none { return true }
       (some(open), some(filing)) = (was, before.filings.get(id)) else return false
-      now?.overwrote == before.has_overtaken(filing, before.staged_on(id, open))
+      now?.overwrote == has_overtaken(before, filing, before.staged_on(id, open))
     })
 
     kept_newer_filings = tx.keeps_rule(

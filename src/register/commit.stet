@@ -65,6 +65,16 @@ spec fn filed_company(companies: [Company], id: CompanyId) -> Company? {
   companies.last_where(company => company.id == id)
 }
 
+// What committing the filing now adds to `last_listed`.
+fn Register.last_listings(self, filing: Filing) -> Map<CompanyId, Int> {
+  claim every id: CompanyId { result.has(id) == filing.only_transferred().has(id) }
+  claim if @is_valid() {
+    every id, listed_in in result { @is_last_listing(id, listed_in, @version) }
+  }
+
+  Map.of(filing.only_transferred(), id => (id, @listed_in(id, @version)))
+}
+
 pub fn Register.commit(edit self, filing: Filing) {
   claim if succeeds { @follows(old self, filing) and @is_edit_of(old self) }
   claim if fails { identical(self, old self) }

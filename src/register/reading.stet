@@ -84,7 +84,7 @@ fn Register.company_after(self, done: Text) -> Text? {
 
 // Returns the latest version up to `version` that listed the company or transferred its votes, and
 // how that left it.
-fn Register.find_company(self, id: Text, version: Int) -> (Int, Company)? {
+pub fn Register.find_company(self, id: Text, version: Int) -> (Int, Company)? {
   claim if @is_valid() { result?.1 == @company_at(id, version) }
   claim if result is some((filed_in, company)) {
     filed_in <= version and @companies.row((id, filed_in)) == company
@@ -155,7 +155,7 @@ fn Register.return_after(self, done: (Text, Text)) -> (Text, Text)? {
   (market, seller)
 }
 
-fn Register.find_return(self, market: Text, seller: Text, version: Int) -> (Int, SalesReturn)? {
+pub fn Register.find_return(self, market: Text, seller: Text, version: Int) -> (Int, SalesReturn)? {
   claim if @is_valid() { result?.1 == @return_at(market, seller, version) }
   claim if result is some((filed_in, filed)) {
     filed_in <= version and @sales_returns.row((market, seller, filed_in)) == filed

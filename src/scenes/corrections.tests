@@ -5,8 +5,8 @@ import server/scenarios { Reply, TestClient, power_loss, start, wait }
 import ../docket { Signature }
 import ../filing { Filing }
 import ../fixtures { sold, transfer_of_d }
+import ../overtaken { OvertakenCompany }
 import ../preview { Preview }
-import ../register { OvertakenCompany }
 import ./office {
   Seat, a_takes_d, changes_in, cleared_returns, commit, company_of, d_held, deal, expect_conflict,
   expect_short, hhi_in, hire, holders_in, log_in, member_path, open_duopoly, open_market,

@@ -5,8 +5,8 @@ import server/scenarios { Reply, move_clock, start }
 import ../company { Holding }
 import ../filing { Filing }
 import ../fixtures { similar_deal, sold, transfer_of_d }
+import ../overtaken { OvertakenCompany }
 import ../preview { Preview }
-import ../register { OvertakenCompany }
 import ../transfer { Transfer }
 import ./office {
   after_three_deals, changes_in, cleared_returns, commit, companies_changed_in, company_of, d_held,
