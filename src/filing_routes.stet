@@ -125,20 +125,12 @@ fn short_of_votes(id: Str, short: Shortfall) -> Response {
   }))
 }
 
-fn preview_of(state: State, id: Str, docket: Docket, version: Int) -> Preview {
-  claim if succeeds { (result.corrections else 0) == docket.corrected.size }
-
-  var preview = Preview(state, state.filing(id), state.staged_on(id, docket), version)
-  preview.corrections = if docket.corrected.is_empty() { none } else { docket.corrected.size }
-  preview
-}
-
 // A committed filing goes on showing the preview that it was committed on.
 fn show_preview(_: SignedIn<Text>, request: Request, id: Str) -> Response {
   database.read(request, state => {
     docket = error.found(state.dockets.get(id))
     version = docket.committed?.reviewed_version else state.register.version
-    http.json_of(200, preview_of(state, id, docket, version)) catch Shortfall(short) {
+    http.json_of(200, Preview(state, id, docket, version)) catch Shortfall(short) {
       short_of_votes(id, short)
     }
   })
@@ -384,7 +376,7 @@ fn show_scenario(_: SignedIn<Text>, request: Request, id: Str) -> Response {
   database.read(request, state => {
     docket = error.found(state.dockets.get(id))
     version = error.found(docket.kept).reviewed_version
-    http.json_of(200, preview_of(state, id, docket, version)) catch Shortfall(_) {
+    http.json_of(200, Preview(state, id, docket, version)) catch Shortfall(_) {
       panic("a scenario had the votes when it was kept")
     }
   })

@@ -6,7 +6,7 @@ import json { Json }
 import ./company { CompanyId }
 import ./company_changes { CompanyChange, are_company_changes, company_changes }
 import ./control { Companies, Finding, Ownership }
-import ./filing { Filing }
+import ./docket { Docket }
 import ./groups { Groups }
 import ./holding_changes { HoldingChange, are_holding_changes, holding_changes }
 import ./market { Figure, Figures }
@@ -55,28 +55,34 @@ pub data Control is Json { head: CompanyId, controls: List<Finding> }
 pub data MarketChange { market: MarketId, hhi_change: Figure?, before: Figures?, after: Figures }
 pub MarketChange is Json { writes_null = true }
 
-pub fn Preview.new(state: State, filing: Filing, staged_on: Int, version: Int) -> Preview {
-  claim succeeds == (state.register.companies_after(filing, version) succeeds)
+// Previews the filing that has this id and docket.
+pub fn Preview.new(state: State, id: Str, docket: Docket, version: Int) -> Preview {
+  spec since = state.staged_on(id, docket)
+  claim succeeds
+    == (state.filings.row(id) is some(sent)
+      and state.register.companies_after(sent, version) succeeds)
+  claim if succeeds { (result.corrections else 0) == docket.corrected.size }
 
   // A commit changes nothing in a company that its reviewer wasn't shown.
-  claim if succeeds {
+  claim if succeeds and state.filings.row(id) is some(sent) {
     result.comparison.value.shows_changes(
       state.register.at(version).companies,
-      state.register.companies_after(filing, version),
+      state.register.companies_after(sent, version),
     )
   }
 
   // A commit asks for the choice to overwrite exactly when the latest preview lists something.
-  claim if succeeds and version == state.register.version {
-    has_overtaken(state, filing, staged_on)
+  claim if succeeds and state.filings.row(id) is some(sent) and version == state.register.version {
+    has_overtaken(state, sent, since)
       == (result.overtaken_companies.size + result.overtaken_returns.size > 0)
   }
 
-  claim if succeeds {
-    result.overtaken_companies == overtaken_companies(state, filing, staged_on, version)
-      and result.overtaken_returns == overtaken_returns(state, filing, staged_on, version)
+  claim if succeeds and state.filings.row(id) is some(sent) {
+    result.overtaken_companies == overtaken_companies(state, sent, since, version)
+      and result.overtaken_returns == overtaken_returns(state, sent, since, version)
   }
 
+  (filing, staged_on) = (state.filing(id), state.staged_on(id, docket))
   companies = state.register.companies_after(filing, version)
   var snapshot = state.register.at(version)
   before = Analysis(snapshot)
@@ -87,6 +93,7 @@ pub fn Preview.new(state: State, filing: Filing, staged_on: Int, version: Int) -
     comparison: format.Flat(comparison),
     overtaken_companies: overtaken_companies(state, filing, staged_on, version),
     overtaken_returns: overtaken_returns(state, filing, staged_on, version),
+    corrections: if docket.corrected.is_empty() { none } else { docket.corrected.size },
   }
 }
 

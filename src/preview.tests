@@ -1,7 +1,10 @@
+import error
 import random
 import ./company { Votes }
-import ./fixtures { companies_with, sold, tangled_filing, transfer_of_d }
+import ./filing { Filing }
+import ./fixtures { companies_with, filing_with, sold, tangled_filing, transfer_of_d }
 import ./model { ModelRegister, expect_preview, heads_in_model }
+import ./state_fixtures { signed, signed_at }
 import ./transfer { Transfer }
 
 fn holding(rows: [(CompanyId, Votes, CompanyId)]) -> Filing {
@@ -24,8 +27,16 @@ fn before_the_deal() -> Register {
   register
 }
 
+// Stores the filing as one that was staged on `staged_on`, and previews it.
+fn preview_in(edit state: State, filing: Filing, staged_on: Int, version: Int) -> Preview {
+  state.filings.put("1", filing)
+  docket = Docket { title: filing.title, staged: signed, staged_on }
+  Preview(state, "1", docket, version) catch error.Error(_) { panic("the filing is stored") }
+}
+
 fn effect_of(filing: Filing) -> Comparison {
-  Preview(State { register: before_the_deal() }, filing, 1, 1).comparison.value
+  var state = State { register: before_the_deal() }
+  preview_in(edit state, filing, 1, 1).comparison.value
 }
 
 test "one more vote regroups a company with its subsidiary, and makes their trade internal" {
@@ -68,6 +79,15 @@ test "a new company and a new market have nothing before" {
   expect preview.markets is [MarketChange { market: "slate", before: none, hhi_change: none, .. }]
 }
 
+test "a preview counts its filing's corrections, if it has any" {
+  count = each(0..3)
+  var state = State {}
+  state.filings.insert("1", filing_with(10))
+  docket = Docket { title: "A stake", staged: signed, corrected: List.filled(count, signed_at(1s)) }
+
+  expect Preview(state, "1", docket, 0).corrections == if count == 0 { none } else { some(count) }
+}
+
 // Some filings only undo an earlier one's transfer, and make it again.
 fn next_filing(edit rng: random.Rng, register: ModelRegister) -> Filing {
   if register.commits.get(rng.below(10)) is some(earlier)
@@ -87,12 +107,12 @@ test "a preview is the model's, and a commit makes just the changes that it show
       (filing, version) = (next_filing(edit rng, before), before.version)
       staged_on = number % (version + 1)
       if before.shortfall(filing) is some(short) {
-        expect Preview(state, filing, staged_on, version) fails short
+        expect preview_in(edit state, filing, staged_on, version) fails short
         continue
       }
 
       after = before.after(filing)
-      preview = Preview(state, filing, staged_on, version)
+      preview = preview_in(edit state, filing, staged_on, version)
       expect_preview(preview.comparison.value, before, after)
       expect (preview.overtaken_companies, preview.overtaken_returns)
         == before.overtaken(filing, staged_on)
@@ -106,7 +126,7 @@ test "a preview is the model's, and a commit makes just the changes that it show
 
       expect committed.markets.keys().sorted() == after.markets()
       for market, figures in committed.markets { expect after.figures(market) == figures }
-      expect Preview(state, filing, staged_on, version) == preview
+      expect preview_in(edit state, filing, staged_on, version) == preview
 
       for id in filing.only_transferred() {
         is_overtaken = preview.overtaken_companies.any(it => it.company == id)
@@ -147,7 +167,7 @@ test "a preview's work doesn't grow with the history before its version, or afte
   var state = State {}
   for filing in filings { state.register.commit(filing) }
   for version in 1..filings.size {
-    preview = Preview(state, filings[version], 0, version)
+    preview = preview_in(edit state, filings[version], 0, version)
     expect preview.overtaken_returns[0].filed_in == version
     expect preview.comparison.value.regrouped is [Regrouping { company: "b", .. }]
     expect preview.comparison.value.markets[0].before?.outside_sales == version
@@ -164,8 +184,8 @@ test "finding what last listed a company, or made a transfer, doesn't pass over 
   var state = State {}
   state.register.commit(holding([("a", 50, "d"), ("b", 1, "d")]))
   for version in 1..20_000 {
-    expect Preview(state, other_deal, 0, version).overtaken_companies[0].filed_in == version
-    expect Preview(state, other_deal, 1, version).overtaken_companies == []
+    expect preview_in(edit state, other_deal, 0, version).overtaken_companies[0].filed_in == version
+    expect preview_in(edit state, other_deal, 1, version).overtaken_companies == []
     expect has_overtaken(state, deal, 1) == (version > 1)
     expect not has_overtaken(state, deal, version)
     state.register.commit(deal)
