@@ -10,7 +10,7 @@ import ./docket { Decision, Docket, Signature, Status, max_corrections }
 import ./filing { Filing, Problem }
 import ./overtaken { has_overtaken }
 import ./preview { Comparison, Preview }
-import ./register_routes { heavy_work }
+import ./route_limits { heavy_work }
 import ./state { State, database, signature }
 import ./transfer { Shortfall }
 
@@ -54,7 +54,11 @@ fn view_of(id: Str, docket: Docket) -> DocketView {
 
 data Rejection is Json { error: Text, message: Text, problems: List<Problem> }
 
-fn invalid_filing(problems: List<Problem>) -> Response {
+// The reply that refuses the filing, if it has any problems.
+fn rejection_of(filing: Filing, state: State) -> Response? {
+  problems = filing.problems(company => state.register.has_company(company))
+  if problems.is_empty() { return none }
+
   message = "The filing has {problems.size.with_noun("problem", "problems")}."
   http.json(422, json.encode(Rejection { error: "invalid_filing", message, problems }))
 }
@@ -64,8 +68,7 @@ fn stage(caller: SignedIn<Text>, request: Request, filing: Filing) -> Response {
     // An id that's worked out from the stored ones could be a withdrawn filing's.
     claim before store.Table<Text, Filing>.insert(_, key, _) { Tx.new_id returned key }
 
-    problems = filing.problems(company => state.register.has_company(company))
-    if not problems.is_empty() { return invalid_filing(problems) }
+    if rejection_of(filing, state) is some(rejection) { return rejection }
 
     id = tx.new_id()
     state.filings.insert(id, filing)
@@ -201,6 +204,37 @@ fn Basis.is_current(self, docket: Docket, sender: Str) -> Bool {
   latest.member == sender
 }
 
+// The docket of a filing that the caller may now replace with this one.
+fn docket_to_correct(state: State, tx: Tx, id: Str, basis: Basis, filing: Filing) -> Docket {
+  if filing.is_empty() {
+    fail error.bad_request(
+      "A correction replaces the whole filing, so it needs a company, a return or a transfer."
+    )
+  }
+
+  docket = open_docket(state, id)
+  if docket.status() is :scenario { fail already_kept() }
+  if not access.may_correct(tx, docket) {
+    fail error.forbidden("Ask its author or a senior analyst to correct this filing.")
+  }
+
+  if docket.corrected.size >= max_corrections {
+    fail error.conflict(
+      "A filing can be corrected {max_corrections} times. Withdraw it, and upload it again.",
+      code: "too_many_corrections",
+    )
+  }
+
+  if not basis.is_current(docket, tx.user_id) {
+    fail error.conflict(
+      "Read the filing as it is now, and send the number of its corrections as builds_on.",
+      code: "stale_correction",
+    )
+  }
+
+  docket
+}
+
 fn correct(
   caller: SignedIn<Text>,
   request: Request,
@@ -221,34 +255,8 @@ fn correct(
       identical(state, old state) or basis.builds_on?.to_int() == corrections_of(old state, id)
     }
 
-    if filing.is_empty() {
-      fail error.bad_request(
-        "A correction replaces the whole filing, so it needs a company, a return or a transfer."
-      )
-    }
-
-    var docket = open_docket(state, id)
-    if docket.status() is :scenario { fail already_kept() }
-    if not access.may_correct(tx, docket) {
-      fail error.forbidden("Ask its author or a senior analyst to correct this filing.")
-    }
-
-    if docket.corrected.size >= max_corrections {
-      fail error.conflict(
-        "A filing can be corrected {max_corrections} times. Withdraw it, and upload it again.",
-        code: "too_many_corrections",
-      )
-    }
-
-    if not basis.is_current(docket, tx.user_id) {
-      fail error.conflict(
-        "Read the filing as it is now, and send the number of its corrections as builds_on.",
-        code: "stale_correction",
-      )
-    }
-
-    problems = filing.problems(company => state.register.has_company(company))
-    if not problems.is_empty() { return invalid_filing(problems) }
+    var docket = docket_to_correct(state, tx, id, basis, filing)
+    if rejection_of(filing, state) is some(rejection) { return rejection }
 
     state.filings.put(id, filing)
     docket.title = filing.title

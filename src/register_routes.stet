@@ -8,11 +8,9 @@ import ./control { Finding, Ownership }
 import ./groups { Groups }
 import ./market { Figure, Figures }
 import ./register { Register }
+import ./route_limits { heavy_work }
 import ./sales { MarketId }
 import ./state { database }
-
-// Limits for the routes whose work grows with the register. The scripts in test/ try them.
-pub const heavy_work = http.Options { cpu: 30s, memory: 1 << 30 }
 
 pub fn add_routes(edit router: http.Router<Text>) {
   router.with(heavy_work, group => {
