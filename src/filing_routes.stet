@@ -185,10 +185,6 @@ fn preview_together(_: SignedIn<Text>, request: Request, together: Together) -> 
   })
 }
 
-spec fn corrections_of(state: State, id: Str) -> Int {
-  state.dockets.row(id)?.corrected.size else 0
-}
-
 // This is kept as text, since a number that's too large for an Int is stale, and not malformed.
 type WholeNumber = Text
   where not it.is_empty() and it.bytes.all(byte => byte.is_digit()),
@@ -246,13 +242,15 @@ fn correct(
     // It stores just what was sent, with one more correction on its record, or changes nothing.
     claim identical(state, old state)
       or (state.filings.row(id) == filing
-        and corrections_of(state, id) == corrections_of(old state, id) + 1)
+        and (old state).dockets.row(id) is some(was)
+        and state.dockets.row(id)?.corrected.size == was.corrected.size + 1)
     claim identical(state.register, (old state).register)
 
     // No correction replaces another member's, unless its sender says that they've seen it.
-    claim if (old state).dockets.row(id)?.corrected.last() is some(latest)
+    claim if (old state).dockets.row(id) is some(was)
+        and was.corrected.last() is some(latest)
         and latest.member != old tx.user_id {
-      identical(state, old state) or basis.builds_on?.to_int() == corrections_of(old state, id)
+      identical(state, old state) or basis.builds_on?.to_int() == was.corrected.size
     }
 
     var docket = docket_to_correct(state, tx, id, basis, filing)
@@ -280,31 +278,45 @@ fn withdraw(caller: SignedIn<Text>, request: Request, id: Str) -> Response {
   })
 }
 
+// The bodies that keep and commit a filing. An Approval can't hold a `format.Flat<Review>`, since
+// that's read last, so a 400 would no longer name the first bad field.
 data Review is Json { reviewed_version: Size, reviewed_corrections: Size = 0 }
+
+data Approval is Json {
+  reviewed_version: Size,
+  reviewed_corrections: Size = 0,
+  overwrite: Bool = false,
+}
 
 // A filing changes only by a correction, so the number of those and the register's version say
 // exactly what the reviewer saw.
-fn decision_after(review: Review, docket: Docket, state: State, tx: Tx) -> Decision {
+fn decision_after(
+  reviewed_version: Int,
+  reviewed_corrections: Int,
+  docket: Docket,
+  state: State,
+  tx: Tx,
+) -> Decision {
   // The rules only see the version that's recorded, so it has to be the one that the reviewer sent.
-  claim if succeeds { result.reviewed_version == review.reviewed_version }
+  claim if succeeds { result.reviewed_version == reviewed_version }
   claim succeeds
     == (access.may_decide(tx)
-      and review.reviewed_version == state.register.version
-      and review.reviewed_corrections == docket.corrected.size)
+      and reviewed_version == state.register.version
+      and reviewed_corrections == docket.corrected.size)
 
   if not access.may_decide(tx) {
     fail error.forbidden("Only a senior analyst decides on a filing.")
   }
 
   version = state.register.version
-  if review.reviewed_version != version {
+  if reviewed_version != version {
     fail error.conflict(
       "The register is at version {version}. Review the filing again.",
       code: "stale_review",
     )
   }
 
-  if review.reviewed_corrections != docket.corrected.size {
+  if reviewed_corrections != docket.corrected.size {
     fail error.conflict(
       "Review the filing as it is now, and send its preview's corrections as reviewed_corrections.",
       code: "stale_review",
@@ -312,12 +324,6 @@ fn decision_after(review: Review, docket: Docket, state: State, tx: Tx) -> Decis
   }
 
   Decision { by: signature(tx), reviewed_version: version }
-}
-
-data Approval is Json {
-  reviewed_version: Size,
-  reviewed_corrections: Size = 0,
-  overwrite: Bool = false,
 }
 
 // Returns whether the commit replaces anything that was committed after the filing was staged.
@@ -339,11 +345,11 @@ fn Approval.overwrites(self, is_overtaken: Bool) -> Bool {
 // The filing was checked as it was sent. That still holds, as no company leaves the register.
 fn commit(caller: SignedIn<Text>, request: Request, id: Str, sent: Approval) -> Response {
   database.write(request, caller, (state, tx) => {
-    claim identical(state, old state) or sent.reviewed_corrections == corrections_of(old state, id)
+    claim identical(state, old state)
+      or (old state).dockets.row(id)?.corrected.size == sent.reviewed_corrections
 
     var docket = open_docket(state, id)
-    Approval { reviewed_version, reviewed_corrections, .. } = sent
-    decision = decision_after(Review { reviewed_version, reviewed_corrections }, docket, state, tx)
+    decision = decision_after(sent.reviewed_version, sent.reviewed_corrections, docket, state, tx)
     filing = state.filing(id)
     is_overtaken = has_overtaken(state, filing, state.staged_on(id, docket))
     state.register.commit(filing) catch short { return short_of_votes(id, short) }
@@ -357,13 +363,13 @@ fn commit(caller: SignedIn<Text>, request: Request, id: Str, sent: Approval) -> 
   })
 }
 
-fn keep_as_scenario(caller: SignedIn<Text>, request: Request, id: Str, review: Review) -> Response {
+fn keep_as_scenario(caller: SignedIn<Text>, request: Request, id: Str, sent: Review) -> Response {
   database.write(request, caller, (state, tx) => {
     claim identical(state, old state)
-      or review.reviewed_corrections == corrections_of(old state, id)
+      or (old state).dockets.row(id)?.corrected.size == sent.reviewed_corrections
 
     var docket = open_docket(state, id)
-    decision = decision_after(review, docket, state, tx)
+    decision = decision_after(sent.reviewed_version, sent.reviewed_corrections, docket, state, tx)
     if docket.status() is :scenario { fail already_kept() }
 
     _ = state.register.companies_after(

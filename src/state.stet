@@ -75,15 +75,16 @@ fn is_genuine(was: Signature?, now: Signature?, tx: Tx) -> Bool {
   was == now or (by.member == tx.user_id and by.at == tx.now)
 }
 
-fn corrections_on(docket: Docket?) -> Int { docket?.corrected.size else 0 }
+fn corrections_added(was: Docket?, now: Docket?) -> Int {
+  (now?.corrected.size else 0) - (was?.corrected.size else 0)
+}
 
-fn is_corrected(was: Docket?, now: Docket?) -> Bool { corrections_on(now) > corrections_on(was) }
+fn is_corrected(was: Docket?, now: Docket?) -> Bool { corrections_added(was, now) > 0 }
 
 // A change adds at most one correction to a docket, and it has to be its caller's.
 fn is_genuine_correction(was: Docket?, now: Docket?, tx: Tx) -> Bool {
   not is_corrected(was, now)
-    or (corrections_on(now) == corrections_on(was) + 1
-      and is_genuine(none, now?.corrected.last(), tx))
+    or (corrections_added(was, now) == 1 and is_genuine(none, now?.corrected.last(), tx))
 }
 
 pub State is saved_state.Stored {
@@ -129,7 +130,8 @@ pub State is saved_state.Stored {
     proved require kept_contents
 
     within_limit = dockets.all_changes(before.dockets, (_, was, now) => {
-      not is_corrected(was, now) or corrections_on(now) <= max_corrections
+      not is_corrected(was, now)
+        or (now is some(docket) and docket.corrected.size <= max_corrections)
     })
 
     kept_limit = tx.keeps_rule("a filing stays within its limit of corrections", within_limit)

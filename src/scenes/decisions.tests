@@ -33,6 +33,21 @@ test "only a senior analyst's commit changes the register, and it's final" {
   })
 }
 
+test "a decision is refused for its first bad field, and only a commit takes overwrite" {
+  with_server(() => {
+    (ann, sue) = open_office()
+    path = stage(ann, takeover)
+    for (step, body, field) in [
+      ("commit", `{"reviewed_version":-1,"overwrite":1}`, "reviewed_version"),
+      ("commit", `{"overwrite":1,"reviewed_version":-1}`, "overwrite"),
+      ("scenario", `{"reviewed_version":1,"overwrite":false}`, "overwrite"),
+    ] {
+      refused = sue.post("{path}/{step}", body)
+      expect refused.status() == 400 and refused.text_at("field") == field
+    }
+  })
+}
+
 const more_sales = `{"title":"More sales","sales_returns":`
   + `[{"seller":"birch","market":"cement","total":700,"sales":[{"amount":700}]}]}`
 
