@@ -1,4 +1,4 @@
-// These break each rule in `State.rules` on purpose. The routes never do, so nothing else would
+// These break each rule in src/rules.stet on purpose. The routes never do, so nothing else would
 // notice if one were weakened.
 import server/members
 import ./docket { Decision }
@@ -45,6 +45,152 @@ fn broken_rule_from(before: State, role: Role, make_edit: fn(edit State) fails S
 fn is_allowed(role: Role, make_edit: fn(edit State) fails Shortfall) -> Bool {
   broken_rule(role, make_edit) is none
 }
+
+// Corrections
+
+test "only a staged filing is corrected, and by an analyst only if it's their own" {
+  (role, id) = (each(Role.all), each("new", "bo's", "kept", "old"))
+  expect is_allowed(role, state => correct(edit state, id))
+    == (id == "new" or (id == "bo's" and role is not :analyst))
+}
+
+test "a filing isn't corrected in the change that stages, keeps or commits it" {
+  step = each(Status.all)
+  broken = broken_rule(:senior, state => {
+    match step {
+      :staged => stage(edit state, "next", filing_with(60))
+      :scenario => keep(edit state, "new", 2)
+      :committed => commit(edit state, "new", 2)
+    }
+
+    correct(edit state, if step is :staged { "next" } else { "new" })
+  })
+
+  expect broken == "only its author or a senior analyst corrects a filing, while it's staged"
+}
+
+test "a correction doesn't leave the old title, or change the register" {
+  expect not is_allowed(:senior, state => {
+    correct(edit state, "new")
+    _ = state.dockets.update("new", docket => { docket.title = "A stake" })
+  })
+
+  expect not is_allowed(:senior, state => {
+    correct(edit state, "new")
+    state.register.commit(filing_with(70))
+  })
+}
+
+test "no correction empties a filing" {
+  broken = broken_rule(:senior, state => {
+    correct(edit state, "new")
+    state.filings.put("new", Filing { title: "Corrected" })
+  })
+
+  expect broken == "no correction empties a filing"
+}
+
+// "new" is Ann's, and Bo has corrected it this many times.
+fn state_with_corrections(count: Int) -> State {
+  var state = State {}
+  stage(edit state, "new", filing_with(10))
+  for _ in 0..count { correct(edit state, "new", signed_by_bo) }
+  state
+}
+
+test "a correction adds just its caller's signature, after those that were there" {
+  late = signed_at(1s)
+  lists: List<List<Signature>> = [
+    [signed_by_bo, signed],
+    [],
+    [signed],
+    [signed_by_bo],
+    [signed, signed],
+    [signed, signed_by_bo],
+    [signed_by_bo, late],
+    [signed_by_bo, signed_by_bo],
+    [signed_by_bo, signed_by_bo, signed],
+  ]
+
+  at = each(0..lists.size)
+  broken = broken_rule_from(state_with_corrections(1), :analyst, state => {
+    state.filings.put("new", Filing { ..filing_with(71), title: "Corrected" })
+    _ = state.dockets.update("new", docket => { docket.corrected = lists[at] })
+  })
+
+  expect (broken is none) == (at == 0)
+}
+
+test "a filing has at most 50 corrections" {
+  count = each(49, 50)
+  broken =
+    broken_rule_from(state_with_corrections(count), :analyst, state => correct(edit state, "new"))
+  expect (broken is none) == (count == 49)
+}
+
+// Staging
+
+// Otherwise a filing could be rewritten while its docket is away, after it has been reviewed.
+test "a filing and its docket come and go together" {
+  expect not is_allowed(:admin, state => state.dockets.remove("new"))
+  expect broken_rule(:admin, state => state.filings.remove("new"))
+    == "a filing and its docket come and go together"
+  expect not is_allowed(:admin, state => state.filings.insert("lone", filing_with(70)))
+  expect not is_allowed(:admin, state => state.dockets.insert("lone", Docket {
+    title: "Lone",
+    staged: signed,
+    staged_on: 2,
+  }))
+
+  expect not is_allowed(:admin, state => {
+    state.dockets.remove("new")
+    state.filings.put("new", filing_with(70))
+  })
+}
+
+test "nobody misstates or changes the version that a filing was staged on" {
+  staged_on: Int? = each(none, some(1), some(2), some(3))
+  is_staged = is_allowed(:admin, state => {
+    stage(edit state, "next", filing_with(70))
+    _ = state.dockets.update("next", docket => { docket.staged_on = staged_on })
+  })
+
+  is_edited = is_allowed(:admin, state => {
+    _ = state.dockets.update("overtaken", docket => { docket.staged_on = staged_on })
+  })
+
+  expect is_staged == (staged_on == 2) and is_edited == (staged_on == 1)
+}
+
+// Withdrawals
+
+test "an analyst withdraws only their own staged filings" {
+  (role, id) = (each(Role.all), each("new", "bo's", "kept"))
+  expect is_allowed(role, state => withdraw(edit state, id))
+    == (role is not :analyst or id == "new")
+}
+
+test "a withdrawal has to retire its id" {
+  mark = each("", "ne")
+  broken = broken_rule(:senior, state => {
+    withdraw(edit state, "new")
+    state.highest_withdrawn_id = mark
+  })
+
+  expect broken == "a withdrawn filing's id is retired for good"
+}
+
+test "a retired id is neither given to a filing nor freed" {
+  before = State { highest_withdrawn_id: "b" }
+  id = each("a", "b", "c")
+  staging = broken_rule_from(before, :senior, state => stage(edit state, id, filing_with(10)))
+  expect (staging is none) == (id == "c")
+
+  marking = broken_rule_from(before, :senior, state => { state.highest_withdrawn_id = id })
+  expect (marking is none) == (id != "a")
+}
+
+// Commits
 
 test "only a senior analyst's commit changes the register, at the version that was reviewed" {
   expect is_allowed(:senior, state => commit(edit state, "new", 2))
@@ -136,98 +282,6 @@ test "nothing is committed that couldn't have been previewed" {
   expect unseen == not_as_filed and two_at_once == not_as_filed
 }
 
-test "only a senior analyst keeps a scenario, on the version that was reviewed" {
-  expect is_allowed(:senior, state => keep(edit state, "new", 2))
-  expect not is_allowed(:analyst, state => keep(edit state, "new", 2))
-  wrong = each(1, 3)
-  expect not is_allowed(:senior, state => keep(edit state, "new", wrong))
-}
-
-test "a kept scenario isn't moved to another version, or erased by its commit" {
-  expect is_allowed(:senior, state => commit(edit state, "kept", 2))
-  expect not is_allowed(:senior, state => keep(edit state, "kept", 2))
-  expect not is_allowed(:senior, state => {
-    commit(edit state, "kept", 2)
-    _ = state.dockets.update("kept", docket => { docket.kept = none })
-  })
-}
-
-test "an analyst withdraws only their own staged filings" {
-  (role, id) = (each(Role.all), each("new", "bo's", "kept"))
-  expect is_allowed(role, state => withdraw(edit state, id))
-    == (role is not :analyst or id == "new")
-}
-
-test "a withdrawal has to retire its id" {
-  mark = each("", "ne")
-  broken = broken_rule(:senior, state => {
-    withdraw(edit state, "new")
-    state.highest_withdrawn_id = mark
-  })
-
-  expect broken == "a withdrawn filing's id is retired for good"
-}
-
-test "a retired id is neither given to a filing nor freed" {
-  before = State { highest_withdrawn_id: "b" }
-  id = each("a", "b", "c")
-  staging = broken_rule_from(before, :senior, state => stage(edit state, id, filing_with(10)))
-  expect (staging is none) == (id == "c")
-
-  marking = broken_rule_from(before, :senior, state => { state.highest_withdrawn_id = id })
-  expect (marking is none) == (id != "a")
-}
-
-test "nobody takes over another's filing, or retitles one" {
-  expect not is_allowed(:admin, state => state.dockets.put("bo's", Docket {
-    title: "A stake",
-    staged: signed,
-    staged_on: 2,
-  }))
-
-  expect not is_allowed(:admin, state => state.dockets.put("new", Docket {
-    title: "Other",
-    staged: signed,
-    staged_on: 2,
-  }))
-}
-
-// Otherwise a filing could be rewritten while its docket is away, after it has been reviewed.
-test "a filing and its docket come and go together" {
-  expect not is_allowed(:admin, state => state.dockets.remove("new"))
-  expect broken_rule(:admin, state => state.filings.remove("new"))
-    == "a filing and its docket come and go together"
-  expect not is_allowed(:admin, state => state.filings.insert("lone", filing_with(70)))
-  expect not is_allowed(:admin, state => state.dockets.insert("lone", Docket {
-    title: "Lone",
-    staged: signed,
-    staged_on: 2,
-  }))
-
-  expect not is_allowed(:admin, state => {
-    state.dockets.remove("new")
-    state.filings.put("new", filing_with(70))
-  })
-}
-
-test "nobody signs for another member, or for another time" {
-  by = each(signed, signed_by_bo, signed_at(1s))
-  decision = Decision { by, reviewed_version: 2 }
-  step = each(Status.all)
-  allowed = is_allowed(:senior, state => match step {
-    :staged => stage(edit state, "next", filing_with(70), by)
-    :scenario => {
-      _ = state.dockets.update("new", docket => { docket.kept = decision })
-    }
-    :committed => {
-      commit(edit state, "new", 2)
-      _ = state.dockets.update("new", docket => { docket.committed = decision })
-    }
-  })
-
-  expect allowed == (by == signed)
-}
-
 test "an overtaken filing is committed only with the choice to overwrite on its docket" {
   (id, overwrote) = (each("new", "overtaken"), each(false, true))
   broken = broken_rule(:senior, state => {
@@ -254,99 +308,59 @@ test "a repeated transfer is committed only by choice, whichever release made it
     == "a commit replaces what was committed since its staging only by choice"
 }
 
-test "nobody misstates or changes the version that a filing was staged on" {
-  staged_on: Int? = each(none, some(1), some(2), some(3))
-  is_staged = is_allowed(:admin, state => {
-    stage(edit state, "next", filing_with(70))
-    _ = state.dockets.update("next", docket => { docket.staged_on = staged_on })
-  })
+// Scenarios
 
-  is_edited = is_allowed(:admin, state => {
-    _ = state.dockets.update("overtaken", docket => { docket.staged_on = staged_on })
-  })
-
-  expect is_staged == (staged_on == 2) and is_edited == (staged_on == 1)
+test "only a senior analyst keeps a scenario, on the version that was reviewed" {
+  expect is_allowed(:senior, state => keep(edit state, "new", 2))
+  expect not is_allowed(:analyst, state => keep(edit state, "new", 2))
+  wrong = each(1, 3)
+  expect not is_allowed(:senior, state => keep(edit state, "new", wrong))
 }
 
-test "only a staged filing is corrected, and by an analyst only if it's their own" {
-  (role, id) = (each(Role.all), each("new", "bo's", "kept", "old"))
-  expect is_allowed(role, state => correct(edit state, id))
-    == (id == "new" or (id == "bo's" and role is not :analyst))
+test "a kept scenario isn't moved to another version, or erased by its commit" {
+  expect is_allowed(:senior, state => commit(edit state, "kept", 2))
+  expect not is_allowed(:senior, state => keep(edit state, "kept", 2))
+  expect not is_allowed(:senior, state => {
+    commit(edit state, "kept", 2)
+    _ = state.dockets.update("kept", docket => { docket.kept = none })
+  })
 }
 
-test "a filing isn't corrected in the change that stages, keeps or commits it" {
+// Records
+
+test "nobody takes over another's filing, or retitles one" {
+  expect not is_allowed(:admin, state => state.dockets.put("bo's", Docket {
+    title: "A stake",
+    staged: signed,
+    staged_on: 2,
+  }))
+
+  expect not is_allowed(:admin, state => state.dockets.put("new", Docket {
+    title: "Other",
+    staged: signed,
+    staged_on: 2,
+  }))
+}
+
+test "nobody signs for another member, or for another time" {
+  by = each(signed, signed_by_bo, signed_at(1s))
+  decision = Decision { by, reviewed_version: 2 }
   step = each(Status.all)
-  broken = broken_rule(:senior, state => {
-    match step {
-      :staged => stage(edit state, "next", filing_with(60))
-      :scenario => keep(edit state, "new", 2)
-      :committed => commit(edit state, "new", 2)
+  allowed = is_allowed(:senior, state => match step {
+    :staged => stage(edit state, "next", filing_with(70), by)
+    :scenario => {
+      _ = state.dockets.update("new", docket => { docket.kept = decision })
     }
-
-    correct(edit state, if step is :staged { "next" } else { "new" })
+    :committed => {
+      commit(edit state, "new", 2)
+      _ = state.dockets.update("new", docket => { docket.committed = decision })
+    }
   })
 
-  expect broken == "only its author or a senior analyst corrects a filing, while it's staged"
+  expect allowed == (by == signed)
 }
 
-test "a correction doesn't leave the old title, or change the register" {
-  expect not is_allowed(:senior, state => {
-    correct(edit state, "new")
-    _ = state.dockets.update("new", docket => { docket.title = "A stake" })
-  })
-
-  expect not is_allowed(:senior, state => {
-    correct(edit state, "new")
-    state.register.commit(filing_with(70))
-  })
-}
-
-test "no correction empties a filing" {
-  broken = broken_rule(:senior, state => {
-    correct(edit state, "new")
-    state.filings.put("new", Filing { title: "Corrected" })
-  })
-
-  expect broken == "no correction empties a filing"
-}
-
-// "new" is Ann's, and Bo has corrected it this many times.
-fn state_with_corrections(count: Int) -> State {
-  var state = State {}
-  stage(edit state, "new", filing_with(10))
-  for _ in 0..count { correct(edit state, "new", signed_by_bo) }
-  state
-}
-
-test "a correction adds just its caller's signature, after those that were there" {
-  late = signed_at(1s)
-  lists: List<List<Signature>> = [
-    [signed_by_bo, signed],
-    [],
-    [signed],
-    [signed_by_bo],
-    [signed, signed],
-    [signed, signed_by_bo],
-    [signed_by_bo, late],
-    [signed_by_bo, signed_by_bo],
-    [signed_by_bo, signed_by_bo, signed],
-  ]
-
-  at = each(0..lists.size)
-  broken = broken_rule_from(state_with_corrections(1), :analyst, state => {
-    state.filings.put("new", Filing { ..filing_with(71), title: "Corrected" })
-    _ = state.dockets.update("new", docket => { docket.corrected = lists[at] })
-  })
-
-  expect (broken is none) == (at == 0)
-}
-
-test "a filing has at most 50 corrections" {
-  count = each(49, 50)
-  broken =
-    broken_rule_from(state_with_corrections(count), :analyst, state => correct(edit state, "new"))
-  expect (broken is none) == (count == 49)
-}
+// Members
 
 test "a removed member's name is never forgotten" {
   var before = State {}
