@@ -35,7 +35,8 @@ spec fn repeats(register: Register, v: Int, filing: Filing, id: CompanyId) -> Bo
   filing.all_transfers().any(transfer => transfer.company == id and register.made(transfer, v))
 }
 
-// The same, but counting the equal transfers that an earlier release made, and didn't record.
+// Whether any version since the staging overtakes it. An equal transfer that an earlier release
+// made counts too, though the register has no record of it.
 spec fn is_overtaken(
   state: State,
   filing: Filing,
