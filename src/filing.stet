@@ -48,12 +48,12 @@ fn unknown_company(take field: Text) -> Problem { Problem { field, fault: :unkno
 // An unknown holder or buyer would be in no group, so its control or its purchases would go unseen.
 // A repeat would hide a row from the preview, or count a holder's votes twice.
 pub spec fn Filing.is_sound(self, is_registered: fn(CompanyId) -> Bool) -> Bool {
-  @is_sound_given(id => is_registered(id) or @companies.any(company => company.id == id))
+  @companies.all_distinct(company => company.id)
+    and @has_sound_parties(id => is_registered(id) or @companies.any(company => company.id == id))
 }
 
-spec fn Filing.is_sound_given(self, is_known: fn(CompanyId) -> Bool) -> Bool {
-  @companies.all_distinct(company => company.id)
-    and (every company in @companies { are_sound_holdings(company.holdings, is_known) })
+spec fn Filing.has_sound_parties(self, is_known: fn(CompanyId) -> Bool) -> Bool {
+  (every company in @companies { are_sound_holdings(company.holdings, is_known) })
     and are_sound_returns(@sales_returns, is_known)
     and every transfer in @all_transfers() { is_sound_transfer(transfer, is_known) }
 }
@@ -85,31 +85,36 @@ spec fn is_sound_transfer(transfer: Transfer, is_known: fn(CompanyId) -> Bool) -
 pub fn Filing.problems(self, is_registered: fn(CompanyId) -> Bool) -> List<Problem> {
   claim result.is_empty() == @is_sound(is_registered)
 
-  listed = Set.of(@companies.map(company => company.id))
-  @problems_given(id => listed.has(id) or is_registered(id))
-}
-
-fn Filing.problems_given(self, is_known: fn(CompanyId) -> Bool) -> List<Problem> {
-  claim result.is_empty() == @is_sound_given(is_known)
-
-  var problems = company_problems(@companies)
-  problems.append(holder_problems(@companies, is_known))
-  problems.append(return_problems(@sales_returns, is_known))
-  problems.append(transfer_problems(@all_transfers(), is_known))
+  var listed = Set<CompanyId>()
+  var problems = company_problems(@companies, edit listed)
+  problems.append(@party_problems(id => listed.has(id) or is_registered(id)))
   problems
 }
 
-fn company_problems(companies: [Company]) -> List<Problem> {
+// Also fills `listed` with the companies' ids, which the other checks need.
+fn company_problems(companies: [Company], edit listed: Set<CompanyId>) -> List<Problem> {
+  proved require listed.is_empty()
   claim result.is_empty() == companies.all_distinct(company => company.id)
+  claim every id: CompanyId { listed.has(id) == companies.any(it => it.id == id) }
 
-  var problems = List<Problem>(), seen = Set<CompanyId>()
+  var problems = List<Problem>()
   for at, company in companies {
-    invariant every id: CompanyId { seen.has(id) == companies[..at].any(it => it.id == id) }
+    invariant every id: CompanyId { listed.has(id) == companies[..at].any(it => it.id == id) }
     invariant problems.is_empty() == companies[..at].all_distinct(it => it.id)
 
-    if not seen.add(company.id) { problems.push(listed_twice("companies[{at}]")) }
+    if not listed.add(company.id) { problems.push(listed_twice("companies[{at}]")) }
   }
 
+  problems
+}
+
+// The problems with the companies that it names as holders, sellers, buyers or in transfers.
+fn Filing.party_problems(self, is_known: fn(CompanyId) -> Bool) -> List<Problem> {
+  claim result.is_empty() == @has_sound_parties(is_known)
+
+  var problems = holder_problems(@companies, is_known)
+  problems.append(return_problems(@sales_returns, is_known))
+  problems.append(transfer_problems(@all_transfers(), is_known))
   problems
 }
 
