@@ -30,7 +30,6 @@ None.
 - Each share is rounded by itself, so percentages may not add up to 100.
 
 **Filings**
-- Ids have 1 to 64 of a-z, 0-9, - and _. Names and titles have up to 400 bytes, and can't be blank. Votes and a company's `total_votes` go from 1 to 10^15. A sale's `amount` and a return's `total` go from 0 to 10^13.
 - To clear a company's holders or a seller's sales, file an empty list.
 - A filing's contents have `transfers` only if it was sent with that list.
 - A holder whose votes fall to zero, and who then gets some back, is a new holder and goes last, even within one filing.
