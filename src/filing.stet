@@ -124,9 +124,6 @@ fn holder_problems(companies: [Company], is_known: fn(CompanyId) -> Bool) -> Lis
 
   var problems = List<Problem>()
   for at, company in companies {
-    invariant problems.is_empty()
-      == every done in companies[..at] { are_sound_holdings(done.holdings, is_known) }
-
     problems.append(holder_problems_in(at, company.holdings, is_known))
   }
 
@@ -144,7 +141,6 @@ fn holder_problems_in(
   var problems = List<Problem>(), seen = Set<CompanyId>()
   for line, Holding { holder, .. } in holdings {
     invariant every id: CompanyId { seen.has(id) == holdings[..line].any(it => it.holder == id) }
-    invariant problems.is_empty() == are_sound_holdings(holdings[..line], is_known)
 
     if not seen.add(holder) {
       problems.push(listed_twice("companies[{at}].holdings[{line}].holder"))
@@ -186,8 +182,6 @@ fn sale_problems(at: Int, sales: [Sale], is_known: fn(CompanyId) -> Bool) -> Lis
 
   var problems = List<Problem>()
   for line, sale in sales {
-    invariant problems.is_empty() == are_sound_sales(sales[..line], is_known)
-
     if sale.buyer is some(buyer) and not is_known(buyer) {
       problems.push(unknown_company("sales_returns[{at}].sales[{line}].buyer"))
     }
@@ -201,9 +195,6 @@ fn transfer_problems(transfers: [Transfer], is_known: fn(CompanyId) -> Bool) -> 
 
   var problems = List<Problem>()
   for at, Transfer { company, from, to, .. } in transfers {
-    invariant problems.is_empty()
-      == every done in transfers[..at] { is_sound_transfer(done, is_known) }
-
     for (name, named) in [("company", some(company)), ("from", from), ("to", to)] {
       if named is some(id) and not is_known(id) {
         problems.push(unknown_company("transfers[{at}].{name}"))

@@ -118,10 +118,6 @@ fn Register.store_companies(edit self, companies: Companies) {
         or (key.1 == @version and any other, _ in companies { other == key.0 })
     }
 
-    invariant every done, filed in companies {
-      _rest.has(done) or @companies.row((done, @version)) == filed
-    }
-
     @companies.insert((id, @version), company)
   }
 }
@@ -135,10 +131,6 @@ fn Register.store_listings(edit self, listings: Map<CompanyId, Int>) {
         or (key.1 == @version and any other, _ in listings { other == key.0 })
     }
 
-    invariant every done, listed in listings {
-      _rest.has(done) or @last_listed.row((done, @version)) == listed
-    }
-
     @last_listed.insert((id, @version), listed_in)
   }
 }
@@ -146,9 +138,7 @@ fn Register.store_listings(edit self, listings: Map<CompanyId, Int>) {
 fn Register.store_returns(edit self, sales_returns: [SalesReturn]) {
   claim @adds_returns(old self, sales_returns) and @is_edit_of(old self)
 
-  for at, filed in sales_returns {
-    invariant @adds_returns(old self, sales_returns[..at]) and @is_edit_of(old self)
-
+  for filed in sales_returns {
     @sales_returns.insert((filed.market, filed.seller, @version), filed)
   }
 }
@@ -156,11 +146,7 @@ fn Register.store_returns(edit self, sales_returns: [SalesReturn]) {
 fn Register.store_transfers(edit self, transfers: [Transfer]) {
   claim @adds_transfers(old self, transfers) and @is_edit_of(old self)
 
-  for at, transfer in transfers {
-    invariant @adds_transfers(old self, transfers[..at]) and @is_edit_of(old self)
-
-    @transfers.put((transfer.key(), @version), ())
-  }
+  for transfer in transfers { @transfers.put((transfer.key(), @version), ()) }
 }
 
 // This is `earlier` with one more version, which has exactly the filing's rows.
