@@ -62,7 +62,7 @@ The roles are `analyst`, `senior` and `admin`, and each includes those before it
 | `GET /groups` | analyst | Lists the groups and their members |
 | `GET /markets`, `GET /markets/:id` | analyst | Gives `hhi` and `cr4`, and for one market the shares |
 | `POST /members` | admin | Adds a member, from a `name`, a `password` and a `role` |
-| `GET /members`, `PUT /members/:id/role`, `DELETE /members/:id` | admin | Lists members, or sets another's `role` or removes them, as of their next request |
+| `GET /members`, `PUT /members/:id/role`, `DELETE /members/:id` | admin | Lists members, sets a `role` or removes a member, as of their next request. That may be another admin, but not oneself |
 | `POST /logout`, `PUT /me/password` | analyst | Ends the session, or takes an `old_password` and a `new_password` |
 | `POST /login`, `GET /healthz` | anyone | Gives a token, or says that the service is up |
 
@@ -93,10 +93,10 @@ A preview gives the `version` that it compares with, and these lists:
 - `regrouped` has the companies that are new or have another head. `control_before` and `control_after` have the findings for the groups that they leave and join.
 - `markets` has those whose figures change.
 - `holdings_changed` has `{company, holder, before, after}`, with 0 for no votes, in order of company and holder.
-- `companies_changed` has `{company, before, after}` for each new name or total, in order of id. Both sides are `{name, total_votes}`, and a new company's `before` is null.
+- `companies_changed` has `{company, before, after}` for each company that's new or has another name or total, in order of id. Both sides are `{name, total_votes}`, and a new company's `before` is null.
 - `overtaken_companies` and `overtaken_returns` are explained below.
 
-To commit or keep a filing, send the preview's `version` as `reviewed_version`. If the preview has a count of `corrections`, send that as `reviewed_corrections`, and don't take it from the record, which may be newer. If either is out of date, the decision gets 409 `stale_review`. A commit's last refusals, in order, are for a transfer that falls short, the register's quota and being overtaken.
+To commit or keep a filing, send the preview's `version` as `reviewed_version`. If the preview has a count of `corrections`, send that as `reviewed_corrections`, and don't take it from the record, which may be newer. With any other number, or without that count, the decision gets 409 `stale_review`. A commit's last refusals, in order, are for a transfer that falls short, the register's quota and being overtaken.
 
 A preview of several staged or kept filings shows the result of committing them in the order given, though each is still kept or committed by itself. It has no `corrections` or overtaken lists. Its refusals, in order, are 400 for a repeat or a wrong count, 404, 409 `already_committed`, and the first that those commits would get for too few votes or the quota.
 
